@@ -1,0 +1,84 @@
+// Estimates walking times from slope, and finds where to turn around.
+import ./sections { Height }
+
+const flat_ms_per_centimeter = 9.0  // 4 km/h
+const ms_per_minute = 60_000
+
+// Times are given as on a signpost, in steps of this many minutes.
+const minutes_step = 5
+
+// Minutes to walk from the start to a place, and from there back to the start.
+pub data Times { out: Size, back: Size }
+
+// The milliseconds to walk `run` centimeters while gaining `rise`. This is Tobler's hiking
+// function, slowed down to 4 km/h on the flat.
+pub fn leg_time(run: Size, rise: Int) -> Size {
+  // Tobler's times grow exponentially, and would give a day to a short cliff. So anything above 50%
+  // is timed as a zigzag at 50%.
+  walked = F64(max(run, 2 * rise.abs()))
+  if walked == 0.0 { return 0 }
+  slope = F64(rise) / walked
+  effort = (3.5 * ((slope + 0.05).abs() - 0.05)).exp()
+  ms = (walked * flat_ms_per_centimeter * effort).ceil()
+  ms.to_int() else panic("a leg takes less than a million years")
+}
+
+// The milliseconds to walk from the start to a point, where points are `step` centimeters apart.
+pub spec fn time_out(heights: [Height], step: Size, to: Int) -> Int {
+  if to <= 0 or to >= heights.size { return 0 }
+  time_out(heights, step, to - 1) + leg_time(step, heights[to] - heights[to - 1])
+}
+
+// The milliseconds to walk from a point back to the start.
+pub spec fn time_back(heights: [Height], step: Size, from: Int) -> Int {
+  if from <= 0 or from >= heights.size { return 0 }
+  leg_time(step, heights[from - 1] - heights[from]) + time_back(heights, step, from - 1)
+}
+
+// Five minutes are 300,000 ms.
+pub spec fn is_rounded_up(minutes: Int, ms: Int) -> Bool { ms <= minutes * 60_000 < ms + 300_000 }
+
+fn signpost_minutes(ms: Size) -> Size {
+  claim is_rounded_up(result, ms)
+
+  ms.ceil_div(minutes_step * ms_per_minute) * minutes_step
+}
+
+// Returns the times for each of the points, which are `step` centimeters apart.
+pub fn timetable(heights: [Height], step: Size) -> List<Times> {
+  require heights.size > 0
+  claim result.size == heights.size and result[0] == Times { out: 0, back: 0 }
+  claim every at, times in result {
+    is_rounded_up(times.out, time_out(heights, step, at))
+      and is_rounded_up(times.back, time_back(heights, step, at))
+  }
+
+  var table: List<Times> = [Times { out: 0, back: 0 }]
+  var out_ms: Size = 0, back_ms: Size = 0
+  for at in 1..heights.size {
+    invariant table.size == at and table[0] == Times { out: 0, back: 0 }
+    invariant out_ms == time_out(heights, step, at - 1)
+    invariant back_ms == time_back(heights, step, at - 1)
+    invariant every done, times in table {
+      is_rounded_up(times.out, time_out(heights, step, done))
+        and is_rounded_up(times.back, time_back(heights, step, done))
+    }
+
+    out_ms += leg_time(step, heights[at] - heights[at - 1])
+    back_ms += leg_time(step, heights[at - 1] - heights[at])
+    table.push(Times { out: signpost_minutes(out_ms), back: signpost_minutes(back_ms) })
+  }
+
+  table
+}
+
+// Returns the furthest point that leaves time to walk back within `half_day` minutes. It goes by
+// the rounded times, so that the numbers on the card add up too.
+pub fn turnaround(table: [Times], half_day: Size) -> Size {
+  proved require table.size > 0 and table[0] == Times { out: 0, back: 0 }
+  claim result < table.size and table[result].out + table[result].back <= half_day
+  claim every at in result + 1..table.size { table[at].out + table[at].back > half_day }
+
+  table.find_last_where(times => times.out + times.back <= half_day)
+    else panic("staying at the start takes no time")
+}

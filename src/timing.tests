@@ -1,0 +1,49 @@
+// The minutes to walk a kilometer at this grade.
+fn minutes_per_kilometer(percent: Int) -> Int { leg_time(100_000, percent * 1000) / 60_000 }
+
+test "the pace follows Tobler's function, at 4 km/h on the flat" {
+  expect minutes_per_kilometer(0) == 15
+  expect minutes_per_kilometer(-5) == 12
+  expect minutes_per_kilometer(20) == 30
+  expect minutes_per_kilometer(-20) == 21
+}
+
+test "a cliff is timed by its height" {
+  expect leg_time(1000, 35_000) / 60_000 == 60
+  expect leg_time(1000, -50_000) / 60_000 == 60
+}
+
+test "every leg takes time, and up is never quicker than down" (run: u32, rise: u16) {
+  expect leg_time(Int(run) + 1, rise) >= leg_time(Int(run) + 1, -Int(rise))
+  expect leg_time(Int(run) + 1, -Int(rise)) > 0
+}
+
+// Ten kilometers at one grade, with a point every 100 m.
+fn ramp(percent: Int) -> List<Times> {
+  timetable(List.filled_by(101, at => Height(300_000 + at * percent * 100)), 10_000)
+}
+
+test "a half day on the flat turns around after 8 km" {
+  expect turnaround(ramp(0), 240) == 80
+  expect ramp(0)[80] == Times { out: 120, back: 120 }
+}
+
+test "a hike that starts downhill keeps most of the time for the way back" {
+  table = ramp(-20)
+  expect turnaround(table, 240) == 46
+  expect table[46] == Times { out: 100, back: 140 }
+}
+
+test "a short hike turns around at its end, and with no time nobody sets out" {
+  expect turnaround(ramp(0), 300) == 100
+  expect turnaround(ramp(0), 9) == 0
+}
+
+test "a guest who walks to the mark and back is never late" (route: List<Height>, half_day: u16) {
+  heights: List<Height> = [0] + route
+  mark = turnaround(timetable(heights, 50_000), half_day)
+  walk = heights[..=mark] + heights[..mark].reversed()
+  var ms = 0
+  for at in 1..walk.size { ms += leg_time(50_000, walk[at] - walk[at - 1]) }
+  expect ms <= Int(half_day) * 60_000
+}
