@@ -1,0 +1,108 @@
+// Cleans a recorded track, so that only the walk is left. Distances are in meters.
+import ./geo { Position }
+import ./sections { Height }
+
+// Fixes that are closer than this differ mostly by the receiver's error, which would add length.
+const min_spacing = 10.0
+
+// A rest is a stay within `rest_radius` of one place that lasts `rest_duration`, or in which the
+// track runs for `rest_wandering`. The second test also works on a track that has no times.
+const rest_radius = 30.0
+const rest_duration = 5m
+const rest_wandering = 150.0
+
+// A rest takes in the fixes before and after it, until they're this far from its middle.
+const leaving_radius = 50.0
+
+// A fix is a stray if nobody could have run out to it and back.
+const stray_distance = 50.0
+const running_speed = 6.0  // meters per second
+
+// One recorded point.
+pub data Fix { position: Position, height: Height, time: Moment? = none }
+
+pub fn Fix.distance_to(self, other: Fix) -> F64 { @position.distance_to(other.position) }
+
+pub fn length(fixes: [Fix]) -> F64 {
+  var total = 0.0
+  for at in 1..fixes.size { total += fixes[at - 1].distance_to(fixes[at]) }
+  total
+}
+
+pub fn median_height(fixes: [Fix]) -> Height {
+  require fixes.size > 0
+
+  fixes.map(fix => fix.height).sorted()[fixes.size / 2]
+}
+
+pub fn clean(fixes: [Fix]) -> List<Fix> { without_rests(thinned(without_strays(fixes))) }
+
+fn is_jump(from: Fix, to: Fix) -> Bool {
+  (some(left), some(arrived)) = (from.time, to.time) else return false
+  from.distance_to(to) > max(stray_distance, running_speed * (arrived - left).float_seconds())
+}
+
+fn without_strays(fixes: [Fix]) -> List<Fix> {
+  var kept = List<Fix>()
+  for at, fix in fixes {
+    if kept.last() is some(before) and fixes.get(at + 1) is some(after) {
+      if is_jump(before, fix) and is_jump(fix, after) and not is_jump(before, after) { continue }
+    }
+
+    kept.push(fix)
+  }
+
+  kept
+}
+
+// Keeps both ends, and between them only fixes that are `min_spacing` apart.
+fn thinned(fixes: [Fix]) -> List<Fix> {
+  var kept = List<Fix>()
+  for at, fix in fixes {
+    is_crowded = kept.last() is some(before) and before.distance_to(fix) < min_spacing
+    if not is_crowded or at == fixes.size - 1 { kept.push(fix) }
+  }
+
+  kept
+}
+
+// Returns the index of the first fix from `from` on that's outside the circle, or else the size.
+fn first_outside(fixes: [Fix], from: Size, middle: Position, radius: F64) -> Size {
+  from
+    + (fixes[from..].find_where(fix => middle.distance_to(fix.position) > radius)
+      else fixes.size - from)
+}
+
+fn is_rest(stay: [Fix]) -> Bool {
+  if length(stay) >= rest_wandering { return true }
+  stay.first()?.time is some(arrived)
+    and stay.last()?.time is some(left)
+    and left - arrived >= rest_duration
+}
+
+fn middle_of(fixes: [Fix]) -> Position { geo.center(fixes.map(fix => fix.position)) }
+
+// Replaces each rest with one fix, at its middle and its median height.
+fn without_rests(fixes: [Fix]) -> List<Fix> {
+  var kept = List<Fix>(), at: Size = 0
+  while at < fixes.size {
+    stay_end = first_outside(fixes, at + 1, fixes[at].position, rest_radius)
+    if not is_rest(fixes[at..stay_end]) {
+      kept.push(fixes[at])
+      at += 1
+      continue
+    }
+
+    // The stay's circle is around whichever fix came first, so the rest may have begun before it
+    // and may go on after it.
+    middle = middle_of(fixes[at..stay_end])
+    rest_end = first_outside(fixes, stay_end, middle, leaving_radius)
+    approach = kept.find_last_where(fix => middle.distance_to(fix.position) > leaving_radius)
+    var rest = kept.split_off(if approach is some(last) { last + 1 } else { 0 })
+    rest.extend(fixes[at..rest_end])
+    kept.push(Fix { position: middle_of(rest), height: median_height(rest) })
+    at = rest_end
+  }
+
+  kept
+}

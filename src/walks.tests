@@ -1,0 +1,25 @@
+// Makes up recordings for tests, on a map whose origin is in the Caucasus.
+import ./geo { Position }
+import ./sections { Height }
+import ./track { Fix }
+
+pub fn latitude(north: F64) -> F64 { 42.6 + north / 111_194.93 }
+pub fn longitude(east: F64) -> F64 { 44.6 + east / 81_850.26 }
+
+// The position that's so many meters north and east of the origin.
+pub fn place(north: F64, east: F64 = 0.0) -> Position {
+  Position.from_degrees(latitude(north), longitude(east)) else panic("that's in the Caucasus")
+}
+
+pub fn fix_at(north: F64, east: F64, meters: Int, second: Int) -> Fix {
+  Fix {
+    position: place(north, east),
+    height: Height(meters * 100),
+    time: Moment.from_seconds(second),
+  }
+}
+
+// A walk due north at 1 m/s, with one of these heights every `spacing` meters.
+pub fn walk_north(meters: [Int], spacing: Int) -> List<Fix> {
+  List.filled_by(meters.size, at => fix_at(F64(at * spacing), 0.0, meters[at], at * spacing))
+}
