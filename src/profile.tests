@@ -1,0 +1,50 @@
+import random
+import ./walks { walk_north }
+
+fn profile_of(meters: [Int], spacing: Int) -> Profile {
+  Profile.of(walk_north(meters, spacing)) else panic("the walk goes somewhere")
+}
+
+fn ascent(profile: Profile) -> Int {
+  sections.totals(profile.heights, sections.split(profile.heights, 10)).ascent
+}
+
+test "an even slope stays even, from end to end" {
+  profile = profile_of([1000, 1100], 995)
+  expect profile.step == 995
+  expect profile.heights == List.filled_by(101, at => Height(100_000 + at * 100))
+}
+
+test "jitter of 6 m either way makes no climbs on the flat" {
+  for seed in 0..20 {
+    var rng = random.new(u64(seed))
+    meters = List.filled_by(500, _ => 1994 + rng.below(13))
+    expect sections.split(profile_of(meters, 12).heights, 10).all(part => part.trend == :level)
+  }
+}
+
+test "a spike is removed wherever it is, even if it lasts for two fixes" {
+  for at in 0..19 {
+    var meters = List.filled(20, 2000)
+    meters[at] = 2200
+    meters[at + 1] = 2150
+    expect profile_of(meters, 12).heights.all(height => height == 200_000)
+  }
+}
+
+test "a summit survives, whether its fixes are close or far apart" {
+  expect ascent(profile_of([1000, 1100, 1200, 1100, 1000], 500)) == 196
+  expect ascent(profile_of(List.filled_by(201, at => 1200 - (at - 100).abs() * 2), 10)) == 196
+}
+
+test "a track that goes nowhere has no profile" {
+  expect Profile.of([]) is none
+  expect Profile.of(walk_north([2000, 2001], 3)) is none
+}
+
+test "filtering invents no height outside those recorded" (heights: List<Height>, spacing: u8) {
+  meters = [0] + heights.map(height => height / 100) + [0]
+  profile = profile_of(meters, Int(spacing) + 11)
+  expect meters.any(height => height * 100 <= profile.lowest())
+  expect meters.any(height => height * 100 >= profile.highest())
+}
