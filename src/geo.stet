@@ -18,6 +18,11 @@ pub fn Position.from_degrees(latitude: F64, longitude: F64) -> Position? {
   }
 }
 
+// Reads decimal degrees.
+pub fn Position.read(latitude: Str, longitude: Str) -> Position? {
+  Position.from_degrees(try latitude.trim().to_float(), try longitude.trim().to_float())
+}
+
 pub fn Position.distance_to(self, other: Position) -> F64 {
   ((@x - other.x).powi(2) + (@y - other.y).powi(2) + (@z - other.z).powi(2)).sqrt()
 }

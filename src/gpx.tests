@@ -1,0 +1,71 @@
+import tasks
+
+const sample = """
+  <?xml version="1.0" encoding="UTF-8"?>
+  <!-- <trkpt> in a comment -->
+  <gpx version="1.1" xmlns="http://www.topografix.com/GPX/1/1">
+    <metadata><name>Export</name><author><name>Nino</name></author></metadata>
+    <trk>
+      <name>Juta &amp;
+        <![CDATA[<ჭაუხი>]]></name>
+      <trkseg>
+        <trkpt lat="42.6" lon="44.6"/>
+        <trkpt lon='44.6' lat = '42.61'>
+          <ele> 2150.456 </ele><time>2026-07-01T10:00:00+04:00</time>
+          <extensions><ele>1</ele></extensions>
+        </trkpt>
+      </trkseg>
+      <trkseg><trkpt lat="42.62" lon="44.6"><ele>-3</ele></trkpt></trkseg>
+    </trk>
+  </gpx>
+  """
+
+fn refusal(source: Str) -> Text {
+  _ = read(source) catch e { return "{e.line}: {e.message}" }
+  "accepted"
+}
+
+test "a recording has its track's name and the points of every segment" {
+  recording = read(sample)
+  expect recording.title == "Juta & <ჭაუხი>"
+  expect recording.points_without_height == 1
+  expect recording.fixes.map(fix => fix.height) == [215_046, -300]
+  expect recording.fixes.map(fix => fix.time) == [time.parse("2026-07-01T06:00:00Z"), none]
+  expect recording.fixes[0].position == Position.from_degrees(42.61, 44.6)
+}
+
+test "a track with no name takes the file's" {
+  expect read("<gpx><metadata><name>A</name></metadata><trk><name> </name></trk></gpx>").title
+    == "A"
+  expect read("<gpx/>").title is none
+}
+
+test "a time needs no zone" {
+  expect read(sample.replace("+04:00", "")).fixes[0].time == time.parse("2026-07-01T10:00:00Z")
+}
+
+test "a bad value is refused, with its line" {
+  for height in ["9001", "-501", "NaN", "1e300", "high"] {
+    expect refusal(sample.replace("2150.456", height))
+      == "11: expected a height from -500 to 9000 meters"
+  }
+
+  expect refusal(sample.replace("42.62", "91"))
+    == "15: expected a lat from -90 to 90 and a lon from -180 to 180"
+  expect refusal(sample.replace("T10", " at 10"))
+    == "11: expected a time such as 2026-07-01T09:30:00Z"
+  expect refusal(sample.replace("</trk>", "</track>")) == "16: expected </trk>"
+}
+
+test "a file that's cut short never passes for a shorter hike" {
+  for size in 0..sample.size {
+    recording = read(sample.first_bytes(size)) catch _ { continue }
+    expect recording.fixes.is_empty()
+  }
+}
+
+test "damage doesn't crash or hang the reader" (position: u16, byte: u8) {
+  var damaged = copy sample.bytes
+  damaged[Int(position) % damaged.size] = byte
+  _ = tasks.isolated(limits: tasks.Limits { cpu: :total(1s) }, () => refusal(damaged.utf8_lossy()))
+}
