@@ -23,3 +23,14 @@ pub fn fix_at(north: F64, east: F64, meters: Int, second: Int) -> Fix {
 pub fn walk_north(meters: [Int], spacing: Int) -> List<Fix> {
   List.filled_by(meters.size, at => fix_at(F64(at * spacing), 0.0, meters[at], at * spacing))
 }
+
+// The text of a GPX file, with one of these heights every `spacing` meters due north.
+pub fn gpx_north(meters: [Int], spacing: Int, extra: Str = "") -> Text {
+  var points = ""
+  for at, height in meters {
+    north = latitude(F64(at * spacing))
+    points.add("<trkpt lat='{north}' lon='44.6'><ele>{height}</ele></trkpt>\n")
+  }
+
+  "<gpx>{extra}<trk><trkseg>\n{points}</trkseg></trk></gpx>\n"
+}

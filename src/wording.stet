@@ -1,0 +1,38 @@
+// The words and numbers that the cards and the printed summaries share.
+import ./hike { Hike }
+import ./timing { Times }
+
+pub fn kilometers(centimeters: Size) -> Text {
+  tenths = (centimeters + 5000) / 10_000
+  "{tenths / 10}.{tenths % 10} km"
+}
+
+pub fn duration(minutes: Size) -> Text {
+  match (minutes / 60, minutes % 60) {
+    (0, _) => "{minutes} min"
+    (hours, 0) => "{hours} h"
+    (hours, rest) => "{hours} h {rest.zero_pad(2)}"
+  }
+}
+
+pub fn both_ways(times: Times) -> Text { "{duration(times.out)} out, {duration(times.back)} back" }
+
+// Rounded down, so that a guest who goes by the distance doesn't pass the mark.
+pub fn turnaround_distance(hike: Hike) -> Text {
+  kilometers(hike.distance_to(hike.turnaround) / 10_000 * 10_000)
+}
+
+pub fn half_day_advice(hike: Hike) -> Text {
+  opening = "Half day ({duration(hike.half_day)})"
+  if hike.fits_half_day() {
+    whole = if hike.is_round_trip() { "the whole round trip" } else { "the whole way and back" }
+    return "{opening}: there's time for {whole}."
+  }
+
+  if hike.turnaround == 0 { return "{opening}: there's no time to set out." }
+  times = hike.times[hike.turnaround]
+  "{opening}: turn around at {turnaround_distance(hike)}, {both_ways(times)}."
+}
+
+expect [0, 55, 60, 125].map(minutes => duration(minutes)) == ["0 min", "55 min", "1 h", "2 h 05"]
+expect [4999, 5000, 1_295_000].map(length => kilometers(length)) == ["0.0 km", "0.1 km", "13.0 km"]
