@@ -2,6 +2,8 @@
 
 const earth_radius = 6_371_000.0
 
+pub const bad_position = "expected a lat from -90 to 90 and a lon from -180 to 180"
+
 // Meters from the Earth's center. Unlike degrees, these can be averaged and subtracted anywhere,
 // and over the length of a hike a straight line is as long as the curve.
 pub type Position { x: F64, y: F64, z: F64 }

@@ -51,7 +51,7 @@ fn problem(source: Str, element: Element, message: Str) -> scan.ParseError {
 
 fn read_position(source: Str, point: Element) -> Position {
   Position.read(point.attribute("lat") else "", point.attribute("lon") else "")
-    else fail problem(source, point, "expected a lat from -90 to 90 and a lon from -180 to 180")
+    else fail problem(source, point, geo.bad_position)
 }
 
 fn read_height(source: Str, element: Element) -> Height? {

@@ -1,0 +1,103 @@
+// Springs, bridges and passes, and where a route goes by them.
+import csv
+import unicode
+import ./geo { Position }
+import ./profile { Profile }
+
+// A route passes a landmark if it comes within `near` meters. It can pass it again once it has been
+// `away` meters from it, so that switchbacks don't repeat a label.
+const near = 100.0
+const away = 200.0
+
+const word_ends = ascii_set_where(c => not c.is_letter())
+
+pub table Kind | title: Str | georgian: Str {
+  spring       | "Spring"   | "წყარო"
+  bridge       | "Bridge"   | "ხიდი"
+  pass         | "Pass"     | "უღელტეხილი"
+}
+
+pub data Landmark { kind: Kind, name: Text, position: Position }
+
+// `point` is the point of the profile that's nearest to the landmark.
+pub data Passing { landmark: Landmark, point: Size }
+
+pub data BadList { line: Int, message: Text }
+
+// Returns the first kind that's a word of the text, in English or Georgian.
+pub fn kind_in(text: Str) -> Kind? {
+  text.lower_ascii()
+    .split_in(word_ends)
+    .filter_map(word => {
+      Kind.all.first_where(kind => word == kind.name or word == kind.georgian)
+    })
+    .first()
+}
+
+// A landmark with no name is called by its kind.
+pub fn Landmark.new(kind: Kind, name: Str, position: Position) -> Landmark {
+  tidy = unicode.trim(name).words().list().join(" ")
+  Landmark { kind, name: if tidy.is_empty() { kind.title } else { tidy }, position }
+}
+
+// Reads CSV with the columns kind, name, lat and lon.
+pub fn read_list(text: Str) -> List<Landmark> {
+  read_rows(text) catch csv.ParseError(e) {
+    fail BadList { line: e.line, message: "{e.kind.message()}" }
+  }
+}
+
+fn read_rows(text: Str) -> List<Landmark> {
+  var rows = csv.named_reader(text, csv.guess_separator(text)), list = List<Landmark>()
+  rows.rename_columns(name => name.trim().lower_ascii())
+  if not ["kind", "name", "lat", "lon"].all(column => rows.names.has(column)) {
+    fail BadList { line: 1, message: "expected the columns kind, name, lat and lon" }
+  }
+
+  while rows.next() {
+    kind = kind_in(cell(rows, "kind"))
+      else fail BadList { line: rows.line, message: "expected spring, bridge or pass" }
+    position = Position.read(cell(rows, "lat"), cell(rows, "lon"))
+      else fail BadList { line: rows.line, message: geo.bad_position }
+    list.push(Landmark(kind, cell(rows, "name"), position))
+  }
+
+  list
+}
+
+fn cell(rows: csv.Reader, column: Str) -> Str {
+  rows.get(column) else panic("the header was checked")
+}
+
+// Returns each time that the route passes one of the landmarks, in order from the start.
+pub fn along(route: Profile, landmarks: [Landmark]) -> List<Passing> {
+  var passings = List<Passing>()
+  for at, landmark in landmarks {
+    if landmarks[..at].any(earlier => earlier.is_same_as(landmark)) { continue }
+    for point in closest_points(route, landmark.position) {
+      passings.push(Passing { landmark, point })
+    }
+  }
+
+  passings.sorted_by(passing => passing.point)
+}
+
+// A landmark may be both in a recording and in the list.
+pub fn Landmark.is_same_as(self, other: Landmark) -> Bool {
+  @kind == other.kind and @name == other.name and @position.distance_to(other.position) <= near
+}
+
+fn closest_points(route: Profile, place: Position) -> List<Size> {
+  // The route's nearest spot may be halfway between two points.
+  slack = F64(route.step) / 100.0 / 2.0
+  var points = List<Size>(), closest: F64? = none
+  for at, position in route.positions {
+    distance = place.distance_to(position) - slack
+    if distance > away { closest = none }
+    if distance > near or (closest is some(best) and best <= distance) { continue }
+    if closest is none { points.push(at) } else { points[points.size - 1] = at }
+    closest = distance
+  }
+
+  points
+}

@@ -1,0 +1,60 @@
+import ./walks { fix_at, place }
+
+fn route_through(corners: [(F64, F64)]) -> Profile {
+  Profile.of(corners.map(((north, east)) => fix_at(north, east, 2000, 0)))
+    else panic("the route goes somewhere")
+}
+
+// The meters from the start, to the nearest 50, at which the route passes the landmarks.
+fn passed_at(route: Profile, landmarks: [Landmark]) -> List<Int> {
+  along(route, landmarks).map(passing => (passing.point * route.step + 2500) / 5000 * 50)
+}
+
+fn spring(north: F64, east: F64) -> Landmark { Landmark(:spring, "", place(north, east)) }
+
+test "landmarks beside the route are found in order, and distant ones aren't" {
+  route = route_through([(0.0, 0.0), (2000.0, 0.0)])
+  springs = [spring(1500.0, 95.0), spring(900.0, 120.0), spring(-20.0, 0.0), spring(2000.0, 0.0)]
+  expect passed_at(route, springs) == [0, 1500, 2000]
+}
+
+test "a route that comes back passes a landmark twice, but a switchback doesn't" {
+  there_and_back = route_through([(0.0, 0.0), (1000.0, 0.0), (0.0, 0.0)])
+  expect passed_at(there_and_back, [spring(300.0, 10.0)]) == [300, 1700]
+  switchback = route_through([(0.0, 0.0), (450.0, 0.0), (450.0, 50.0), (0.0, 50.0)])
+  expect passed_at(switchback, [spring(300.0, 60.0)]) == [650]
+}
+
+test "a landmark that's given twice is passed once" {
+  route = route_through([(0.0, 0.0), (2000.0, 0.0)])
+  bridge = Landmark(:bridge, "", place(500.0))
+  expect passed_at(route, [spring(500.0, 0.0), spring(510.0, 5.0), bridge]) == [500, 500]
+}
+
+test "a kind is a whole word, in English or Georgian" {
+  expect kind_in("Spring (below the pass)") == :spring
+  expect kind_in("ჭაუხის უღელტეხილი") == :pass
+  expect kind_in("Compass rock") is none
+}
+
+fn refusal(text: Str) -> Text {
+  _ = read_list(text) catch e { return "{e.line}: {e.message}" }
+  "accepted"
+}
+
+test "a list may come from a spreadsheet" {
+  list =
+    read_list("\u{feff}Name;Kind;Lat;Lon\r\n\"Old; wet\";Bridge;42.6;44.6\r\n;წყარო;42.6;44.6\r\n")
+  expect list.map(landmark => (landmark.kind.name, landmark.name[..]))
+    == [("bridge", "Old; wet"), ("spring", "Spring")]
+  expect list[0].position == place(0.0)
+}
+
+test "a mistake in a list is refused, with its line" {
+  expect refusal("kind,name\n") == "1: expected the columns kind, name, lat and lon"
+  expect refusal("kind,name,lat,lon\npass,A,1,2\nlake,B,1,2")
+    == "3: expected spring, bridge or pass"
+  expect refusal("kind,name,lat,lon\npass,A,north,2")
+    == "2: expected a lat from -90 to 90 and a lon from -180 to 180"
+  expect refusal("kind,name,lat,lon\npass,A,1").starts_with("2: ")
+}
