@@ -4,14 +4,22 @@ import time
 import unicode
 import ./elements { Element }
 import ./geo { Position }
+import ./landmarks { Kind, Landmark }
 import ./sections { Height }
 import ./track { Fix }
 
-// All of a file's tracks and segments are joined, in order.
-pub data Recording { title: Text? = none, fixes: List<Fix> = [], points_without_height: Size = 0 }
+// All of a file's tracks and segments are joined, in order. `other_waypoints` has the names of
+// those that aren't landmarks.
+pub data Recording {
+  title: Text? = none,
+  fixes: List<Fix> = [],
+  points_without_height: Size = 0,
+  landmarks: List<Landmark> = [],
+  other_waypoints: List<Text> = [],
+}
 
 // What's known of the point that's being read, whose children end before it does.
-data Details { height: Height? = none, time: Moment? = none }
+data Details { height: Height? = none, time: Moment? = none, name: Text = "", kind: Kind? = none }
 
 pub fn read(source: Str) -> Recording fails scan.ParseError {
   var recording = Recording {}, details = Details {}
@@ -27,6 +35,18 @@ pub fn read(source: Str) -> Recording fails scan.ParseError {
         match details.height {
           some(height) => recording.fixes.push(Fix { position, height, time: details.time })
           none => recording.points_without_height += 1
+        }
+
+        details = Details {}
+      }
+      ("wpt", "name") => details.name = name_in(element) else ""
+      ("wpt", "type") => details.kind = landmarks.kind_in(element.text) else details.kind
+      ("wpt", "sym") => details.kind = details.kind else landmarks.kind_in(element.text)
+      ("gpx", "wpt") => {
+        position = read_position(source, element)
+        match details.kind else landmarks.kind_in(details.name) {
+          some(kind) => recording.landmarks.push(Landmark(kind, details.name, position))
+          none => recording.other_waypoints.push(details.name)
         }
 
         details = Details {}

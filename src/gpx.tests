@@ -40,6 +40,19 @@ test "a track with no name takes the file's" {
   expect read("<gpx/>").title is none
 }
 
+test "a waypoint's kind comes from its type, its symbol or else its name" {
+  waypoints = [
+    "<name>Pass road</name><sym>Bridge</sym><type>spring</type>",
+    "<name>Pass road</name><sym>Bridge</sym><type>user</type>",
+    "<name>Pass road</name><sym>Flag</sym>",
+    "<name>Lunch</name>",
+  ]
+  source = waypoints.map(inside => "<wpt lat='42' lon='44'>{inside}</wpt>").join("")
+  recording = read("<gpx>{source}</gpx>")
+  expect recording.landmarks.map(landmark => landmark.kind) == [:spring, :bridge, :pass]
+  expect recording.other_waypoints == ["Lunch"]
+}
+
 test "a time needs no zone" {
   expect read(sample.replace("+04:00", "")).fixes[0].time == time.parse("2026-07-01T10:00:00Z")
 }

@@ -1,4 +1,5 @@
 // Everything that a card says about one hike.
+import ./landmarks { Landmark, Passing }
 import ./profile { Profile }
 import ./sections { Section, Threshold, Totals }
 import ./timing { Times }
@@ -15,6 +16,7 @@ pub type Hike {
   pub readonly sections: List<Section>,
   pub readonly totals: Totals,
   pub readonly times: List<Times>,
+  pub readonly passings: List<Passing>,
   pub readonly half_day: Size,
   pub readonly turnaround: Size,
 }
@@ -32,6 +34,7 @@ pub type Hike {
 pub fn Hike.new(
   take title: Text,
   take profile: Profile,
+  places: [Landmark],
   threshold: Threshold,
   half_day: Size,
 ) -> Hike {
@@ -46,13 +49,18 @@ pub fn Hike.new(
   totals = sections.totals(profile.heights, parts)
   times = timing.timetable(profile.heights, profile.step)
   turnaround = timing.turnaround(times, half_day)
-  Hike { title, profile, threshold, sections: parts, totals, times, half_day, turnaround }
+  passings = landmarks.along(profile, places)
+  Hike { title, profile, threshold, sections: parts, totals, times, passings, half_day, turnaround }
 }
 
 // The centimeters from the start to a point.
 pub fn Hike.distance_to(self, point: Size) -> Size { point * @profile.step }
 
 pub fn Hike.meters_at(self, point: Size) -> Int { sections.whole_meters(@profile.heights[point]) }
+
+pub fn Hike.passes(self, landmark: Landmark) -> Bool {
+  @passings.any(passing => passing.landmark.is_same_as(landmark))
+}
 
 // The times to the far end and back.
 pub fn Hike.full_times(self) -> Times { @times[@profile.last()] }

@@ -4,6 +4,7 @@ import io
 import system
 import ./gpx
 import ./hike { Hike }
+import ./landmarks { Landmark }
 import ./profile { Profile }
 import ./sections { Threshold }
 import ./summary
@@ -15,12 +16,16 @@ type HalfDay = Duration where 0s < it <= 24h, "must be more than 0s, and at most
 // Makes an elevation profile card for each recorded hike.
 data Options {
   tracks: Tracks,          // a GPX file for each hike
+  landmarks: cli.File?,    // a CSV file with the columns kind, name, lat and lon
   half_day: HalfDay = 4h,  // the walking time for the way out and back
   noise: Threshold = 10,   // the smallest climb or descent that counts
 }
 
 Options is cli.Cli {
-  tracks as "GPX", half_day as "--half-day TIME", noise as "--noise METERS"
+  tracks as "GPX",
+  landmarks as "--landmarks CSV",
+  half_day as "--half-day TIME",
+  noise as "--noise METERS"
 }
 
 // Each case holds the message for the user.
@@ -45,7 +50,25 @@ fn read_text(file: cli.File) -> Text {
   io.read_text(file.path()) catch e { fail Failure.bad_input("{e.unquoted()}") }
 }
 
-fn load_hike(file: cli.File, options: Options) -> Hike {
+fn load_landmarks(file: cli.File) -> List<Landmark> {
+  source = read_text(file)
+  landmarks.read_list(source) catch e {
+    fail Failure.bad_input("{file.text()}: line {e.line}: {e.message}")
+  }
+}
+
+fn warn_left_out(file: cli.File, reason: Str, names: [Text]) {
+  if names.is_empty() { return }
+  warn("{file.text()}: left out, {reason}: {names.map(name => "'{name}'").join(", ")}")
+}
+
+// A landmark that no hike passes may have a mistake in its position.
+fn warn_unpassed(file: cli.File, places: [Landmark], hikes: [Hike]) {
+  unpassed = places.filter(place => not hikes.any(walk => walk.passes(place)))
+  warn_left_out(file, "as not on the way", unpassed.map(place => place.name))
+}
+
+fn load_hike(file: cli.File, listed: [Landmark], options: Options) -> Hike {
   source = read_text(file)
   recording = gpx.read(source) catch e {
     fail Failure.bad_input("{file.text()}: line {e.line}: {e.message}")
@@ -62,12 +85,20 @@ fn load_hike(file: cli.File, options: Options) -> Hike {
 
   route = Profile.of(track.clean(recording.fixes))
     else fail Failure.bad_input("{file.text()}: the track never leaves its start")
-  Hike(recording.title else stem(file), route, options.noise, options.half_day.seconds() / 60)
+  title = recording.title else stem(file)
+  minutes = options.half_day.seconds() / 60
+  walk = Hike(title, route, recording.landmarks + listed, options.noise, minutes)
+  warn_left_out(file, "as not a spring, bridge or pass", recording.other_waypoints)
+  warn_unpassed(file, recording.landmarks, [walk])
+  walk
 }
 
 fn run(options: Options) {
-  hikes = options.tracks.map(file => load_hike(file, options))
-  io.write_stdout(hikes.map(each_hike => summary.describe(each_hike)).join("\n")) catch e {
+  listed = if options.landmarks is some(file) { load_landmarks(file) } else { [] }
+  hikes = options.tracks.map(file => load_hike(file, listed, options))
+  if options.landmarks is some(file) { warn_unpassed(file, listed, hikes) }
+
+  io.write_stdout(hikes.map(walk => summary.describe(walk)).join("\n")) catch e {
     fail Failure.write_failed("the summary is incomplete: {e.text()}")
   }
 }

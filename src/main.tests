@@ -1,6 +1,6 @@
 // These tests run the real main on a simulated machine.
 import server/scenarios { CommandResult, read_file, run_command, write_file }
-import ./walks { gpx_north }
+import ./walks { gpx_north, latitude }
 
 // 8 km: up 400 m, a bump of 6 m, up 200 m more, and then down 300 m. Filtering takes 3 m off the
 // top.
@@ -70,5 +70,33 @@ test "points with no height are reported" with scenarios {
     outcome = run_command("x.gpx")
     expect outcome.exit_code == 0
     expect outcome.stderr == "hike-cards: x.gpx: left out 1 point with no height\n"
+  })
+}
+
+test "landmarks from the recording and the list get times both ways" with scenarios {
+  with_tool(() => {
+    write_file(
+      "x.gpx",
+      ridge(
+        "<wpt lat='{latitude(5000.0)}' lon='44.6'><name>Goat Pass</name></wpt>"
+          + "<wpt lat='42' lon='44'><name>Far bridge</name></wpt>"
+          + "<wpt lat='42' lon='44'><name>Lunch</name></wpt>"
+      ),
+    )
+    write_file("l.csv", "kind,name,lat,lon\nspring,,{latitude(1500.0)},44.6\npass,Typo,44.6,42.6")
+    outcome = run_command("x.gpx --landmarks l.csv")
+    expect outcome.stdout.contains("""
+        Spring (spring) at 1.5 km: 50 min out, 35 min back
+        Goat Pass (pass) at 5.0 km: 2 h 05 out, 1 h 35 back
+      """)
+    expect outcome.stderr.lines() == [
+      "hike-cards: x.gpx: left out, as not a spring, bridge or pass: 'Lunch'",
+      "hike-cards: x.gpx: left out, as not on the way: 'Far bridge'",
+      "hike-cards: l.csv: left out, as not on the way: 'Typo'",
+    ]
+
+    write_file("l.csv", "kind,name,lat,lon\nlake,,1,1")
+    expect run_command("walks/ridge.gpx --landmarks l.csv")
+      == refusal("l.csv: line 2: expected spring, bridge or pass")
   })
 }

@@ -7,6 +7,11 @@ import ./wording { kilometers }
 pub fn describe(hike: Hike) -> Text {
   var lines: List<Text> = [overview(hike)]
   for section in hike.sections { lines.push(section_line(hike, section)) }
+  for passing in hike.passings {
+    landmark = passing.landmark
+    lines.push(times_line(hike, "{landmark.name} ({landmark.kind.name})", passing.point))
+  }
+
   lines.push(times_line(hike, "End", hike.profile.last()))
   lines.push(wording.half_day_advice(hike))
 
