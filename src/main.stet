@@ -1,11 +1,14 @@
-// The command: reads the recordings, and prints what each hike is like.
+// The command: reads the recordings, saves a card for each, and prints what each hike is like.
 import cli
 import io
 import system
+import unicode
+import ./card
 import ./gpx
 import ./hike { Hike }
 import ./landmarks { Landmark }
 import ./profile { Profile }
+import ./scale { Exaggeration }
 import ./sections { Threshold }
 import ./summary
 import ./track
@@ -15,14 +18,17 @@ type HalfDay = Duration where 0s < it <= 24h, "must be more than 0s, and at most
 
 // Makes an elevation profile card for each recorded hike.
 data Options {
-  tracks: Tracks,          // a GPX file for each hike
-  landmarks: cli.File?,    // a CSV file with the columns kind, name, lat and lon
-  half_day: HalfDay = 4h,  // the walking time for the way out and back
-  noise: Threshold = 10,   // the smallest climb or descent that counts
+  tracks: Tracks,                  // a GPX file for each hike
+  out: cli.File,                   // where to save the cards
+  landmarks: cli.File?,            // a CSV file with the columns kind, name, lat and lon
+  half_day: HalfDay = 4h,          // the walking time for the way out and back
+  noise: Threshold = 10,           // the smallest climb or descent that counts
+  exaggeration: Exaggeration = 3,  // how much every card stretches heights
 }
 
 Options is cli.Cli {
   tracks as "GPX",
+  out as "-o --out FOLDER",
   landmarks as "--landmarks CSV",
   half_day as "--half-day TIME",
   noise as "--noise METERS"
@@ -93,11 +99,37 @@ fn load_hike(file: cli.File, listed: [Landmark], options: Options) -> Hike {
   walk
 }
 
+// Names are compared without their case, as some disks do.
+fn check_card_names(tracks: [cli.File]) {
+  var taken = Set<Text>()
+  for file in tracks {
+    key = unicode.name_key(stem(file))
+    if taken.has(key) {
+      fail Failure.bad_input("{file.text()}: another hike's card is also called {stem(file)}.svg")
+    }
+
+    taken.add(key)
+  }
+}
+
+fn save_cards(options: Options, hikes: [Hike]) {
+  claim before card.draw(_, exaggeration) { exaggeration == options.exaggeration }
+
+  folder = options.out.path()
+  io.make_folders(folder)
+  for at, file in options.tracks {
+    io.save("{folder}/{stem(file)}.svg", card.draw(hikes[at], options.exaggeration))
+  }
+}
+
+// Every input is read before any card is saved, so a mistake in one leaves the old cards alone.
 fn run(options: Options) {
+  check_card_names(options.tracks)
   listed = if options.landmarks is some(file) { load_landmarks(file) } else { [] }
   hikes = options.tracks.map(file => load_hike(file, listed, options))
   if options.landmarks is some(file) { warn_unpassed(file, listed, hikes) }
 
+  save_cards(options, hikes) catch e { fail Failure.write_failed("{e.unquoted()}") }
   io.write_stdout(hikes.map(walk => summary.describe(walk)).join("\n")) catch e {
     fail Failure.write_failed("the summary is incomplete: {e.text()}")
   }

@@ -1,5 +1,5 @@
 // These tests run the real main on a simulated machine.
-import server/scenarios { CommandResult, read_file, run_command, write_file }
+import server/scenarios { CommandResult, check_all_or_nothing, read_file, run_command, write_file }
 import ./walks { gpx_north, latitude }
 
 // 8 km: up 400 m, a bump of 6 m, up 200 m more, and then down 300 m. Filtering takes 3 m off the
@@ -11,6 +11,8 @@ fn ridge(extra: Str = "") -> Text {
 fn with_tool(scene: fn()) {
   scenarios.run(main, autostart: false, files: [("walks/ridge.gpx", ridge())], scene)
 }
+
+fn make_cards(arguments: Str) -> CommandResult { run_command("--out cards {arguments}") }
 
 fn refusal(message: Str) -> CommandResult {
   CommandResult { exit_code: 1, stderr: "hike-cards: {message}\n" }
@@ -27,18 +29,18 @@ test "a hike's summary has its totals, sections and times" with scenarios {
 
     """
   with_tool(() => {
-    expect run_command("walks/ridge.gpx") == CommandResult { stdout: expected }
+    expect make_cards("walks/ridge.gpx") == CommandResult { stdout: expected }
   })
 }
 
 test "the threshold and the half day can be changed" with scenarios {
   with_tool(() => {
-    printed = run_command("walks/ridge.gpx --noise 4 --half-day 6h").stdout
+    printed = make_cards("walks/ridge.gpx --noise 4 --half-day 6h").stdout
     expect printed.count("climb") == 2
     expect printed.contains("Half day (6 h): there's time for the whole way and back.")
-    expect run_command("walks/ridge.gpx --half-day 5m").stdout.contains("no time to set out")
-    expect run_command("walks/ridge.gpx --noise 0").exit_code == 2
-    expect run_command("walks/ridge.gpx --half-day 0s").exit_code == 2
+    expect make_cards("walks/ridge.gpx --half-day 5m").stdout.contains("no time to set out")
+    expect make_cards("walks/ridge.gpx --noise 0").exit_code == 2
+    expect make_cards("walks/ridge.gpx --half-day 0s").exit_code == 2
   })
 }
 
@@ -47,27 +49,27 @@ test "a loop fits in a half day if walking on is quick enough" with scenarios {
   points = corners.map(((north, east)) => "<trkpt lat='{north}' lon='{east}'><ele>9</ele></trkpt>")
   with_tool(() => {
     write_file("loop.gpx", "<gpx><trk><trkseg>{points.join("")}</trkseg></trk></gpx>")
-    expect run_command("loop.gpx").stdout.contains("there's time for the whole round trip")
-    expect run_command("loop.gpx --half-day 3h").stdout.contains("at 6.0 km, 1 h 30 out")
+    expect make_cards("loop.gpx").stdout.contains("there's time for the whole round trip")
+    expect make_cards("loop.gpx --half-day 3h").stdout.contains("at 6.0 km, 1 h 30 out")
   })
 }
 
 test "a file that isn't a hike is refused" with scenarios {
   with_tool(() => {
-    expect run_command("x.gpx") == refusal("x.gpx: no such file or folder")
+    expect make_cards("x.gpx") == refusal("x.gpx: no such file or folder")
     write_file("x.gpx", "lat,lon\n")
-    expect run_command("x.gpx") == refusal("x.gpx: expected GPX track points with heights")
+    expect make_cards("x.gpx") == refusal("x.gpx: expected GPX track points with heights")
     write_file("x.gpx", "<gpx>\n<trk>")
-    expect run_command("x.gpx") == refusal("x.gpx: line 2: the file is cut short")
+    expect make_cards("x.gpx") == refusal("x.gpx: line 2: the file is cut short")
     write_file("x.gpx", gpx_north([2000, 2001, 2000], 1))
-    expect run_command("x.gpx") == refusal("x.gpx: the track never leaves its start")
+    expect make_cards("x.gpx") == refusal("x.gpx: the track never leaves its start")
   })
 }
 
 test "points with no height are reported" with scenarios {
   with_tool(() => {
     write_file("x.gpx", ridge().replace("<ele>2500</ele>", ""))
-    outcome = run_command("x.gpx")
+    outcome = make_cards("x.gpx")
     expect outcome.exit_code == 0
     expect outcome.stderr == "hike-cards: x.gpx: left out 1 point with no height\n"
   })
@@ -84,7 +86,7 @@ test "landmarks from the recording and the list get times both ways" with scenar
       ),
     )
     write_file("l.csv", "kind,name,lat,lon\nspring,,{latitude(1500.0)},44.6\npass,Typo,44.6,42.6")
-    outcome = run_command("x.gpx --landmarks l.csv")
+    outcome = make_cards("x.gpx --landmarks l.csv")
     expect outcome.stdout.contains("""
         Spring (spring) at 1.5 km: 50 min out, 35 min back
         Goat Pass (pass) at 5.0 km: 2 h 05 out, 1 h 35 back
@@ -96,7 +98,43 @@ test "landmarks from the recording and the list get times both ways" with scenar
     ]
 
     write_file("l.csv", "kind,name,lat,lon\nlake,,1,1")
-    expect run_command("walks/ridge.gpx --landmarks l.csv")
+    expect make_cards("walks/ridge.gpx --landmarks l.csv")
       == refusal("l.csv: line 2: expected spring, bridge or pass")
+  })
+}
+
+test "each hike gets a card, unless any input is bad" with scenarios {
+  with_tool(() => {
+    write_file("ტბა.GPX", gpx_north([2000, 2100], 900))
+    expect make_cards("walks/ridge.gpx missing.gpx").exit_code == 1
+    expect read_file("cards/ridge.svg") is none
+
+    expect make_cards("walks/ridge.gpx ტბა.GPX --exaggeration 5").exit_code == 0
+    for name in ["ridge", "ტბა"] {
+      expect read_file("cards/{name}.svg") is some(svg) and svg.contains("exaggeration ×5.")
+    }
+  })
+}
+
+test "one card never replaces another" with scenarios {
+  with_tool(() => {
+    write_file("Ridge.gpx", ridge())
+    expect make_cards("walks/ridge.gpx Ridge.gpx")
+      == refusal("Ridge.gpx: another hike's card is also called Ridge.svg")
+  })
+}
+
+test "a card that can't be saved is reported" with scenarios {
+  with_tool(() => {
+    write_file("cards", "not a folder")
+    expect make_cards("walks/ridge.gpx").exit_code == 3
+  })
+}
+
+test "whatever fails, a card is the old one or the new one" with scenarios {
+  with_tool(() => {
+    write_file("short.gpx", gpx_north([2000, 2010], 100))
+    expect make_cards("short.gpx --exaggeration 1").exit_code == 0
+    check_all_or_nothing("--out cards short.gpx")
   })
 }

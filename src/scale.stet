@@ -29,7 +29,7 @@ pub fn Scale.fit(length: Size, relief: Size, exaggeration: Exaggeration) -> Scal
 
 pub fn Scale.across(self, centimeters: Int) -> Int { centimeters * 100 / @centimeters_per_pixel }
 
-pub fn Scale.up(self, centimeters: Size) -> Int {
+pub fn Scale.up(self, centimeters: Int) -> Int {
   claim result == @across(centimeters * @exaggeration)
 
   centimeters * @exaggeration * 100 / @centimeters_per_pixel

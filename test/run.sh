@@ -9,10 +9,11 @@ cat > hill.gpx <<'END'
 </trkseg></trk></gpx>
 END
 
-"$PROGRAM" hill.gpx > summary
+"$PROGRAM" hill.gpx --out cards > summary
 grep -q '2.2 km, from 2000 m to 2300 m, with 300 m of ascent and 0 m of descent' summary
+grep -q '<title>Hill</title>' cards/hill.svg
 
 code=0
-"$PROGRAM" missing.gpx 2> errors || code=$?
+"$PROGRAM" missing.gpx --out cards 2> errors || code=$?
 test "$code" = 1
 grep -q 'no such file or folder' errors

@@ -1,0 +1,72 @@
+import ./elements
+import ./profile { Profile }
+import ./walks { walk_north }
+
+fn hike_of(meters: [Int], spacing: Int, title: Str = "Test") -> Hike {
+  route = Profile.of(walk_north(meters, spacing)) else panic("the walk goes somewhere")
+  Hike(title, route, [], 10, 240)
+}
+
+// An element of a card, as a viewer reads it.
+data Drawn { attributes: Map<Text, Text>, text: Text }
+
+fn Drawn.number(self, name: Str) -> F64 {
+  @attributes.get(name)?.to_float() else panic("{name} is a number")
+}
+
+// Finds elements by their name or their class.
+fn find(svg: Str, wanted: Str) -> List<Drawn> {
+  var found = List<Drawn>()
+  elements.each(svg, (element, _) => {
+    if element.name == wanted or element.attribute("class") == wanted {
+      var attributes = Map<Text, Text>()
+      for (key, value) in element.attributes { attributes[key] = value }
+      found.push(Drawn { attributes, text: element.text })
+    }
+  })
+
+  found
+}
+
+fn ridge_points(svg: Str) -> List<(F64, F64)> {
+  (find(svg, "ridge")[0].attributes.get("points") else "").split(' ').map(pair => {
+    [some(x), some(y)] = pair.split(',').map(number => number.to_float()) else panic("a pair")
+    (x, y)
+  })
+}
+
+test "the same slope is drawn at the same angle on every card" {
+  exaggeration = Exaggeration(each(1, 3, 20))
+  for percent in [2, 10, 40] {
+    for length in [200, 3000, 20_000] {
+      points = ridge_points(draw(hike_of([0, length * percent / 100], length), exaggeration))
+      (start, end) = (points[0], points[points.size - 1])
+      drawn = (start.1 - end.1) / (end.0 - start.0)
+      expect (drawn * 100.0 / F64(percent * exaggeration) - 1.0).abs() < 0.001
+    }
+  }
+}
+
+test "a profile stays on its card" (heights: List<u8>, spacing: u8, exaggeration: Exaggeration) {
+  meters = [-400] + heights.first_items(5).map(height => Int(height) * 30) + [0]
+  svg = draw(hike_of(meters, Int(spacing) + 11), exaggeration)
+  bottom = find(svg, "svg")[0].number("height")
+  expect ridge_points(svg).all(((x, y)) => 0.0 < x < width and heading_height < y < bottom)
+}
+
+test "a height mark is level with the ground of that height" {
+  svg = draw(hike_of([2000, 2400], 4000), 3)
+  mark = find(svg, "axis").first_where(axis => axis.text == "2200 m") else panic("it's marked")
+  expect (mark.number("y") - 4.0 - ridge_points(svg)[200].1).abs() < 1.0
+}
+
+test "the shading follows the slope" {
+  svg = draw(hike_of([2000, 2000, 2400], 1000), 3)
+  expect find(svg, "polygon").filter_map(band => band.attributes.get("fill"))
+    == [Grade.gentle.color, Grade.very_steep.color]
+}
+
+test "a title can't break the SVG" {
+  svg = draw(hike_of([0, 0], 100, "</title> & <b>\u{1}"), 3)
+  expect find(svg, "title")[0].text == "</title> & <b>\u{fffd}"
+}

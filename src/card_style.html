@@ -1,0 +1,10 @@
+<style>
+  text { font-family: "Noto Sans", "Noto Sans Georgian", "DejaVu Sans", sans-serif; font-size: 13px; fill: #33302b }
+  .title { font-size: 28px; font-weight: bold }
+  .facts { font-size: 16px }
+  .advice { font-size: 16px; font-weight: bold; fill: #5b3a8c }
+  .axis, .note { font-size: 12px; fill: #6b655a }
+  .grid { stroke: #e2dccb }
+  .tick { stroke: #6b655a }
+  .ridge { fill: none; stroke: #33302b; stroke-width: 2; stroke-linejoin: round }
+</style>
