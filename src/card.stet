@@ -1,6 +1,7 @@
 // Draws a hike's card as SVG.
 import markup
 import ./hike { Hike }
+import ./labels
 import ./lettering
 import ./plot { Plot, px }
 import ./scale { Exaggeration }
@@ -15,14 +16,20 @@ const heading_height = 134.0
 
 pub fn draw(hike: Hike, exaggeration: Exaggeration) -> Text {
   chart = Plot(hike.profile, exaggeration, heading_height)
-  legend_top = chart.bottom + 56.0
+  signs = labels.draw(hike, chart, width - margin)
+
+  // Where labels stack up, the card grows and the plot moves down.
+  shift = max(chart.top - signs.top, 0.0)
+  legend_top = chart.bottom + shift + 56.0
   height = px(legend_top + 56.0)
   card: Html = """
     <svg xmlns="http://www.w3.org/2000/svg" width="{px(width)}" height="{height}" viewBox="0 0 {px(width)} {height}">
     <title>{hike.title}</title>
     {style}<rect width="100%" height="100%" fill="#fdfaf1"/>
     {heading(hike)}
-    {chart.draw()}{legend(hike, exaggeration, legend_top)}
+    <g transform="translate(0 {px(shift)})">
+    {chart.draw()}{signs.picture}</g>
+    {legend(hike, exaggeration, legend_top)}
     </svg>
 
     """
@@ -60,6 +67,6 @@ fn legend(hike: Hike, exaggeration: Exaggeration, top: F64) -> Html {
     + "Vertical exaggeration ×{exaggeration}."
   """
     <text x="{px(margin)}" y="{px(top)}">Steepness</text>
-    {swatches}<text class="note" x="{px(margin)}" y="{px(top + 26.0)}">{note}</text>
+    {swatches}{labels.legend(hike, x + 30.0, top)}<text class="note" x="{px(margin)}" y="{px(top + 26.0)}">{note}</text>
     """
 }

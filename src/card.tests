@@ -1,10 +1,11 @@
 import ./elements
+import ./landmarks { Kind, Landmark }
 import ./profile { Profile }
-import ./walks { walk_north }
+import ./walks { place, walk_north }
 
-fn hike_of(meters: [Int], spacing: Int, title: Str = "Test") -> Hike {
+fn hike_of(meters: [Int], spacing: Int, title: Str = "Test", places: [Landmark] = []) -> Hike {
   route = Profile.of(walk_north(meters, spacing)) else panic("the walk goes somewhere")
-  Hike(title, route, [], 10, 240)
+  Hike(title, route, places, 10, 240)
 }
 
 // An element of a card, as a viewer reads it.
@@ -69,4 +70,41 @@ test "the shading follows the slope" {
 test "a title can't break the SVG" {
   svg = draw(hike_of([0, 0], 100, "</title> & <b>\u{1}"), 3)
   expect find(svg, "title")[0].text == "</title> & <b>\u{fffd}"
+}
+
+test "landmarks and the turnaround are marked on the profile, with times both ways" {
+  // 10 km at 20%, where a kilometer takes 30.2 minutes up and 21.3 down.
+  places = [Landmark(:spring, "Cold & clear", place(2000.0))]
+  svg = draw(hike_of([1000, 3000], 10_000, places: places), 1)
+  expect find(svg, "name").map(name => name.text) == ["Half-day turnaround ", "Cold & clear "]
+  expect find(svg, "times").map(times => times.text)
+    == ["2 h 20 out, 1 h 40 back", "1 h 05 out, 45 min back"]
+
+  ridge = ridge_points(svg)
+  expect find(svg, "dot").map(dot => (dot.number("cx"), dot.number("cy")))
+    == [ridge[463], ridge[200]]
+}
+
+test "every landmark has a label, clear of the others and the ground" (
+  spots: List<(Kind, u8, u8)>,
+) {
+  places = List.filled_by(spots.size, at => {
+    (kind, meters, letters) = spots[at]
+    Landmark(kind, "{at} {"W".repeat(letters)}", place(F64(meters) * 2.0))
+  })
+
+  svg = draw(hike_of([2000, 2060, 2010, 2030], 170, places: places), 3)
+  signs = find(svg, "sign").map(sign => (sign.number("x"), sign.number("y"), sign.number("width")))
+  expect signs.size == places.size + 1
+
+  ridge = ridge_points(svg)
+  for at, (left, top, size) in signs {
+    expect left > 0.0 and left + size < width
+    expect ridge.all(((x, y)) => x < left or x > left + size or y > top + 40.0)
+    for (other_left, other_top, other_size) in signs[..at] {
+      expect left > other_left + other_size
+        or other_left > left + size
+        or (top - other_top).abs() > 40.0
+    }
+  }
 }

@@ -7,4 +7,11 @@
   .grid { stroke: #e2dccb }
   .tick { stroke: #6b655a }
   .ridge { fill: none; stroke: #33302b; stroke-width: 2; stroke-linejoin: round }
+  .turnaround { stroke: #5b3a8c; stroke-width: 2.5; stroke-dasharray: 6 4 }
+  .dot { stroke: #fff; stroke-width: 1.5 }
+  .sign { fill: #fff }
+  .icon { fill: none; stroke: #fff; stroke-width: 1.5; stroke-linecap: round; stroke-linejoin: round }
+  .name { font-weight: bold }
+  .height { font-size: 12px; font-weight: normal; fill: #6b655a }
+  .times { font-size: 12px }
 </style>

@@ -45,6 +45,15 @@ fn Plot.x_of(self, distance: Size) -> F64 { left + pixels(@scale.across(distance
 
 fn Plot.y_of(self, height: Int) -> F64 { @bottom - ground - pixels(@scale.up(height - @lowest)) }
 
+// The y of the highest ground between two values of x, including the points just outside them.
+pub fn Plot.skyline(self, from: F64, to: F64) -> F64 {
+  first = @point_at(from).floor().to_int_clamped(0, @route.last())
+  last = @point_at(to).ceil().to_int_clamped(first, @route.last())
+  @y_of(@route.heights[first..=last].max() else panic("there's at least one point"))
+}
+
+fn Plot.point_at(self, x: F64) -> F64 { (x - left) / (@right() - left) * F64(@route.last()) }
+
 pub fn Plot.draw(self) -> Html {
   shading = steepness.bands(@route).map(band => @shade(band))
   """
