@@ -6,6 +6,7 @@ import ./lettering
 import ./plot { Plot, px }
 import ./scale { Exaggeration }
 import ./steepness { Grade }
+import ./strip
 import ./wording
 
 const style: Html = embed "card_style.html"
@@ -20,7 +21,7 @@ pub fn draw(hike: Hike, exaggeration: Exaggeration) -> Text {
 
   // Where labels stack up, the card grows and the plot moves down.
   shift = max(chart.top - signs.top, 0.0)
-  legend_top = chart.bottom + shift + 56.0
+  legend_top = chart.bottom + shift + 90.0
   height = px(legend_top + 56.0)
   card: Html = """
     <svg xmlns="http://www.w3.org/2000/svg" width="{px(width)}" height="{height}" viewBox="0 0 {px(width)} {height}">
@@ -28,7 +29,7 @@ pub fn draw(hike: Hike, exaggeration: Exaggeration) -> Text {
     {style}<rect width="100%" height="100%" fill="#fdfaf1"/>
     {heading(hike)}
     <g transform="translate(0 {px(shift)})">
-    {chart.draw()}{signs.picture}</g>
+    {chart.draw()}{strip.draw(hike, chart, chart.bottom + 32.0)}{signs.picture}</g>
     {legend(hike, exaggeration, legend_top)}
     </svg>
 

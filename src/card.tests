@@ -108,3 +108,16 @@ test "every landmark has a label, clear of the others and the ground" (
     }
   }
 }
+
+test "each climb and descent has a bar, which says as much as fits" {
+  svg = draw(hike_of(List.filled_by(61, at => 2000 + 10 * min(at, 114 - at)), 100), 3)
+  expect find(svg, "on-climb").map(caption => caption.text) == ["↑ 568 m in 5.7 km"]
+  expect find(svg, "on-descent").map(caption => caption.text) == ["↓28"]
+  expect find(svg, "descent")[0].number("x") == ridge_points(svg)[570].0
+}
+
+test "a bump gets no bar of its own" {
+  svg = draw(hike_of([2000, 2009, 2000], 1000), 3)
+  expect find(svg, "climb").is_empty()
+  expect find(svg, "on-level").map(caption => caption.text) == ["level for 2.0 km"]
+}

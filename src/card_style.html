@@ -14,4 +14,9 @@
   .name { font-weight: bold }
   .height { font-size: 12px; font-weight: normal; fill: #6b655a }
   .times { font-size: 12px }
+  .climb { fill: #57503f; stroke: #fdfaf1 }
+  .descent { fill: #ddd5c0; stroke: #fdfaf1 }
+  .level { fill: #f1ecdd; stroke: #fdfaf1 }
+  .on-climb { font-size: 12px; fill: #fff }
+  .on-descent, .on-level { font-size: 12px }
 </style>
