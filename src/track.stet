@@ -11,6 +11,10 @@ const rest_radius = 30.0
 const rest_duration = 5m
 const rest_wandering = 150.0
 
+// Tight switchbacks stay near one place too, but they gain or lose height at least this quickly.
+const climbing_slope = 0.08
+const climbing_speed = 100.0 / 3600.0  // meters per second
+
 // A rest takes in the fixes before and after it, until they're this far from its middle.
 const leaving_radius = 50.0
 
@@ -73,11 +77,23 @@ fn first_outside(fixes: [Fix], from: Size, middle: Position, radius: F64) -> Siz
       else fixes.size - from)
 }
 
+fn duration_of(stay: [Fix]) -> Duration? { (try stay.last()?.time) - (try stay.first()?.time) }
+
 fn is_rest(stay: [Fix]) -> Bool {
-  if length(stay) >= rest_wandering { return true }
-  stay.first()?.time is some(arrived)
-    and stay.last()?.time is some(left)
-    and left - arrived >= rest_duration
+  is_long =
+    length(stay) >= rest_wandering or (duration_of(stay) is some(spent) and spent >= rest_duration)
+  is_long and not is_switchbacks(stay)
+}
+
+fn is_switchbacks(stay: [Fix]) -> Bool {
+  // A track that's too short to cross the circle can't be zigzagging in it.
+  if length(stay) < 2.0 * rest_radius { return false }
+
+  // The medians of the two halves differ by half of the change in height, and ignore jitter.
+  half = stay.size / 2
+  meters = F64(2 * (median_height(stay[half..]) - median_height(stay[..half])).abs()) / 100.0
+  is_brisk = duration_of(stay).map(spent => meters >= climbing_speed * spent.float_seconds())
+  meters >= climbing_slope * length(stay) and (is_brisk else true)
 }
 
 fn middle_of(fixes: [Fix]) -> Position { geo.center(fixes.map(fix => fix.position)) }
@@ -85,6 +101,9 @@ fn middle_of(fixes: [Fix]) -> Position { geo.center(fixes.map(fix => fix.positio
 // Replaces each rest with one fix, at its middle and its median height.
 fn without_rests(fixes: [Fix]) -> List<Fix> {
   var kept = List<Fix>(), at: Size = 0
+
+  // A rest never takes in an earlier one, or a chain of them could swallow a whole slope.
+  var settled: Size = 0
   while at < fixes.size {
     stay_end = first_outside(fixes, at + 1, fixes[at].position, rest_radius)
     if not is_rest(fixes[at..stay_end]) {
@@ -97,10 +116,12 @@ fn without_rests(fixes: [Fix]) -> List<Fix> {
     // and may go on after it.
     middle = middle_of(fixes[at..stay_end])
     rest_end = first_outside(fixes, stay_end, middle, leaving_radius)
-    approach = kept.find_last_where(fix => middle.distance_to(fix.position) > leaving_radius)
-    var rest = kept.split_off(if approach is some(last) { last + 1 } else { 0 })
+    approach =
+      kept[settled..].find_last_where(fix => middle.distance_to(fix.position) > leaving_radius)
+    var rest = kept.split_off(settled + (if approach is some(last) { last + 1 } else { 0 }))
     rest.extend(fixes[at..rest_end])
     kept.push(Fix { position: middle_of(rest), height: median_height(rest) })
+    settled = kept.size
     at = rest_end
   }
 

@@ -1,4 +1,5 @@
 import random
+import ./profile { Profile }
 import ./walks { fix_at, walk_north }
 
 // A flat kilometer with a rest of half an hour on the way. While it lasts, the position drifts up
@@ -50,6 +51,30 @@ test "slow switchbacks are not a rest" {
   })
 
   expect clean(fixes) == fixes
+}
+
+test "tight switchbacks are not a rest either, since they gain height" {
+  // Legs of 24 m, 4 m apart, that climb at 16%.
+  fixes = List.filled_by(200, at => {
+    fix_at(F64(at) * 2.0, F64((at % 4 - 2).abs()) * 12.0, 2000 + at * 2, at * 31)
+  })
+
+  expect length(clean(fixes)) == length(fixes)
+  expect length(clean(fixes.reversed().map(fix => Fix { ..fix, time: none }))).round()
+    == length(fixes).round()
+}
+
+test "a very slow walk keeps its length" {
+  fixes = List.filled_by(100, at => fix_at(F64(at) * 11.0, 0.0, 2000, at * 200))
+  expect length(clean(fixes)) > length(fixes) - 2.0 * leaving_radius
+}
+
+test "a rest makes a flat walk no hillier" {
+  for seed in 0..40 {
+    route = Profile.of(clean(walk_with_rest(u64(seed), 500))) else panic("the walk goes somewhere")
+    expect sections.totals(route.heights, sections.split(route.heights, 10))
+      == sections.Totals { ascent: 0, descent: 0 }
+  }
 }
 
 test "a stray fix is dropped, but a detour at walking pace is kept" {
