@@ -1,0 +1,42 @@
+#!/bin/sh
+# Runs the built program, $PROGRAM, on far more than a guesthouse would give it.
+set -eu
+
+# A million fixes, one a second: 900 km at 1 m/s over hills 400 m high, with jitter, and with a
+# rest of 100 seconds' wandering after every 900 m.
+awk 'BEGIN {
+  print "<gpx><trk><trkseg>"
+  for (i = 0; i < 1000000; i++) {
+    resting = i % 1000 >= 900
+    if (!resting) walked++
+    east = resting ? 12 * sin(i) : 0
+    hill = walked % 9000
+    height = 2000 + (hill < 4500 ? hill : 9000 - hill) * 400 / 4500 + 3 * sin(i * i)
+    printf "<trkpt lat=\"%.6f\" lon=\"%.6f\"><ele>%.1f</ele>", 40 + walked / 111195, 44 + east / 82000, height
+    printf "<time>2026-07-%02dT%02d:%02d:%02dZ</time></trkpt>\n", 1 + i / 86400, i / 3600 % 24, i / 60 % 60, i % 60
+  }
+  print "</trkseg></trk></gpx>"
+}' > long.gpx
+
+awk 'BEGIN {
+  print "kind,name,lat,lon"
+  for (i = 0; i < 1000; i++) printf "spring,Spring %d,%.6f,44\n", i, 40 + i * 900 / 111195
+}' > landmarks.csv
+
+"$PROGRAM" long.gpx --landmarks landmarks.csv --out cards > summary
+grep -q '^  900\.[0-9] km, ' summary
+test "$(grep -c '^  climb' summary)" = 100
+test "$(grep -c '^  descent' summary)" = 100
+test "$(grep -c 'class="sign"' cards/long.svg)" = 1001
+
+# The longest legs and the steepest heights that GPX can describe.
+awk 'BEGIN {
+  print "<gpx><trk><trkseg>"
+  for (i = 0; i < 100001; i++) {
+    printf "<trkpt lat=\"%d\" lon=\"0\"><ele>%d</ele></trkpt>\n", i % 2 ? 90 : -90, i % 3 ? 9000 : -500
+  }
+  print "</trkseg></trk></gpx>"
+}' > poles.gpx
+
+"$PROGRAM" poles.gpx --exaggeration 20 --out cards > summary
+grep -q '</svg>' cards/poles.svg
