@@ -13,3 +13,17 @@
 4. All cards share one vertical exaggeration, so the same slope looks the same on each.
 5. Wandering about during a rest doesn't make a hike longer or hillier.
 6. Every landmark on the way gets a label with both times, and no label covers another.
+
+## Other rules
+- A rest is 5 minutes, or 150 m of track, within 30 m of one place, unless the track zigzags steadily up or down. It becomes one point. So a rest at either end can move that end by up to about 50 m.
+- In a track with times, a single fix that's over 50 m away, and too far to have run to and back, is dropped.
+- Heights are smoothed over about 100 m, after spikes are removed. That takes a few meters off a sharp summit, and "the end heights" are the filtered ones.
+- A dip below the threshold at either end of a hike belongs to the climb or descent beside it, if that still reaches the threshold.
+- All of a file's tracks and segments are joined in order, by straight lines. Points with no height are left out, with a warning. A height outside -500 to 9000 m is an error.
+- A card's title is its track's name, or else the name in the GPX metadata, or else the file's name. Titles and names that are too long for the card end in an ellipsis.
+- Two tracks whose cards would have the same name are refused. A card from an earlier run is replaced.
+- Slopes above 50% are timed as a zigzag at 50%.
+- The turnaround's distance is rounded down to 0.1 km. If the whole hike fits in the half day, the mark is at its end.
+- A hike that ends within 100 m of its start is a round trip. If walking all of it fits in the half day, the card says so, and the mark still shows how far one can go and retrace.
+- A landmark gets a label each time that it's passed, if the route has been 200 m away in between. One that's given twice, with the same kind and name within 100 m, is labeled once.
+- The exaggeration doesn't depend on the hikes, so cards from separate runs match unless `--exaggeration` differs. A steep hike is drawn narrower, and not flatter. All cards are equally wide, and as tall as they need to be.

@@ -21,7 +21,7 @@ data Options {
   tracks: Tracks,                  // a GPX file for each hike
   out: cli.File,                   // where to save the cards
   landmarks: cli.File?,            // a CSV file with the columns kind, name, lat and lon
-  half_day: HalfDay = 4h,          // the walking time for the way out and back
+  half_day: HalfDay = 4h,          // the time to walk out and back, such as 3h30m
   noise: Threshold = 10,           // the smallest climb or descent that counts
   exaggeration: Exaggeration = 3,  // how much every card stretches heights
 }
