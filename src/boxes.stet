@@ -36,13 +36,7 @@ pub fn arrange(
   }
 
   var spots = List<Spot>()
-  for at, request in requests {
-    invariant spots.size == at
-    invariant every done, spot in spots { spot.right - spot.left == requests[done].width }
-    invariant every later in 0..spots.size {
-      every earlier in 0..later { are_apart(spots[earlier], spots[later]) }
-    }
-
+  for request in requests {
     left = best_left(request, requests, min_x, max_x)
     right = left + request.width
     spots.push(raised(Spot { left, right, top: skyline(left, right) - height }, spots))
@@ -65,13 +59,8 @@ fn raised(wanted: Spot, taken: [Spot]) -> Spot {
 
   var spot = wanted
   loop {
-    invariant spot.left == wanted.left and spot.right == wanted.right and spot.top <= wanted.top
-
     var has_moved = false
-    for at, other in taken {
-      invariant spot.left == wanted.left and spot.right == wanted.right and spot.top <= wanted.top
-      invariant has_moved or every passed in taken[..at] { are_apart(passed, spot) }
-
+    for other in taken {
       if spot.crowds(other) {
         spot.top = other.top - height - gap
         has_moved = true

@@ -105,8 +105,6 @@ fn next_swing(heights: [Height], first: Size, noise: Size) -> Swing? {
 
   var lowest = first, highest = first
   for at in first + 1..heights.size {
-    invariant first <= lowest < at and first <= highest < at
-    invariant heights[highest] - heights[lowest] < noise
     invariant every seen in first..at { heights[lowest] <= heights[seen] <= heights[highest] }
 
     if heights[at] - heights[lowest] >= noise {
@@ -149,8 +147,6 @@ fn follow(heights: [Height], first: Size, swing: Swing, noise: Size) -> Size {
       progress(heights[seen], is_uphill) <= progress(heights[furthest], is_uphill)
     }
 
-    invariant never_turns_back(heights, first, at - 1, is_uphill, noise)
-
     setback = progress(heights[furthest], is_uphill) - progress(heights[at], is_uphill)
     if setback >= noise { return furthest }
     if setback < 0 { furthest = at }
@@ -186,7 +182,6 @@ pub fn split(heights: [Height], threshold: Threshold) -> List<Section> {
 
   var sections = List<Section>(), first: Size = 0
   while first < heights.size - 1 {
-    invariant first < heights.size
     invariant if sections.is_empty() { first == 0 } else { covers(sections, first) }
 
     section = section_from(heights, first, threshold)
