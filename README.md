@@ -32,7 +32,7 @@ These hold for the filtered heights.
 - Ascent minus descent equals the difference between the end heights, in whole meters.
 - Every climb gains at least the noise threshold, and every descent loses at least that. No rise that large is hidden in a descent or a level stretch, and no such fall in a climb or a level stretch.
 - The estimated walk to the turnaround point and back fits in the half day, both before and after the times are rounded. By the rounded times, no further point does.
-- All the cards of a run are asked for with one exaggeration, and a card's scale makes a height exactly that many times as long as the same distance.
+- All the cards of a run are asked for with one exaggeration, and a card's scale draws a height as long as it draws that many times the distance.
 - The boxes that are laid out for labels never overlap.
 
 ## What's only tested
