@@ -1,6 +1,6 @@
 // These tests run the real main on a simulated machine.
 import server/scenarios { CommandResult, check_all_or_nothing, read_file, run_command, write_file }
-import ./walks { gpx_north, latitude }
+import ./walks { Point, gpx_north, gpx_of, latitude, steady_climb }
 
 // 8 km: up 400 m, a bump of 6 m, up 200 m more, and then down 300 m. Filtering takes 3 m off the
 // top.
@@ -136,5 +136,88 @@ test "whatever fails, a card is the old one or the new one" with scenarios {
     write_file("short.gpx", gpx_north([2000, 2010], 100))
     expect make_cards("short.gpx --exaggeration 1").exit_code == 0
     check_all_or_nothing("--out cards short.gpx")
+  })
+}
+
+fn make_card_of(points: [Point]) -> CommandResult {
+  write_file("a.gpx", gpx_of(points))
+  make_cards("a.gpx")
+}
+
+// What's printed for `steady_climb`, or for a walk like it.
+fn climb_summary(length: Str = "1.2", from: Int = 2000, out: Int = 30, back: Int = 20) -> Text {
+  """
+    Hike
+      {length} km, from {from} m to 2120 m, with {2120 - from} m of ascent and 0 m of descent
+      climb    +{2120 - from} m  0.0 km to {length} km
+      End at {length} km: {out} min out, {back} min back
+      Half day (4 h): there's time for the whole way and back.
+
+    """
+}
+
+fn stray_warning(count: Int) -> Text {
+  "hike-cards: a.gpx: left out {count.with_noun("stray point", "stray points")}\n"
+}
+
+fn leap_warning(count: Int, from: Str, to: Str) -> Text {
+  leaps = count.with_noun("leap", "leaps")
+  "hike-cards: a.gpx: check the card: it counts {leaps} as walking, the first from {from} to {to}\n"
+}
+
+test "heights of 0 are left out, at the start or midway" with scenarios {
+  with_tool(() => {
+    var unlocked = steady_climb(), midway = steady_climb()
+    for at in 0..4 { unlocked[at].meters = 0 }
+    expect make_card_of(unlocked)
+      == CommandResult { stdout: climb_summary("1.1", 2012, 25, 20), stderr: stray_warning(4) }
+
+    for at in 18..23 { midway[at].meters = 0 }
+    expect make_card_of(midway)
+      == CommandResult { stdout: climb_summary(), stderr: stray_warning(5) }
+  })
+}
+
+test "far-off points at either end are left out" with scenarios {
+  before = [Point { north: 0, east: 5000, meters: 1500, second: -30 }]
+  after = [1200, 1230].map(north => Point { north, east: 2000, meters: 2400, second: north + 30 })
+  with_tool(() => {
+    expect make_card_of(before + steady_climb())
+      == CommandResult { stdout: climb_summary(), stderr: stray_warning(1) }
+    expect make_card_of(steady_climb() + after)
+      == CommandResult { stdout: climb_summary(), stderr: stray_warning(2) }
+  })
+}
+
+test "points off the path are left out, alone, together or scattered" with scenarios {
+  cases: List<(Int, List<Int>)> = [(20, [400, 400]), (2, [900, -700]), (20, [400])]
+  with_tool(() => {
+    for (first, offsets) in cases {
+      var points = steady_climb()
+      for at, east in offsets { points[first + at].east = east }
+      expect make_card_of(points)
+        == CommandResult { stdout: climb_summary(), stderr: stray_warning(offsets.size) }
+    }
+  })
+}
+
+test "a detour at walking pace is kept, with no warning" with scenarios {
+  climb = steady_climb()
+  detour = [Point { ..climb[20], east: 300, second: 900 }]
+  onward = climb[20..].map(point => Point { ..point, second: point.second + 600 })
+  with_tool(() => {
+    expect make_card_of(climb[..21] + detour + onward)
+      == CommandResult { stdout: climb_summary("1.8", out: 35, back: 30) }
+  })
+}
+
+test "a leap that never comes back is kept, with a warning" with scenarios {
+  climb = steady_climb()
+  shifted = climb[20..].map(point => Point { ..point, east: 380, second: point.second + 30 })
+  with_tool(() => {
+    expect make_card_of(climb[..21] + shifted) == CommandResult {
+      stdout: climb_summary("1.6", out: 35, back: 25),
+      stderr: leap_warning(1, "2026-07-01T06:10:00Z", "2026-07-01T06:10:30Z"),
+    }
   })
 }

@@ -34,3 +34,23 @@ pub fn gpx_north(meters: [Int], spacing: Int, extra: Str = "") -> Text {
 
   "<gpx>{extra}<trk><trkseg>\n{points}</trkseg></trk></gpx>\n"
 }
+
+// A point of a recording, in meters from the origin and seconds after 06:00 on 1 July 2026.
+pub data Point { north: Int, east: Int = 0, meters: Int, second: Int }
+
+pub fn Point.time(self) -> Moment { Moment.from_seconds(1_782_885_600 + @second) }
+
+pub fn gpx_of(points: [Point]) -> Text {
+  var lines = ""
+  for point in points {
+    lines.add("<trkpt lat='{latitude(F64(point.north))}' lon='{longitude(F64(point.east))}'>")
+    lines.add("<ele>{point.meters}</ele><time>{point.time()}</time></trkpt>\n")
+  }
+
+  "<gpx><trk><name>Hike</name><trkseg>\n{lines}</trkseg></trk></gpx>\n"
+}
+
+// 1.2 km due north, from 2000 m up to 2120 m, with a point every 30 seconds.
+pub fn steady_climb() -> List<Point> {
+  List.filled_by(41, at => Point { north: at * 30, meters: 2000 + at * 3, second: at * 30 })
+}
