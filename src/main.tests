@@ -1,6 +1,7 @@
 // These tests run the real main on a simulated machine.
+import random
 import server/scenarios { CommandResult, check_all_or_nothing, read_file, run_command, write_file }
-import ./walks { Point, gpx_north, gpx_of, latitude, steady_climb }
+import ./walks { Point, draw_offset, draw_walk, gpx_north, gpx_of, latitude, steady_climb }
 
 // 8 km: up 400 m, a bump of 6 m, up 200 m more, and then down 300 m. Filtering takes 3 m off the
 // top.
@@ -218,6 +219,56 @@ test "a leap that never comes back is kept, with a warning" with scenarios {
     expect make_card_of(climb[..21] + shifted) == CommandResult {
       stdout: climb_summary("1.6", out: 35, back: 25),
       stderr: leap_warning(1, "2026-07-01T06:10:00Z", "2026-07-01T06:10:30Z"),
+    }
+  })
+}
+
+type Place = start | midway | end
+
+test "a short glitch gives the card of the recording without it" (seed: u64) with scenarios {
+  var rng = random.new(seed)
+  with_tool(() => {
+    for place in Place.all {
+      walk = draw_walk(edit rng)
+      size = 1 + rng.below(walk.count(point => point.second <= 120))
+      first = match place {
+        :start => 0
+        :midway => 1 + rng.below(walk.size - size - 1)
+        :end => walk.size - size
+      }
+
+      // The receiver is steadily out, or its points leap among themselves.
+      steady = draw_offset(edit rng)
+      is_scattered = rng.below(2) == 0
+      var recorded = copy walk
+      for at in first..first + size {
+        recorded[at] = walk[at].shifted(if is_scattered { draw_offset(edit rng) } else { steady })
+      }
+
+      without = make_card_of(walk[..first] + walk[first + size..])
+      expect without.exit_code == 0 and without.stderr == ""
+      svg = read_file("cards/a.svg")
+      expect make_card_of(recorded) == CommandResult { ..without, stderr: stray_warning(size) }
+      expect read_file("cards/a.svg") == svg
+    }
+  })
+}
+
+test "a glitch that lasts longer is never counted without a warning" (seed: u64) with scenarios {
+  var rng = random.new(seed)
+  walk = draw_walk(edit rng)
+  offset = draw_offset(edit rng)
+  from = 150 + rng.below(150)
+  with_tool(() => {
+    // It ends on the way, or lasts to the end.
+    for (until, leaps) in [(from + 180 + rng.below(60), 2), (1000, 1)] {
+      outcome = make_card_of(walk.map(point => {
+        if from <= point.second < until { point.shifted(offset) } else { point }
+      }))
+
+      first = walk.count(point => point.second < from)
+      expect outcome.exit_code == 0
+      expect outcome.stderr == leap_warning(leaps, walk[first - 1].time(), walk[first].time())
     }
   })
 }

@@ -1,4 +1,5 @@
 // Makes up recordings for tests, on a map whose origin is in the Caucasus.
+import random { Rng }
 import ./geo { Position }
 import ./sections { Height }
 import ./track { Fix }
@@ -38,7 +39,10 @@ pub fn gpx_north(meters: [Int], spacing: Int, extra: Str = "") -> Text {
 // A point of a recording, in meters from the origin and seconds after 06:00 on 1 July 2026.
 pub data Point { north: Int, east: Int = 0, meters: Int, second: Int }
 
-pub fn Point.time(self) -> Moment { Moment.from_seconds(1_782_885_600 + @second) }
+pub fn Point.time(self) -> Text {
+  clock = 6 * 3600 + @second
+  "2026-07-01T{[clock / 3600, clock / 60 % 60, clock % 60].map(n => n.zero_pad(2)).join(":")}Z"
+}
 
 pub fn gpx_of(points: [Point]) -> Text {
   var lines = ""
@@ -53,4 +57,35 @@ pub fn gpx_of(points: [Point]) -> Text {
 // 1.2 km due north, from 2000 m up to 2120 m, with a point every 30 seconds.
 pub fn steady_climb() -> List<Point> {
   List.filled_by(41, at => Point { north: at * 30, meters: 2000 + at * 3, second: at * 30 })
+}
+
+// Twelve minutes on foot, in any direction, with a point every 3 to 30 seconds.
+pub fn draw_walk(edit rng: Rng) -> List<Point> {
+  interval = [3, 10, 30][rng.below(3)]
+  var points: List<Point> = [Point { north: 0, meters: 2000, second: 0 }]
+  while points.size * interval <= 720 {
+    last = points[points.size - 1]
+    points.push(Point {
+      north: last.north + interval - rng.below(interval * 3 / 2),
+      east: last.east + interval - rng.below(interval * 2),
+      meters: last.meters + (rng.below(3) - 1) * (interval / 5),
+      second: last.second + interval,
+    })
+  }
+
+  points
+}
+
+// How far a receiver is out, in meters.
+pub data Offset { east: Int = 0, up: Int = 0 }
+
+// An error along the ground, in height or in both, that nobody could walk in 30 seconds.
+pub fn draw_offset(edit rng: Rng) -> Offset {
+  east = [-1, 1][rng.below(2)] * (600 + rng.below([300, 5000][rng.below(2)]))
+  up = [-1, 1][rng.below(2)] * (100 + rng.below([50, 2000][rng.below(2)]))
+  [Offset { east }, Offset { up }, Offset { east, up }][rng.below(3)]
+}
+
+pub fn Point.shifted(self, offset: Offset) -> Point {
+  Point { ..self, east: @east + offset.east, meters: @meters + offset.up }
 }
