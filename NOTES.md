@@ -5,6 +5,7 @@
 - **What is the noise threshold?** It's 10 m, and `--noise` changes it. It applies to the filtered heights.
 - **What if a hike rises less than the threshold?** Two of the spec's rules meet here: the totals have to show the rise, and it can't be a climb. Such a stretch is called level, and only its net change goes in the totals. It can only be the first or last section of a hike.
 - **What are "both directions"?** The time out from the start to a landmark, and the time from there back to the start by the same path.
+- **Which run is left out if the track leaps back more than once within 2 minutes?** The one that ends nearest to the last point kept, going by the least time on foot, or else the shortest. So a scattered glitch goes whole, and good points between two glitches stay unless the walker has turned back.
 
 ## Rules that must always hold
 1. Ascent minus descent equals the difference between the end heights, in whole meters.
@@ -13,10 +14,14 @@
 4. All cards share one vertical exaggeration, so the same slope looks the same on each.
 5. Wandering about during a rest doesn't make a hike longer or hillier.
 6. Every landmark on the way gets a label with both times, and no label covers another.
+7. A short glitch never makes a hike longer, higher or slower than the same recording without those points.
+8. A recording with no leap loses no point as a stray.
+9. A leap is never counted as walking without a warning.
 
 ## Other rules
 - A rest is 5 minutes, or 150 m of track, within 30 m of one place, unless the track zigzags steadily up or down. It becomes one point. So a rest at either end can move that end by up to about 50 m.
-- In a track with times, a single fix that's over 50 m away, and too far to have run to and back, is dropped.
+- A move of over 50 m that takes no time, or goes back in time, is a leap. A move to or from a point with no time never is.
+- A run isn't short if any of its times is over 2 minutes from its first, either way, so a clock that's set back costs no real walking.
 - Heights are smoothed over about 100 m, after spikes are removed. That takes a few meters off a sharp summit, and "the end heights" are the filtered ones.
 - A dip below the threshold at either end of a hike belongs to the climb or descent beside it, if that still reaches the threshold.
 - All of a file's tracks and segments are joined in order, by straight lines. Points with no height are left out, with a warning. A height outside -500 to 9000 m is an error.

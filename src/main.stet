@@ -10,6 +10,7 @@ import ./landmarks { Landmark }
 import ./profile { Profile }
 import ./scale { Exaggeration }
 import ./sections { Threshold }
+import ./strays
 import ./summary
 import ./track
 
@@ -89,7 +90,13 @@ fn load_hike(file: cli.File, listed: [Landmark], options: Options) -> Hike {
     warn("{file.text()}: left out {points} with no height")
   }
 
-  route = Profile.of(track.clean(recording.fixes))
+  fixes = strays.without_strays(recording.fixes)
+  if fixes.size < recording.fixes.size {
+    points = (recording.fixes.size - fixes.size).with_noun("stray point", "stray points")
+    warn("{file.text()}: left out {points}")
+  }
+
+  route = Profile.of(track.clean(fixes))
     else fail Failure.bad_input("{file.text()}: the track never leaves its start")
   title = recording.title else stem(file)
   minutes = options.half_day.seconds() / 60

@@ -1,4 +1,4 @@
-// Cleans a recorded track, so that only the walk is left. Distances are in meters.
+// Takes the jitter and the rests out of a recorded track. Distances are in meters.
 import ./geo { Position }
 import ./sections { Height }
 
@@ -18,10 +18,6 @@ const climbing_speed = 100.0 / 3600.0  // meters per second
 // A rest takes in the fixes before and after it, until they're this far from its middle.
 const leaving_radius = 50.0
 
-// A fix is a stray if nobody could have run out to it and back.
-const stray_distance = 50.0
-const running_speed = 6.0  // meters per second
-
 // One recorded point.
 pub data Fix { position: Position, height: Height, time: Moment? = none }
 
@@ -39,25 +35,7 @@ pub fn median_height(fixes: [Fix]) -> Height {
   fixes.map(fix => fix.height).sorted()[fixes.size / 2]
 }
 
-pub fn clean(fixes: [Fix]) -> List<Fix> { without_rests(thinned(without_strays(fixes))) }
-
-fn is_jump(from: Fix, to: Fix) -> Bool {
-  (some(left), some(arrived)) = (from.time, to.time) else return false
-  from.distance_to(to) > max(stray_distance, running_speed * (arrived - left).float_seconds())
-}
-
-fn without_strays(fixes: [Fix]) -> List<Fix> {
-  var kept = List<Fix>()
-  for at, fix in fixes {
-    if kept.last() is some(before) and fixes.get(at + 1) is some(after) {
-      if is_jump(before, fix) and is_jump(fix, after) and not is_jump(before, after) { continue }
-    }
-
-    kept.push(fix)
-  }
-
-  kept
-}
+pub fn clean(fixes: [Fix]) -> List<Fix> { without_rests(thinned(fixes)) }
 
 // Keeps both ends, and between them only fixes that are `min_spacing` apart.
 fn thinned(fixes: [Fix]) -> List<Fix> {

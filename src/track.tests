@@ -77,13 +77,6 @@ test "a rest makes a flat walk no hillier" {
   }
 }
 
-test "a stray fix is dropped, but a detour at walking pace is kept" {
-  ends = (fix_at(0.0, 0.0, 2000, 0), fix_at(20.0, 0.0, 2000, 20))
-  expect clean([ends.0, fix_at(10.0, 300.0, 2000, 10), ends.1]) == [ends.0, ends.1]
-  detour = [ends.0, fix_at(10.0, 300.0, 2000, 300), fix_at(20.0, 0.0, 2000, 600)]
-  expect clean(detour) == detour
-}
-
 test "tracks with no fixes, or one, are left alone" {
   expect clean([]).is_empty()
   expect clean(walk_north([2000], 10)).size == 1

@@ -1,0 +1,66 @@
+// Finds a receiver's glitches, by the moves in a track that nobody could make on foot.
+import ./track { Fix }
+
+// A leap is over this many meters, along the ground or in height, and faster than that one's speed.
+const leap_distance = 50.0
+const ground_speed = 6.0  // meters per second
+const vertical_speed = 1.0
+
+const short_run = 2m
+
+// The least time that a move takes on foot. One that's too small to be a leap counts as 0.
+fn seconds_needed(from: Fix, to: Fix) -> F64 {
+  along = from.distance_to(to)
+  up_or_down = F64((to.height - from.height).abs()) / 100.0
+  max(
+    if along > leap_distance { along / ground_speed } else { 0.0 },
+    if up_or_down > leap_distance { up_or_down / vertical_speed } else { 0.0 },
+  )
+}
+
+// A move that goes back in time is given no time at all.
+fn is_leap(from: Fix, to: Fix) -> Bool {
+  (some(left), some(arrived)) = (from.time, to.time) else return false
+  seconds_needed(from, to) > max(arrived - left, 0s).float_seconds()
+}
+
+// The clock may have been set back, or a file's tracks joined out of order.
+fn are_long_apart(one: Fix, other: Fix) -> Bool {
+  (some(first), some(second)) = (one.time, other.time) else return false
+  (second - first).abs() > short_run
+}
+
+// Leaves out each short run that the track leaps away to and back from.
+pub fn without_strays(fixes: [Fix]) -> List<Fix> {
+  var kept = List<Fix>(), at: Size = 0
+  while at < fixes.size {
+    if at > 0 and is_leap(fixes[at - 1], fixes[at]) {
+      at += stray_run_size(fixes[at - 1], fixes[at..])
+    }
+
+    kept.push(fixes[at])
+    at += 1
+  }
+
+  kept
+}
+
+// The track has leaped away from `before`. Returns how many of the fixes `ahead` come before it
+// leaps back, or 0 if it doesn't do so in time.
+//
+// Several leaps may count as back, and the one that lands nearest is taken. The first could land on
+// more of the same glitch, and the last could come after good fixes and a second glitch.
+fn stray_run_size(before: Fix, ahead: [Fix]) -> Size {
+  var size: Size = 0, nearest = F64.infinity()
+  for at in 1..ahead.size {
+    if nearest == 0.0 or are_long_apart(ahead[0], ahead[at - 1]) { break }
+    if is_leap(before, ahead[at]) or not is_leap(ahead[at - 1], ahead[at]) { continue }
+    gap = seconds_needed(before, ahead[at])
+    if gap < nearest {
+      size = at
+      nearest = gap
+    }
+  }
+
+  size
+}

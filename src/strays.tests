@@ -1,0 +1,83 @@
+import ./walks { fix_at }
+
+// A flat walk north at 1 m/s, with a fix every 30 seconds that's this many meters east of the path.
+fn walk_with(offsets: [Int]) -> List<Fix> {
+  List.filled_by(offsets.size, at => fix_at(F64(at * 30), F64(offsets[at]), 2000, at * 30))
+}
+
+// The indexes of the fixes that are left out.
+fn strays_in(fixes: [Fix]) -> List<Int> {
+  kept = without_strays(fixes)
+  List.filled_by(fixes.size, at => at).filter(at => not kept.has(fixes[at]))
+}
+
+fn strays_of(offsets: [Int]) -> List<Int> { strays_in(walk_with(offsets)) }
+
+fn is_leap_of(north: F64, up: Int, seconds: Int) -> Bool {
+  is_leap(fix_at(0.0, 0.0, 2000, 0), fix_at(north, 0.0, 2000 + up, seconds))
+}
+
+test is_leap_of {
+  49.9, 0, 1    => false
+  50.1, 0, 1    => true
+  179.9, 0, 30  => false
+  180.1, 0, 30  => true
+  0.0, 50, 1    => false
+  0.0, 51, 1    => true
+  0.0, -51, 1   => true
+  0.0, 60, 60   => false
+  0.0, 61, 60   => true
+  49.0, 49, 0   => false
+  51.0, 0, 0    => true
+  49.0, 0, -600 => false
+  51.0, 0, -600 => true
+}
+
+test "a stray fix is dropped, but a detour at walking pace is kept" {
+  ends = (fix_at(0.0, 0.0, 2000, 0), fix_at(20.0, 0.0, 2000, 20))
+  expect without_strays([ends.0, fix_at(10.0, 300.0, 2000, 10), ends.1]) == [ends.0, ends.1]
+  detour = [ends.0, fix_at(10.0, 300.0, 2000, 300), fix_at(20.0, 0.0, 2000, 600)]
+  expect without_strays(detour) == detour
+}
+
+test "a run is short for 2 minutes, and no longer" {
+  var fixes = walk_with([0, 400, 400, 400, 400, 400, 0])
+  expect strays_in(fixes) == [1, 2, 3, 4, 5]
+  fixes[5].time = Moment.from_ms(150_001)
+  expect strays_in(fixes) == []
+}
+
+test "a run is kept unless the track leaps back from it" {
+  expect strays_of([0, 400, 300, 200, 100, 0]) == []
+  expect strays_of([0, 400, 400, 2000, 2000]) == []
+}
+
+test "a glitch is left out whole, even if part of it was in reach" {
+  expect strays_of([0, 400, -300, 0, 0]) == [1, 2]
+  expect strays_of([0, 400, -300, 900, 0, 0]) == [1, 2, 3]
+}
+
+test "the good fixes between a glitch and the next leap are kept" {
+  expect strays_of([0, 400, 0, 0, 400, 0, 0]) == [1, 4]
+  expect strays_of([0, 400, 0, 0, 0, 400, 400, 400, 0]) == [1, 5, 6, 7]
+  expect strays_of([0, 400, 0, 0, 400, 400, 400, 400, 400, 400]) == [1]
+}
+
+test "a fix with no time makes no leap, but goes with the run that it's in" {
+  var fixes = walk_with([0, 400, 400, 400, 0])
+  expect strays_in(fixes.map(fix => Fix { ..fix, time: none })) == []
+  fixes[2].time = none
+  expect strays_in(fixes) == [1, 2, 3]
+}
+
+test "a long run isn't short because its clock goes back" {
+  var fixes = walk_with([0, 400, 400, 400, 400, 400, 400, 400, 0])
+  fixes[7].time = fixes[1].time
+  fixes[8].time = fixes[2].time
+  expect strays_in(fixes) == []
+}
+
+test "tracks with no fixes, or one, have no strays" {
+  expect without_strays([]).is_empty()
+  expect strays_of([0]) == []
+}
