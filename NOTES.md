@@ -1,6 +1,7 @@
 # Notes
 
 ## Open questions
+- **Should "back" ask for a walking pace?** As it's defined, rule 7 can fail at either end of a recording. If the last two points are 900 m and 300 m off the path, 30 seconds apart, the second is no leap from the last good point. So it's "back", and stays, with only the warning about the first. The program follows the definition, since a good last point after a stray differs only in its pace.
 - **How long is a half day?** The spec doesn't say. It's 4 hours of walking, with no time set aside for rests, and `--half-day` changes it.
 - **What is the noise threshold?** It's 10 m, and `--noise` changes it. It applies to the filtered heights.
 - **What if a hike rises less than the threshold?** Two of the spec's rules meet here: the totals have to show the rise, and it can't be a climb. Such a stretch is called level, and only its net change goes in the totals. It can only be the first or last section of a hike.
@@ -21,7 +22,7 @@
 ## Other rules
 - A rest is 5 minutes, or 150 m of track, within 30 m of one place, unless the track zigzags steadily up or down. It becomes one point. So a rest at either end can move that end by up to about 50 m.
 - A move of over 50 m that takes no time, or goes back in time, is a leap. A move to or from a point with no time never is.
-- A run isn't short if any of its times is over 2 minutes from its first, either way, so a clock that's set back costs no real walking.
+- A run isn't short if any of its times is over 2 minutes from its first, either way, so a clock that's set back costs no real walking. Nor is a run that begins or ends with a point that has no time.
 - Heights are smoothed over about 100 m, after spikes are removed. That takes a few meters off a sharp summit, and "the end heights" are the filtered ones.
 - A dip below the threshold at either end of a hike belongs to the climb or descent beside it, if that still reaches the threshold.
 - All of a file's tracks and segments are joined in order, by straight lines. Points with no height are left out, with a warning. A height outside -500 to 9000 m is an error.

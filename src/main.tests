@@ -227,6 +227,9 @@ type Place = start | midway | end
 
 test "a short glitch gives the card of the recording without it" (seed: u64) with scenarios {
   var rng = random.new(seed)
+
+  // Once in a long while, a drawn walk stays in one place.
+  all_rest = refusal("a.gpx: the track never leaves its start")
   with_tool(() => {
     for place in Place.all {
       walk = draw_walk(edit rng)
@@ -240,15 +243,20 @@ test "a short glitch gives the card of the recording without it" (seed: u64) wit
       // The receiver is steadily out, or its points leap among themselves.
       steady = draw_offset(edit rng)
       is_scattered = rng.below(2) == 0
+
+      // At an end, the rule takes a scattered point that's in walking reach for a good one.
+      is_far = place != :midway
       var recorded = copy walk
       for at in first..first + size {
-        recorded[at] = walk[at].shifted(if is_scattered { draw_offset(edit rng) } else { steady })
+        offset = if is_scattered { draw_offset(edit rng, is_far) } else { steady }
+        recorded[at] = walk[at].shifted(offset)
       }
 
       without = make_card_of(walk[..first] + walk[first + size..])
-      expect without.exit_code == 0 and without.stderr == ""
+      expect without.stderr == "" or without == all_rest
       svg = read_file("cards/a.svg")
-      expect make_card_of(recorded) == CommandResult { ..without, stderr: stray_warning(size) }
+      expect make_card_of(recorded)
+        == CommandResult { ..without, stderr: stray_warning(size) + without.stderr }
       expect read_file("cards/a.svg") == svg
     }
   })

@@ -30,8 +30,20 @@ fn are_long_apart(one: Fix, other: Fix) -> Bool {
   (second - first).abs() > short_run
 }
 
+// Returns the index of each fix that the track leaps to.
+pub fn leaps(fixes: [Fix]) -> List<Size> {
+  var found = List<Size>()
+  for at in 1..fixes.size {
+    if is_leap(fixes[at - 1], fixes[at]) { found.push(at) }
+  }
+
+  found
+}
+
+pub fn without_strays(fixes: [Fix]) -> List<Fix> { without_stray_ends(without_stray_runs(fixes)) }
+
 // Leaves out each short run that the track leaps away to and back from.
-pub fn without_strays(fixes: [Fix]) -> List<Fix> {
+fn without_stray_runs(fixes: [Fix]) -> List<Fix> {
   var kept = List<Fix>(), at: Size = 0
   while at < fixes.size {
     if at > 0 and is_leap(fixes[at - 1], fixes[at]) {
@@ -63,4 +75,26 @@ fn stray_run_size(before: Fix, ahead: [Fix]) -> Size {
   }
 
   size
+}
+
+// Leaves out what comes before the first long stretch with no leap, if it's short, and likewise
+// what comes after the last one.
+fn without_stray_ends(take fixes: List<Fix>) -> List<Fix> {
+  bounds = [0] + leaps(fixes) + [fixes.size]
+  stretches = List.filled_by(bounds.size - 1, at => (bounds[at], bounds[at + 1]))
+  long = stretches.filter(((from, to)) => is_long(fixes[from..to]))
+  (some((start, _)), some((_, end))) = (long.first(), long.last()) else return fixes
+  if is_short(fixes[end..]) { fixes.truncate(end) }
+  if is_short(fixes[..start]) { fixes.remove_range(0, start) }
+  fixes
+}
+
+fn is_long(run: [Fix]) -> Bool {
+  run.first_where(fix => fix.time is not none) is some(first)
+    and run.any(fix => are_long_apart(first, fix))
+}
+
+// A run that begins or ends with no time may have lasted for hours.
+fn is_short(run: [Fix]) -> Bool {
+  run.first()?.time is not none and run.last()?.time is not none and not is_long(run)
 }

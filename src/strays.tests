@@ -5,6 +5,9 @@ fn walk_with(offsets: [Int]) -> List<Fix> {
   List.filled_by(offsets.size, at => fix_at(F64(at * 30), F64(offsets[at]), 2000, at * 30))
 }
 
+// Two and a half minutes on the path.
+const path: List<Int> = [0, 0, 0, 0, 0, 0]
+
 // The indexes of the fixes that are left out.
 fn strays_in(fixes: [Fix]) -> List<Int> {
   kept = without_strays(fixes)
@@ -41,9 +44,9 @@ test "a stray fix is dropped, but a detour at walking pace is kept" {
 }
 
 test "a run is short for 2 minutes, and no longer" {
-  var fixes = walk_with([0, 400, 400, 400, 400, 400, 0])
-  expect strays_in(fixes) == [1, 2, 3, 4, 5]
-  fixes[5].time = Moment.from_ms(150_001)
+  var fixes = walk_with(path + [400, 400, 400, 400, 400] + path)
+  expect strays_in(fixes) == [6, 7, 8, 9, 10]
+  fixes[10].time = Moment.from_ms(300_001)
   expect strays_in(fixes) == []
 }
 
@@ -60,7 +63,7 @@ test "a glitch is left out whole, even if part of it was in reach" {
 test "the good fixes between a glitch and the next leap are kept" {
   expect strays_of([0, 400, 0, 0, 400, 0, 0]) == [1, 4]
   expect strays_of([0, 400, 0, 0, 0, 400, 400, 400, 0]) == [1, 5, 6, 7]
-  expect strays_of([0, 400, 0, 0, 400, 400, 400, 400, 400, 400]) == [1]
+  expect strays_of(path + [400, 0, 0, 400, 400, 400, 400, 400, 400]) == [6]
 }
 
 test "a fix with no time makes no leap, but goes with the run that it's in" {
@@ -71,9 +74,45 @@ test "a fix with no time makes no leap, but goes with the run that it's in" {
 }
 
 test "a long run isn't short because its clock goes back" {
-  var fixes = walk_with([0, 400, 400, 400, 400, 400, 400, 400, 0])
-  fixes[7].time = fixes[1].time
-  fixes[8].time = fixes[2].time
+  var fixes = walk_with(path + [400, 400, 400, 400, 400, 400, 400] + path)
+  fixes[12].time = fixes[6].time
+  fixes[13].time = fixes[7].time
+  expect strays_in(fixes) == []
+}
+
+test "a run at either end is left out if it's short, even with leaps in it" {
+  expect strays_of([900] + path + [900]) == [0, 7]
+  expect strays_of([2000, -2000, 4000, 4000, 4000] + path) == [0, 1, 2, 3, 4]
+  expect strays_of(path + [4000, 4000, 4000, -2000, 2000]) == [6, 7, 8, 9, 10]
+  expect strays_of([2000, -2000, 4000, 4000, 4000, 4000] + path) == []
+  expect strays_of(path + [4000, 4000, 4000, 4000, -2000, 2000]) == []
+}
+
+test "a run at an end is kept unless over 2 minutes with no leap lie beside it" {
+  expect strays_of([900, 0, 0, 0, 0, 0]) == []
+  expect strays_of([0, 0, 0, 0, 0, 900]) == []
+  expect strays_of([900, 0, 0, 0, 0, 0] + List.filled(6, 4000)) == []
+}
+
+test "the ends are judged after the runs on the way are gone" {
+  expect strays_of([0, 900, 0, 0, 0, 0, 0, 0, 900, 0]) == [1, 8]
+  expect strays_of([4000, 0, 0, 900, 0, 0, 0]) == [0, 3]
+}
+
+// An open question in NOTES.md.
+test "at an end, a stray in walking reach beyond another passes for a good fix" {
+  expect strays_of(path + [900, -300]) == [6]
+  expect strays_of([-300, 900] + path) == [1]
+
+  var fixes = walk_with(path + [900, 900, 900, 0])
+  fixes[9].height += 10_700
+  expect strays_in(fixes) == [6, 7, 8]
+}
+
+test "a run at an end is kept if there's no telling how long it lasts" {
+  var fixes = walk_with([900, 900, 0, 0, 0, 0, 0, 0, 900, 900])
+  fixes[0].time = none
+  fixes[9].time = none
   expect strays_in(fixes) == []
 }
 

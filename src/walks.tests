@@ -79,10 +79,12 @@ pub fn draw_walk(edit rng: Rng) -> List<Point> {
 // How far a receiver is out, in meters.
 pub data Offset { east: Int = 0, up: Int = 0 }
 
-// An error along the ground, in height or in both, that nobody could walk in 30 seconds.
-pub fn draw_offset(edit rng: Rng) -> Offset {
-  east = [-1, 1][rng.below(2)] * (600 + rng.below([300, 5000][rng.below(2)]))
-  up = [-1, 1][rng.below(2)] * (100 + rng.below([50, 2000][rng.below(2)]))
+// An error along the ground, in height or in both, that nobody could walk in 30 seconds. If it
+// `is_far`, nobody could walk it in 150.
+pub fn draw_offset(edit rng: Rng, is_far: Bool = false) -> Offset {
+  least = if is_far { 200 } else { 100 }
+  east = [-1, 1][rng.below(2)] * (6 * least + rng.below([300, 5000][rng.below(2)]))
+  up = [-1, 1][rng.below(2)] * (least + rng.below([50, 2000][rng.below(2)]))
   [Offset { east }, Offset { up }, Offset { east, up }][rng.below(3)]
 }
 
