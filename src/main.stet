@@ -2,6 +2,7 @@
 import cli
 import io
 import system
+import time
 import unicode
 import ./card
 import ./gpx
@@ -12,7 +13,7 @@ import ./scale { Exaggeration }
 import ./sections { Threshold }
 import ./strays
 import ./summary
-import ./track
+import ./track { Fix }
 
 type Tracks = List<cli.File> where it.size > 0
 type HalfDay = Duration where 0s < it <= 24h, "must be more than 0s, and at most 24h"
@@ -75,6 +76,18 @@ fn warn_unpassed(file: cli.File, places: [Landmark], hikes: [Hike]) {
   warn_left_out(file, "as not on the way", unpassed.map(place => place.name))
 }
 
+fn warn_leaps(file: cli.File, fixes: [Fix]) {
+  leaps = strays.leaps(fixes)
+  first = leaps.first() else return
+  count = leaps.size.with_noun("leap", "leaps")
+  times = "from {time_of_leap(fixes[first - 1])} to {time_of_leap(fixes[first])}"
+  warn("{file.text()}: check the card: it counts {count} as walking, the first {times}")
+}
+
+fn time_of_leap(fix: Fix) -> time.Timestamp {
+  time.Timestamp.of(fix.time else panic("a leap has a time at each end"))
+}
+
 fn load_hike(file: cli.File, listed: [Landmark], options: Options) -> Hike {
   source = read_text(file)
   recording = gpx.read(source) catch e {
@@ -96,6 +109,7 @@ fn load_hike(file: cli.File, listed: [Landmark], options: Options) -> Hike {
     warn("{file.text()}: left out {points}")
   }
 
+  warn_leaps(file, fixes)
   route = Profile.of(track.clean(fixes))
     else fail Failure.bad_input("{file.text()}: the track never leaves its start")
   title = recording.title else stem(file)

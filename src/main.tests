@@ -223,6 +223,19 @@ test "a leap that never comes back is kept, with a warning" with scenarios {
   })
 }
 
+test "a file gets one warning for all its strays, and one for all its leaps" with scenarios {
+  var points = steady_climb()
+  points[0].meters = 0
+  points[10].east = 400
+  for at in 20..30 { points[at].east = 2000 }
+  with_tool(() => {
+    outcome = make_card_of(points)
+    expect outcome.exit_code == 0
+    expect outcome.stderr
+      == stray_warning(2) + leap_warning(2, "2026-07-01T06:09:30Z", "2026-07-01T06:10:00Z")
+  })
+}
+
 type Place = start | midway | end
 
 test "a short glitch gives the card of the recording without it" (seed: u64) with scenarios {
@@ -266,7 +279,9 @@ test "a glitch that lasts longer is never counted without a warning" (seed: u64)
   var rng = random.new(seed)
   walk = draw_walk(edit rng)
   offset = draw_offset(edit rng)
-  from = 150 + rng.below(150)
+
+  // The points before it span over 2 minutes, or they would be the short run.
+  from = 151 + rng.below(150)
   with_tool(() => {
     // It ends on the way, or lasts to the end.
     for (until, leaps) in [(from + 180 + rng.below(60), 2), (1000, 1)] {
