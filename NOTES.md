@@ -7,6 +7,7 @@
 - **What if a hike rises less than the threshold?** Two of the spec's rules meet here: the totals have to show the rise, and it can't be a climb. Such a stretch is called level, and only its net change goes in the totals. It can only be the first or last section of a hike.
 - **What are "both directions"?** The time out from the start to a landmark, and the time from there back to the start by the same path.
 - **Which run is left out if the track leaps back more than once within 2 minutes?** The one that ends nearest to the last point kept, going by the least time on foot, or else the shortest. So a scattered glitch goes whole, and good points between two glitches stay unless the walker has turned back.
+- **What if all of a file's points have the same time,** as a drawn route's may? Every step over 50 m is then a leap, and a whole round trip would be a short run. So in such a file only single points are left out, and the other leaps get their warning.
 
 ## Rules that must always hold
 1. Ascent minus descent equals the difference between the end heights, in whole meters.

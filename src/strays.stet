@@ -44,10 +44,12 @@ pub fn without_strays(fixes: [Fix]) -> List<Fix> { without_stray_ends(without_st
 
 // Leaves out each short run that the track leaps away to and back from.
 fn without_stray_runs(fixes: [Fix]) -> List<Fix> {
+  // If the clock never moves, a whole round trip would pass for a short run.
+  most_ahead = if is_clock_stopped(fixes) { 2 } else { fixes.size }
   var kept = List<Fix>(), at: Size = 0
   while at < fixes.size {
     if at > 0 and is_leap(fixes[at - 1], fixes[at]) {
-      at += stray_run_size(fixes[at - 1], fixes[at..])
+      at += stray_run_size(fixes[at - 1], fixes[at..].first_items(most_ahead))
     }
 
     kept.push(fixes[at])
@@ -55,6 +57,11 @@ fn without_stray_runs(fixes: [Fix]) -> List<Fix> {
   }
 
   kept
+}
+
+fn is_clock_stopped(fixes: [Fix]) -> Bool {
+  first = fixes.first_where(fix => fix.time is not none)?.time
+  fixes.all(fix => fix.time is none or fix.time == first)
 }
 
 // The track has leaped away from `before`. Returns how many of the fixes `ahead` come before it

@@ -116,6 +116,12 @@ test "a run at an end is kept if there's no telling how long it lasts" {
   expect strays_in(fixes) == []
 }
 
+test "if the clock never moves, only a single fix is a short run" {
+  out_and_back = [0, 60, 120, 180, 240, 235, 175, 115, 55, 5]
+  expect strays_in(out_and_back.map(north => fix_at(F64(north), 0.0, 2000, 0))) == []
+  expect strays_in([0, 10, 400, 30, 40].map(north => fix_at(F64(north), 0.0, 2000, 0))) == [2]
+}
+
 test "tracks with no fixes, or one, have no strays" {
   expect without_strays([]).is_empty()
   expect strays_of([0]) == []

@@ -29,6 +29,29 @@ test "$(grep -c '^  climb' summary)" = 100
 test "$(grep -c '^  descent' summary)" = 100
 test "$(grep -c 'class="sign"' cards/long.svg)" = 1001
 
+# A million fixes, one a second, with a height of 0 for the first 100 of every 400, and a clock that
+# is either running or stopped.
+for tick in 0 1; do
+  awk -v tick=$tick 'BEGIN {
+    print "<gpx><trk><trkseg>"
+    for (i = 0; i < 1000000; i++) {
+      t = i * tick
+      printf "<trkpt lat=\"%.6f\" lon=\"44\"><ele>%d</ele>", 40 + i / 111195, i % 400 < 100 ? 0 : 2000
+      printf "<time>2026-07-%02dT%02d:%02d:%02dZ</time></trkpt>\n", 1 + t / 86400, t / 3600 % 24, t / 60 % 60, t % 60
+    }
+    print "</trkseg></trk></gpx>"
+  }' > glitches.gpx
+
+  "$PROGRAM" glitches.gpx --out cards > summary$tick 2> warnings$tick
+done
+
+mkdir without
+grep -v '<ele>0<' glitches.gpx > without/glitches.gpx
+"$PROGRAM" without/glitches.gpx --out without | cmp - summary1
+cmp without/glitches.svg cards/glitches.svg
+test "$(cat warnings1)" = 'hike-cards: glitches.gpx: left out 250,000 stray points'
+grep -q 'it counts 4,999 leaps' warnings0
+
 # The longest legs and the steepest heights that GPX can describe.
 awk 'BEGIN {
   print "<gpx><trk><trkseg>"
