@@ -77,6 +77,8 @@ fn warn_unpassed(file: cli.File, places: [Landmark], hikes: [Hike]) {
 }
 
 fn warn_leaps(file: cli.File, fixes: [Fix]) {
+  claim if not strays.has_no_leap(fixes) { warn called }
+
   leaps = strays.leaps(fixes)
   first = leaps.first() else return
   count = leaps.size.with_noun("leap", "leaps")
@@ -89,6 +91,8 @@ fn time_of_leap(fix: Fix) -> time.Timestamp {
 }
 
 fn load_hike(file: cli.File, listed: [Landmark], options: Options) -> Hike {
+  claim before track.clean(walked) { warn_leaps(fixes: walked) called }
+
   source = read_text(file)
   recording = gpx.read(source) catch e {
     fail Failure.bad_input("{file.text()}: line {e.line}: {e.message}")

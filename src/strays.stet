@@ -30,8 +30,18 @@ fn are_long_apart(one: Fix, other: Fix) -> Bool {
   (second - first).abs() > short_run
 }
 
+pub spec fn has_no_leap(fixes: [Fix]) -> Bool {
+  every at in 1..fixes.size { not is_leap(fixes[at - 1], fixes[at]) }
+}
+
 // Returns the index of each fix that the track leaps to.
 pub fn leaps(fixes: [Fix]) -> List<Size> {
+  claim every at in 1..fixes.size {
+    if is_leap(fixes[at - 1], fixes[at]) { result.has(at) }
+  }
+
+  claim every at in result { 0 < at < fixes.size and is_leap(fixes[at - 1], fixes[at]) }
+
   var found = List<Size>()
   for at in 1..fixes.size {
     if is_leap(fixes[at - 1], fixes[at]) { found.push(at) }
@@ -40,10 +50,16 @@ pub fn leaps(fixes: [Fix]) -> List<Size> {
   found
 }
 
-pub fn without_strays(fixes: [Fix]) -> List<Fix> { without_stray_ends(without_stray_runs(fixes)) }
+pub fn without_strays(fixes: [Fix]) -> List<Fix> {
+  claim if has_no_leap(fixes) { identical(result[..], fixes) }
+
+  without_stray_ends(without_stray_runs(fixes))
+}
 
 // Leaves out each short run that the track leaps away to and back from.
 fn without_stray_runs(fixes: [Fix]) -> List<Fix> {
+  claim if has_no_leap(fixes) { identical(result[..], fixes) }
+
   // If the clock never moves, a whole round trip would pass for a short run.
   most_ahead = if is_clock_stopped(fixes) { 2 } else { fixes.size }
   var kept = List<Fix>(), at: Size = 0
@@ -87,6 +103,8 @@ fn stray_run_size(before: Fix, ahead: [Fix]) -> Size {
 // Leaves out what comes before the first long stretch with no leap, if it's short, and likewise
 // what comes after the last one.
 fn without_stray_ends(take fixes: List<Fix>) -> List<Fix> {
+  claim if has_no_leap(old fixes) { identical(result, old fixes) }
+
   bounds = [0] + leaps(fixes) + [fixes.size]
   stretches = List.filled_by(bounds.size - 1, at => (bounds[at], bounds[at + 1]))
   long = stretches.filter(((from, to)) => is_long(fixes[from..to]))

@@ -126,3 +126,10 @@ test "tracks with no fixes, or one, have no strays" {
   expect without_strays([]).is_empty()
   expect strays_of([0]) == []
 }
+
+type Lane = on_path | near | other_side | far
+
+test "a file without the strays would lose no more points" (lanes: List<Lane>) {
+  kept = without_strays(walk_with(lanes.map(lane => [0, 400, -250, 2000][Int(lane)])))
+  expect without_strays(kept) == kept
+}
