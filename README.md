@@ -1,13 +1,13 @@
 # Hiking profiles for guests
 
-`hike-cards` turns recorded walks into elevation profile cards, one SVG for each hike. It removes wandering during rests, filters height jitter and splits the route into climbs and descents. A card is shaded by steepness, labels springs, bridges and passes with the times out and back, and marks where to turn around for a half day. The same facts are printed as text.
+`hike-cards` turns recorded walks into elevation profile cards, one SVG for each hike. It removes a receiver's glitches and wandering during rests, filters height jitter and splits the route into climbs and descents. A card is shaded by steepness, labels springs, bridges and passes with the times out and back, and marks where to turn around for a half day. The same facts are printed as text.
 
 ## Running it
 
     stet release -o out/hike-cards
     out/hike-cards examples/*.gpx --landmarks examples/landmarks.csv --out tmp/cards
 
-That saves chaukhi-pass.svg and river-loop.svg in tmp/cards. The examples are made up, so don't walk by them.
+That saves chaukhi-pass.svg and river-loop.svg in tmp/cards. The examples are made up, so don't walk by them. Each has one stray point, which gets a warning.
 
 | Option | Default | Meaning |
 |-|-|-|
@@ -17,7 +17,7 @@ That saves chaukhi-pass.svg and river-loop.svg in tmp/cards. The examples are ma
 | `--noise METERS` | `10` | The smallest climb or descent that counts |
 | `--exaggeration N` | `3` | How much every card stretches heights, from 1 to 20 |
 
-**Tracks** are GPX files in UTF-8, with heights. Times are optional, and help to find rests.
+**Tracks** are GPX files in UTF-8, with heights. Times are optional, and help to find rests and glitches.
 
 **Landmarks** come from a CSV file with the columns `kind`, `name`, `lat` and `lon` (decimal degrees), and from each track's own waypoints. The kind is spring, bridge or pass, or in Georgian წყარო, ხიდი or უღელტეხილი. A waypoint counts if its type, symbol or name has one of those words. A landmark goes on each card whose route comes within about 100 m of it, and any that are left out are named in a warning.
 
@@ -25,9 +25,28 @@ That saves chaukhi-pass.svg and river-loop.svg in tmp/cards. The examples are ma
 
 The exit code is 1 for a bad input file, in which case no card is changed, 2 for a bad command line, and 3 if the output couldn't be written.
 
+## Glitches
+
+A *leap* is a move between two points with times that nobody could make on foot: over 50 m along the ground at more than 6 m a second, or over 50 m up or down at more than 1 m a second. A run of points is *short* if its last is at most 2 minutes after its first.
+
+1. Where the track leaps away, and after a short run leaps back, the run is left out. "Back" means that the point after the run is no leap from the last point kept before it. The run's points may leap among themselves.
+2. After that, a short run at the very start that ends in a leap is left out, if the track then goes on for more than 2 minutes with no leap. The same goes for the very end, in reverse.
+
+The card and the text are what they'd be without those points, and one warning says how many stray points were left out. Any leap that remains is kept. Another warning says how many there are and when the first was, so check that card. Neither warning changes the exit code.
+
+The rule has limits:
+
+- A glitch that lasts over 2 minutes stays, with the warning about leaps.
+- Good points between two glitches that are alike can be taken for the glitch, if they last 2 minutes or less and the first glitch is long or at the start. The leaps that remain get the warning.
+- A track without times has no leaps, so its glitches stay, with no warning. If all its points have the same time, only single points are left out.
+- An error that could have been walked in the time isn't a leap. So a slow drift stays, as does an old position that has its old time. Within a scattered glitch, such a point can pass for the way back, most easily at either end of a recording.
+
 ## What's proved
 
-These hold for the filtered heights.
+- A recording with no leap loses no point as a stray.
+- If any leap remains in the points that a card is made from, a warning is given.
+
+The rest hold for the filtered heights.
 
 - Ascent minus descent equals the difference between the end heights, in whole meters.
 - Every climb gains at least the noise threshold, and every descent loses at least that. No rise that large is hidden in a descent or a level stretch, and no such fall in a climb or a level stretch.
@@ -37,7 +56,8 @@ These hold for the filtered heights.
 
 ## What's only tested
 
-- Reading GPX and CSV, removing rests and stray fixes, and filtering heights. The recordings in the tests are all synthetic.
+- Reading GPX and CSV, removing rests, and filtering heights. The recordings in the tests are all synthetic.
+- Which moves are leaps, which points are left out as strays, and what the two warnings say. Drawn walks with a short glitch have to give the card of the same file without it.
 - That a hike is only level at its start or end, so that bumps along the way add nothing to the totals.
 - The formula for the time that a slope takes, and finding the landmarks along a route.
 - That the SVG and the printed text show what was worked out, including the drawn angle of a slope and the shading.
