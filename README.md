@@ -50,6 +50,7 @@ The rest hold for the filtered heights.
 
 - Ascent minus descent equals the difference between the end heights, in whole meters.
 - Every climb gains at least the noise threshold, and every descent loses at least that. No rise that large is hidden in a descent or a level stretch, and no such fall in a climb or a level stretch.
+- A hike is only level at its start or end. The totals hold every climb and descent in full, and however many bumps there are, they add at most twice the threshold to each.
 - The estimated walk to the turnaround point and back fits in the half day, both before and after the times are rounded. By the rounded times, no further point does.
 - All the cards of a run are asked for with one exaggeration, and a card's scale draws a height as long as it draws that many times the distance.
 - The boxes that are laid out for labels never overlap.
@@ -58,7 +59,6 @@ The rest hold for the filtered heights.
 
 - Reading GPX and CSV, removing rests, and filtering heights. The recordings in the tests are all synthetic.
 - Which moves are leaps, which points are left out as strays, and what the two warnings say. Drawn walks with a short glitch have to give the card of the same file without it.
-- That a hike is only level at its start or end, so that bumps along the way add nothing to the totals.
 - The formula for the time that a slope takes, and finding the landmarks along a route.
 - That the SVG and the printed text show what was worked out, including the drawn angle of a slope and the shading.
 

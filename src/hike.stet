@@ -28,6 +28,8 @@ pub type Hike {
     sections.is_named_right(section, @profile.heights, @threshold)
       and sections.hides_nothing(section, @profile.heights, @threshold)
   }
+  claim sections.is_level_only_at_ends(@sections)
+  claim sections.counts_no_bumps(@totals, @sections, @profile.heights, @threshold)
   claim @turnaround < @times.size and @times.size == @profile.heights.size
   claim @times[@turnaround].out + @times[@turnaround].back <= @half_day
 
@@ -47,6 +49,7 @@ pub fn Hike.new(
 
   parts = sections.split(profile.heights, threshold)
   totals = sections.totals(profile.heights, parts)
+  proof sections.bumps_add_little(profile.heights, parts, threshold, parts.size)
   times = timing.timetable(profile.heights, profile.step)
   turnaround = timing.turnaround(times, half_day)
   passings = landmarks.along(profile, places)

@@ -20,9 +20,16 @@ pub fn whole_meters(height: Height) -> Int {
   (height + 50).floor_div(100)
 }
 
+pub spec fn meters_gained(section: Section, heights: [Height]) -> Int {
+  (some(start), some(end)) = (heights.get(section.first), heights.get(section.last)) else return 0
+  (end + 50).floor_div(100) - (start + 50).floor_div(100)
+}
+
 // The height that's gained, in whole meters. Rounding the ends, and not their difference, is what
 // makes the sections add up.
 pub fn Section.change(self, heights: [Height]) -> Int {
+  claim result == meters_gained(self, heights)
+
   whole_meters(heights[@last]) - whole_meters(heights[@first])
 }
 
@@ -66,6 +73,28 @@ pub spec fn hides_nothing(section: Section, heights: [Height], threshold: Int) -
       or never_falls(heights, section.first, section.last, threshold * 100))
 }
 
+// A level section's net change goes in the totals, so one on the way would let bumps add up.
+pub spec fn is_level_only_at_ends(sections: [Section]) -> Bool {
+  every at in 1..sections.size - 1 { sections[at].trend != :level }
+}
+
+// The whole meters that the sections with this trend gain, all told.
+pub spec fn change_in(sections: [Section], trend: Trend, heights: [Height]) -> Int {
+  sections.sum(section => if section.trend == trend { meters_gained(section, heights) } else { 0 })
+}
+
+// The totals hold every climb and descent in full. However many bumps there are, all that they add
+// is up to one threshold at each end.
+pub spec fn counts_no_bumps(
+  totals: Totals,
+  sections: [Section],
+  heights: [Height],
+  threshold: Int,
+) -> Bool {
+  0 <= totals.ascent - change_in(sections, :climb, heights) <= 2 * threshold
+    and 0 <= totals.descent + change_in(sections, :descent, heights) <= 2 * threshold
+}
+
 // Measures a height in the direction of travel, so that one search serves climbs and descents.
 fn progress(height: Height, is_uphill: Bool) -> Int {
   if is_uphill { height } else { -height }
@@ -85,6 +114,24 @@ spec fn never_turns_back(
   }
 }
 
+// The route gains `noise` in this direction before it's ever behind where it was at `first`.
+spec fn sets_off(heights: [Height], first: Int, is_uphill: Bool, noise: Int) -> Bool {
+  any to in first + 1..heights.size {
+    progress(heights[to], is_uphill) - progress(heights[first], is_uphill) >= noise
+      and every seen in first..to {
+        progress(heights[seen], is_uphill) >= progress(heights[first], is_uphill)
+      }
+  }
+}
+
+// From `first`, the route either sets off up or down, or else is level to its end.
+spec fn is_turning_point(heights: [Height], first: Int, noise: Int) -> Bool {
+  sets_off(heights, first, true, noise)
+    or sets_off(heights, first, false, noise)
+    or (never_rises(heights, first, heights.size - 1, noise)
+      and never_falls(heights, first, heights.size - 1, noise))
+}
+
 // A rise or a fall that's too large to be noise.
 data Swing { from: Size, to: Size, is_uphill: Bool }
 
@@ -102,6 +149,8 @@ fn next_swing(heights: [Height], first: Size, noise: Size) -> Swing? {
         every b in first..swing.to { heights[a] - heights[b] < noise }
       })
   }
+
+  claim if result is some(swing) { sets_off(heights, swing.from, swing.is_uphill, noise) }
 
   var lowest = first, highest = first
   for at in first + 1..heights.size {
@@ -138,6 +187,7 @@ fn follow(heights: [Height], first: Size, swing: Swing, noise: Size) -> Size {
     progress(heights[swing.to], swing.is_uphill),
     progress(heights[first], swing.is_uphill) + noise,
   )
+  claim is_turning_point(heights, result, noise)
 
   is_uphill = swing.is_uphill
   var furthest = swing.to
@@ -162,6 +212,10 @@ fn section_from(heights: [Height], first: Size, threshold: Threshold) -> Section
   claim result.first == first and first < result.last < heights.size
   claim is_named_right(result, heights, threshold)
   claim hides_nothing(result, heights, threshold)
+  claim is_turning_point(heights, result.last, threshold * 100)
+  claim if is_turning_point(heights, first, threshold * 100) {
+    result.trend != :level or result.last == heights.size - 1
+  }
 
   noise = threshold * 100
   swing = next_swing(heights, first, noise)
@@ -179,10 +233,15 @@ pub fn split(heights: [Height], threshold: Threshold) -> List<Section> {
   claim covers(result, heights.size - 1)
   claim every section in result { is_named_right(section, heights, threshold) }
   claim every section in result { hides_nothing(section, heights, threshold) }
+  claim is_level_only_at_ends(result)
 
   var sections = List<Section>(), first: Size = 0
   while first < heights.size - 1 {
     invariant if sections.is_empty() { first == 0 } else { covers(sections, first) }
+    invariant sections.is_empty() or is_turning_point(heights, first, threshold * 100)
+    invariant every at in 1..sections.size {
+      sections[at].trend != :level or sections[at].last == heights.size - 1
+    }
 
     section = section_from(heights, first, threshold)
     sections.push(section)
@@ -196,7 +255,8 @@ pub fn totals(heights: [Height], sections: [Section]) -> Totals {
   proved require covers(sections, heights.size - 1)
   claim result.ascent - result.descent
     == whole_meters(heights[heights.size - 1]) - whole_meters(heights[0])
-  claim result.ascent == sections.sum(section => max(section.change(heights), 0))
+  claim result.ascent == sections.sum(section => max(meters_gained(section, heights), 0))
+  claim result.descent == sections.sum(section => max(-meters_gained(section, heights), 0))
 
   var ascent = 0, descent = 0
   for at, section in sections {
@@ -209,4 +269,24 @@ pub fn totals(heights: [Height], sections: [Section]) -> Totals {
   }
 
   Totals { ascent, descent }
+}
+
+// Bumps add up to one threshold in the first section, and no more until the last.
+pub proof fn bumps_add_little(heights: [Height], sections: [Section], threshold: Int, count: Int) {
+  require covers(sections, heights.size - 1) and 0 <= count <= sections.size and threshold > 0
+  require is_level_only_at_ends(sections)
+  require every section in sections { is_named_right(section, heights, threshold) }
+
+  spec done = sections[..count]
+  spec most = if count == 0 { 0 } else if count < sections.size { threshold } else { 2 * threshold }
+  claim 0
+    <= done.sum(section => max(meters_gained(section, heights), 0))
+      - change_in(done, :climb, heights)
+    <= most
+  claim 0
+    <= done.sum(section => max(-meters_gained(section, heights), 0))
+      + change_in(done, :descent, heights)
+    <= most
+
+  if count > 0 { bumps_add_little(heights, sections, threshold, count - 1) }
 }

@@ -38,6 +38,12 @@ test "a climb is found even if it stays near the height of both ends" {
   expect outline([0, -6, 6, 0]) == "level 0-1, climb 1-2, level 2-3"
 }
 
+test "a hundred bumps between two slopes add nothing to the totals" {
+  bumps = List.filled_by(200, at => 100 - at % 2 * 9)
+  expect totals_of(in_centimeters([0] + bumps + [200])) == Totals { ascent: 200, descent: 0 }
+  expect totals_of(in_centimeters([0] + bumps + [0])) == Totals { ascent: 100, descent: 100 }
+}
+
 test "heights below sea level round to the nearest meter" {
   expect whole_meters(-149) == -1 and whole_meters(-151) == -2
 }
