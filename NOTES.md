@@ -6,13 +6,14 @@
 - **What is the noise threshold?** It's 10 m, and `--noise` changes it. It applies to the filtered heights.
 - **What if a hike rises less than the threshold?** Two of the spec's rules meet here: the totals have to show the rise, and it can't be a climb. Such a stretch is called level, and only its net change goes in the totals. It can only be the first or last section of a hike.
 - **What are "both directions"?** The time out from the start to a landmark, and the time from there back to the start by the same path.
+- **Does the gap at the end of a round trip count?** It may be 100 m along the ground, and any height. It's timed as one straight slope before the card says that there's time for the whole round trip. So a card can show an end that's reached within the half day, and still say to turn around.
 - **Which run is left out if the track leaps back more than once within 2 minutes?** The one that ends nearest to the last point kept, going by the least time on foot, or else the shortest. So a scattered glitch goes whole, and good points between two glitches stay unless the walker has turned back.
 - **What if all of a file's points have the same time,** as a drawn route's may? Every step over 50 m is then a leap, and a whole round trip would be a short run. So in such a file only single points are left out, and the other leaps get their warning.
 
 ## Rules that must always hold
 1. Ascent minus descent equals the difference between the end heights, in whole meters.
 2. A bump below the noise threshold never counts as a climb, and a real climb is never hidden.
-3. A guest who turns around at the mark is back within the half day, by the times on the card.
+3. A guest who turns around at the mark is back within the half day, by the times on the card. So is one who's told that there's time for the whole hike.
 4. All cards share one vertical exaggeration, so the same slope looks the same on each.
 5. Wandering about during a rest doesn't make a hike longer or hillier.
 6. Every landmark on the way gets a label with both times, and no label covers another.
@@ -32,6 +33,6 @@
 - Two tracks whose cards would have the same name are refused. A card from an earlier run is replaced.
 - Slopes above 50% are timed as a zigzag at 50%.
 - The turnaround's distance is rounded down to 0.1 km. If the whole hike fits in the half day, the mark is at its end.
-- A hike that ends within 100 m of its start is a round trip. If walking all of it fits in the half day, the card says so, and the mark still shows how far one can go and retrace.
+- A hike that ends within 100 m of its start is a round trip. If walking all of it, and then straight from its end to its start, fits in the half day, the card says so, and the mark still shows how far one can go and retrace.
 - A landmark gets a label each time that it's passed, if the route has been 200 m away in between. One that's given twice, with the same kind and name within 100 m, is labeled once.
 - The exaggeration doesn't depend on the hikes, so cards from separate runs match unless `--exaggeration` differs. A steep hike is drawn narrower, and not flatter. All cards are equally wide, and as tall as they need to be.

@@ -32,6 +32,14 @@ pub type Hike {
   claim sections.counts_no_bumps(@totals, @sections, @profile.heights, @threshold)
   claim @turnaround < @times.size and @times.size == @profile.heights.size
   claim @times[@turnaround].out + @times[@turnaround].back <= @half_day
+  claim every at in @turnaround + 1..@times.size { @times[at].out + @times[at].back > @half_day }
+  claim every at, times in @times {
+    timing.is_rounded_up(times.out, timing.time_out(@profile.heights, @profile.step, at))
+      and timing.is_rounded_up(times.back, timing.time_back(@profile.heights, @profile.step, at))
+  }
+
+  // Nobody is caught out by the rounding.
+  claim @has_time_to_retrace(@turnaround)
 
 pub fn Hike.new(
   take title: Text,
@@ -41,11 +49,7 @@ pub fn Hike.new(
   half_day: Size,
 ) -> Hike {
   claim result.threshold == threshold and result.half_day == half_day
-
-  // Nobody is caught out: before any rounding, the walk to the mark and back fits in the half day.
-  claim timing.time_out(result.profile.heights, result.profile.step, result.turnaround)
-      + timing.time_back(result.profile.heights, result.profile.step, result.turnaround)
-    <= half_day * 60_000
+  claim identical(result.profile, old profile)
 
   parts = sections.split(profile.heights, threshold)
   totals = sections.totals(profile.heights, parts)
@@ -68,11 +72,55 @@ pub fn Hike.passes(self, landmark: Landmark) -> Bool {
 // The times to the far end and back.
 pub fn Hike.full_times(self) -> Times { @times[@profile.last()] }
 
-pub fn Hike.is_round_trip(self) -> Bool {
-  @profile.positions[0].distance_to(@profile.positions[@profile.last()]) <= round_trip_gap
+// The meters in a straight line from the end to the start.
+fn Hike.gap(self) -> F64 {
+  @profile.positions[0].distance_to(@profile.positions[@profile.last()])
 }
 
-// At the end of a round trip, there's nothing to walk back.
+pub fn Hike.is_round_trip(self) -> Bool { @gap() <= round_trip_gap }
+
+// The milliseconds to walk straight from the end to the start, which may be far below or above it.
+fn Hike.time_across_gap(self) -> Size {
+  run = (@gap() * 100.0).ceil().to_int() else panic("a gap is finite")
+  timing.leg_time(run, @profile.heights[0] - @profile.heights[@profile.last()])
+}
+
+// Before any rounding, the walk to this point and back by the same path fits in the half day.
+pub spec fn Hike.has_time_to_retrace(self, point: Int) -> Bool {
+  timing.time_out(@profile.heights, @profile.step, point)
+      + timing.time_back(@profile.heights, @profile.step, point)
+    <= @half_day * 60_000
+}
+
+// A guest who walks to the end is back at the start within the half day, either by the same path or
+// across a gap of 100 m at most.
+pub spec fn Hike.has_time_to_finish(self) -> Bool {
+  last = @profile.heights.size - 1
+  @has_time_to_retrace(last)
+    or (@profile.positions[0].distance_to(@profile.positions[last]) <= 100.0
+      and timing.time_out(@profile.heights, @profile.step, last) + @time_across_gap()
+        <= @half_day * 60_000)
+}
+
+// At the end of a round trip, there's only the gap to walk back.
 pub fn Hike.fits_half_day(self) -> Bool {
-  @turnaround == @profile.last() or (@is_round_trip() and @full_times().out <= @half_day)
+  claim if result { @has_time_to_finish() }
+
+  // The times on the card agree.
+  claim if result and @is_round_trip() { @full_times().out <= @half_day }
+  claim if not @is_round_trip() {
+    result == (@full_times().out + @full_times().back <= @half_day)
+  }
+
+  // A round trip isn't refused if there's time for it.
+  claim if @is_round_trip()
+      and @full_times().out * 60_000 + @time_across_gap() <= @half_day * 60_000 {
+    result
+  }
+
+  if @turnaround == @profile.last() { return true }
+  @is_round_trip()
+    and @full_times().out <= @half_day
+    and timing.time_to_end(@profile.heights, @profile.step) + @time_across_gap()
+      <= @half_day * 60_000
 }

@@ -67,6 +67,9 @@ pub fn legend(hike: Hike, left: F64, baseline: F64) -> List<Html> {
 fn whole(pixels: F64) -> Int { pixels.round().to_int() else panic("a coordinate is finite") }
 
 fn turnaround_name(hike: Hike) -> Str {
+  // The other names invite a guest to walk to the end.
+  claim result == "Half-day turnaround" or hike.has_time_to_finish()
+
   if not (hike.is_round_trip() and hike.fits_half_day()) { return "Half-day turnaround" }
   if hike.turnaround == hike.profile.last() {
     "Half-day finish"

@@ -55,6 +55,31 @@ test "a loop fits in a half day if walking on is quick enough" with scenarios {
   })
 }
 
+// Due north on the flat, and then back to a place that's 90 m east of the start.
+fn open_loop(length: Int, end_meters: Int) -> List<Point> {
+  [
+    Point { north: 0, meters: 2000, second: 0 },
+    Point { north: length / 2, meters: 2000, second: 7200 },
+    Point { north: 0, east: 90, meters: end_meters, second: 14_400 },
+  ]
+}
+
+test "a round trip has to leave time to get from its end to the start" with scenarios {
+  with_tool(() => {
+    // On the flat, 16 km take exactly the half day.
+    expect make_card_of(open_loop(15_900, 2000)).stdout.contains("time for the whole round trip")
+    expect make_card_of(open_loop(15_960, 2000)).stdout.contains("turn around at")
+
+    // This one ends on top of a cliff, 200 m above its start.
+    cliff = make_card_of(open_loop(15_000, 2200)).stdout
+    expect cliff.contains("End at 15.0 km: 4 h out") and cliff.contains("turn around at")
+
+    // Such a cliff takes 24 minutes down, and 35 up. These hikes leave 28 and 31.
+    expect make_card_of(open_loop(13_400, 2200)).stdout.contains("time for the whole round trip")
+    expect make_card_of(open_loop(14_600, 1800)).stdout.contains("turn around at")
+  })
+}
+
 test "a file that isn't a hike is refused" with scenarios {
   with_tool(() => {
     expect make_cards("x.gpx") == refusal("x.gpx: no such file or folder")

@@ -35,6 +35,20 @@ pub spec fn time_back(heights: [Height], step: Size, from: Int) -> Int {
   leg_time(step, heights[from - 1] - heights[from]) + time_back(heights, step, from - 1)
 }
 
+// The milliseconds to walk from the first point to the last, with no rounding.
+pub fn time_to_end(heights: [Height], step: Size) -> Size {
+  claim result == time_out(heights, step, heights.size - 1)
+
+  var ms: Size = 0
+  for at in 1..heights.size {
+    invariant ms == time_out(heights, step, at - 1)
+
+    ms += leg_time(step, heights[at] - heights[at - 1])
+  }
+
+  ms
+}
+
 // Five minutes are 300,000 ms.
 pub spec fn is_rounded_up(minutes: Int, ms: Int) -> Bool { ms <= minutes * 60_000 < ms + 300_000 }
 

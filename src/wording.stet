@@ -23,6 +23,15 @@ pub fn turnaround_distance(hike: Hike) -> Text {
 }
 
 pub fn half_day_advice(hike: Hike) -> Text {
+  claim result.ends_with("there's time for the whole round trip.")
+    == (hike.fits_half_day() and hike.is_round_trip())
+  claim result.ends_with("there's time for the whole way and back.")
+    == (hike.fits_half_day() and not hike.is_round_trip())
+
+  // Neither promise leaves a guest out after the half day.
+  claim if result.ends_with("round trip.") { hike.has_time_to_finish() }
+  claim if result.ends_with("and back.") { hike.has_time_to_retrace(hike.profile.last()) }
+
   opening = "Half day ({duration(hike.half_day)})"
   if hike.fits_half_day() {
     whole = if hike.is_round_trip() { "the whole round trip" } else { "the whole way and back" }
@@ -31,6 +40,8 @@ pub fn half_day_advice(hike: Hike) -> Text {
 
   if hike.turnaround == 0 { return "{opening}: there's no time to set out." }
   times = hike.times[hike.turnaround]
+  prove not duration(times.back).ends_with("d")
+  prove not both_ways(times).ends_with("d back")
   "{opening}: turn around at {turnaround_distance(hike)}, {both_ways(times)}."
 }
 
