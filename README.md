@@ -53,7 +53,7 @@ The rest hold for the filtered heights.
 - A hike is only level at its start or end. The totals hold every climb and descent in full, and however many bumps there are, they add at most twice the threshold to each.
 - The estimated walk to the turnaround point and back fits in the half day, both before and after the times are rounded. By the rounded times, no further point does.
 - The advice only says that there's time for the whole hike if a guest who walks to its end is back at the start within the half day, by the estimate. That's by the same path or, on a round trip, straight across the gap of up to 100 m between its ends. The same goes for a label that invites a guest to the finish. The advice does say so whenever the rounded times, with the gap's, leave room.
-- All the cards of a run are asked for with one exaggeration, and a card's scale draws a height as long as it draws that many times the distance.
+- Every file that a run saves is a card drawn with that run's exaggeration. All of a card's distances and heights are scaled by one scale, whose exaggeration is the one that its legend is given. A point of the profile is placed as far up as it would be placed along at that many times its height. Writing those places into the SVG is only tested.
 - The boxes that are laid out for labels never overlap.
 
 ## What's only tested

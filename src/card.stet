@@ -4,7 +4,7 @@ import ./hike { Hike }
 import ./labels
 import ./lettering
 import ./plot { Plot, px }
-import ./scale { Exaggeration }
+import ./scale { Exaggeration, Scale }
 import ./steepness { Grade }
 import ./strip
 import ./wording
@@ -16,6 +16,15 @@ const margin = 32.0
 const heading_height = 134.0
 
 pub fn draw(hike: Hike, exaggeration: Exaggeration) -> Text {
+  // The ridge, the shading, the axes and the marks all go by one scale, and the legend names it.
+  spec route = hike.profile
+  spec fitted = Scale.fit(route.length(), route.highest() - route.lowest(), exaggeration)
+  claim fitted.exaggeration == exaggeration
+  claim before Scale.across(used, _) { used == fitted }
+  claim before Scale.up(used, _) { used == fitted }
+  claim before legend(_, named, _) { named == exaggeration }
+  claim Plot.draw called and legend called
+
   chart = Plot(hike.profile, exaggeration, heading_height)
   signs = labels.draw(hike, chart, width - margin)
 

@@ -1,4 +1,4 @@
-import ./elements
+import ./drawn { find, ridge_points }
 import ./landmarks { Kind, Landmark }
 import ./profile { Profile }
 import ./walks { place, walk_north }
@@ -6,34 +6,6 @@ import ./walks { place, walk_north }
 fn hike_of(meters: [Int], spacing: Int, title: Str = "Test", places: [Landmark] = []) -> Hike {
   route = Profile.of(walk_north(meters, spacing)) else panic("the walk goes somewhere")
   Hike(title, route, places, 10, 240)
-}
-
-// An element of a card, as a viewer reads it.
-data Drawn { attributes: Map<Text, Text>, text: Text }
-
-fn Drawn.number(self, name: Str) -> F64 {
-  @attributes.get(name)?.to_float() else panic("{name} is a number")
-}
-
-// Finds elements by their name or their class.
-fn find(svg: Str, wanted: Str) -> List<Drawn> {
-  var found = List<Drawn>()
-  elements.each(svg, (element, _) => {
-    if element.name == wanted or element.attribute("class") == wanted {
-      var attributes = Map<Text, Text>()
-      for (key, value) in element.attributes { attributes[key] = value }
-      found.push(Drawn { attributes, text: element.text })
-    }
-  })
-
-  found
-}
-
-fn ridge_points(svg: Str) -> List<(F64, F64)> {
-  (find(svg, "ridge")[0].attributes.get("points") else "").split(' ').map(pair => {
-    [some(x), some(y)] = pair.split(',').map(number => number.to_float()) else panic("a pair")
-    (x, y)
-  })
 }
 
 test "the same slope is drawn at the same angle on every card" {

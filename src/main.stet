@@ -138,8 +138,6 @@ fn check_card_names(tracks: [cli.File]) {
 }
 
 fn save_cards(options: Options, hikes: [Hike]) {
-  claim before card.draw(_, exaggeration) { exaggeration == options.exaggeration }
-
   folder = options.out.path()
   io.make_folders(folder)
   for at, file in options.tracks {
@@ -149,6 +147,10 @@ fn save_cards(options: Options, hikes: [Hike]) {
 
 // Every input is read before any card is saved, so a mistake in one leaves the old cards alone.
 fn run(options: Options) {
+  claim before card.draw(_, exaggeration) { exaggeration == options.exaggeration }
+  claim before io.save(_, contents) { last card.draw returned svg and contents == svg.bytes }
+  claim never uses files except [files.read, io.make_folders, io.save]
+
   check_card_names(options.tracks)
   listed = if options.landmarks is some(file) { load_landmarks(file) } else { [] }
   hikes = options.tracks.map(file => load_hike(file, listed, options))

@@ -1,6 +1,7 @@
 // These tests run the real main on a simulated machine.
 import random
 import server/scenarios { CommandResult, check_all_or_nothing, read_file, run_command, write_file }
+import ./drawn { find, ridge_points }
 import ./walks { Point, draw_offset, draw_walk, gpx_north, gpx_of, latitude, steady_climb }
 
 // 8 km: up 400 m, a bump of 6 m, up 200 m more, and then down 300 m. Filtering takes 3 m off the
@@ -138,6 +139,34 @@ test "each hike gets a card, unless any input is bad" with scenarios {
     expect make_cards("walks/ridge.gpx ტბა.GPX --exaggeration 5").exit_code == 0
     for name in ["ridge", "ტბა"] {
       expect read_file("cards/{name}.svg") is some(svg) and svg.contains("exaggeration ×5.")
+    }
+  })
+}
+
+test "the saved cards draw every slope at the exaggeration that they name" with scenarios {
+  (option, exaggeration) = each(("", 3), ("--exaggeration 7", 7))
+
+  // The width limits the first hike's scale, and the height limits the second's.
+  hikes = [("long", 2000, [2, -1, 3]), ("steep", 400, [40, 25, -30])]
+  with_tool(() => {
+    for (name, leg, percents) in hikes {
+      meters = List.filled_by(4, at => 2000 + percents[..at].sum() * leg / 100)
+      write_file("{name}.gpx", gpx_north(meters, leg))
+    }
+
+    expect make_cards("long.gpx steep.gpx {option}").exit_code == 0
+    for (name, _, percents) in hikes {
+      svg = read_file("cards/{name}.svg") else panic("it was saved")
+      expect find(svg, "note")[0].text.ends_with("Vertical exaggeration ×{exaggeration}.")
+
+      // Each leg is a third of the ridge, and only its middle is clear of the smoothing.
+      points = ridge_points(svg)
+      for at, percent in percents {
+        (from, to) =
+          (points[(4 * at + 1) * points.size / 12], points[(4 * at + 3) * points.size / 12])
+        slope = (from.1 - to.1) / (to.0 - from.0)
+        expect (slope * 100.0 / F64(percent * exaggeration) - 1.0).abs() < 0.005
+      }
     }
   })
 }

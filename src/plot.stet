@@ -37,8 +37,20 @@ fn pixels(hundredths: Int) -> F64 { F64(hundredths) / 100.0 }
 // A coordinate as it's written in the SVG.
 pub fn px(coordinate: F64) -> Text { coordinate.to_fixed(2).trim_suffix(".00") }
 
-pub fn Plot.x(self, point: Size) -> F64 { @x_of(point * @route.step) }
-pub fn Plot.y(self, point: Size) -> F64 { @y_of(@route.heights[point]) }
+pub fn Plot.x(self, point: Size) -> F64 {
+  claim identical(result, left + F64(@scale.across(point * @route.step)) / 100.0)
+
+  @x_of(point * @route.step)
+}
+
+pub fn Plot.y(self, point: Size) -> F64 {
+  // A point is drawn as far up as it would be drawn along at `exaggeration` times its height.
+  spec stretched = (@route.heights[point] - @lowest) * @scale.exaggeration
+  claim identical(result, @bottom - ground - F64(@scale.across(stretched)) / 100.0)
+
+  @y_of(@route.heights[point])
+}
+
 pub fn Plot.right(self) -> F64 { @x(@route.last()) }
 
 fn Plot.x_of(self, distance: Size) -> F64 { left + pixels(@scale.across(distance)) }

@@ -27,7 +27,12 @@ pub fn Scale.fit(length: Size, relief: Size, exaggeration: Exaggeration) -> Scal
   }
 }
 
-pub fn Scale.across(self, centimeters: Int) -> Int { centimeters * 100 / @centimeters_per_pixel }
+pub fn Scale.across(self, centimeters: Int) -> Int {
+  // Lengths stay in proportion, to within a hundredth of a pixel.
+  claim (result * @centimeters_per_pixel - centimeters * 100).abs() < @centimeters_per_pixel
+
+  centimeters * 100 / @centimeters_per_pixel
+}
 
 pub fn Scale.up(self, centimeters: Int) -> Int {
   claim result == @across(centimeters * @exaggeration)
