@@ -61,6 +61,6 @@ The rest hold for the filtered heights.
 - Reading GPX and CSV, removing rests, and filtering heights. The recordings in the tests are all synthetic.
 - Which moves are leaps, which points are left out as strays, and what the two warnings say. Drawn walks with a short glitch have to give the card of the same file without it.
 - The formula for the time that a slope takes, and finding the landmarks along a route.
-- That the SVG and the printed text show what was worked out, including the drawn angle of a slope and the shading.
+- That the SVG and the printed text show what was worked out, including the heading's totals, end heights and advice, the drawn angle of a slope and the shading.
 
 Whether text fits its label is only estimated, since the viewer picks the font. A million fixes take about a second and 150 MB.

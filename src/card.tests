@@ -1,7 +1,7 @@
 import ./drawn { find, ridge_points }
 import ./landmarks { Kind, Landmark }
 import ./profile { Profile }
-import ./walks { place, walk_north }
+import ./walks { fix_at, place, walk_north }
 
 fn hike_of(meters: [Int], spacing: Int, title: Str = "Test", places: [Landmark] = []) -> Hike {
   route = Profile.of(walk_north(meters, spacing)) else panic("the walk goes somewhere")
@@ -39,6 +39,88 @@ test "the shading follows the slope" {
     == [Grade.gentle.color, Grade.very_steep.color]
 }
 
+// The title, the facts and the advice.
+fn heading_of(hike: Hike) -> List<Text> {
+  svg = draw(hike, 3)
+  ["title", "facts", "advice"].map(class => find(svg, class).last()?.text else panic("it's drawn"))
+}
+
+test "the heading has the totals, the end heights and the times" {
+  // Filtering takes 3 m off the top. The way up takes 90.6 minutes, and each kilometer after it
+  // takes 17.9, so 2 h 05 is up after 4.92 km.
+  expect heading_of(hike_of([2000, 2200, 2400, 2600, 2450, 2300], 1000, "Ridge")) == [
+    "Ridge",
+    "5.0 km · 597 m up, 297 m down · from 2000 m to 2300 m · 2 h 10 out, 1 h 55 back",
+    "Half day (4 h): turn around at 4.9 km, 2 h 05 out, 1 h 55 back.",
+  ]
+
+  // A kilometer at 10% takes 15 minutes down, and 21.3 up.
+  expect heading_of(hike_of([50, -140], 1900))[1]
+    == "1.9 km · 0 m up, 190 m down · from 50 m to -140 m · 30 min out, 45 min back"
+}
+
+// A flat route through these corners, in meters north and east.
+fn flat_hike(corners: [(Int, Int)], half_day: Size) -> Hike {
+  route = Profile.of(corners.map(((north, east)) => fix_at(F64(north), F64(east), 2000, 0)))
+  Hike("Flat", route else panic("the walk goes somewhere"), [], 10, half_day)
+}
+
+// The heading's advice, and the name on the turnaround's label.
+fn advice_of(corners: [(Int, Int)], half_day: Size) -> Text {
+  hike = flat_hike(corners, half_day)
+  "{heading_of(hike)[2]} [{find(draw(hike, 3), "name")[0].text.trim()}]"
+}
+
+// Each is just under 12 km, which take 3 hours.
+const one_way: List<(Int, Int)> = [(0, 0), (11_950, 0)]
+const round_trip: List<(Int, Int)> = [(0, 0), (3000, 0), (3000, 2975), (0, 2975), (0, 0)]
+
+test advice_of {
+  one_way, 360    => "Half day (6 h): there's time for the whole way and back. [Half-day turnaround]"
+  one_way, 359    => "Half day (5 h 59): turn around at 11.6 km, 2 h 55 out, 2 h 55 back. [Half-day turnaround]"
+  one_way, 9      => "Half day (9 min): there's no time to set out. [Half-day turnaround]"
+  round_trip, 360 => "Half day (6 h): there's time for the whole round trip. [Half-day finish]"
+  round_trip, 180 => "Half day (3 h): there's time for the whole round trip. [Turn here, or walk on to the finish]"
+  round_trip, 179 => "Half day (2 h 59): turn around at 5.6 km, 1 h 25 out, 1 h 25 back. [Half-day turnaround]"
+}
+
+test "a round trip ends within 100 m of its start" {
+  expect advice_of([(0, 0), (6000, 0), (0, 99)], 240).contains("time for the whole round trip")
+  expect advice_of([(0, 0), (6000, 0), (0, 101)], 240).contains("turn around at")
+}
+
+fn number_before(text: Str, unit: Str) -> F64 {
+  text.cut_text(unit).0.words().last()?.to_float() else panic("a number comes before the unit")
+}
+
+// The minutes in a time such as "2 h 05", "2 h" or "45 min".
+fn minutes_in(time: Str) -> Int {
+  match time.words().map(word => word.to_int()) {
+    [some(count), none] => if time.ends_with(" h") { count * 60 } else { count }
+    [some(hours), none, some(minutes)] => hours * 60 + minutes
+    else => panic("that's a time")
+  }
+}
+
+test "the numbers in a heading add up" (heights: List<u8>, spacing: u8, half_day: u8) {
+  meters = [2000] + heights.first_items(8).map(height => 1900 + Int(height)) + [2003]
+  route = Profile.of(walk_north(meters, Int(spacing) * 5 + 101)) else panic("it goes somewhere")
+  hike = Hike("Test", route, [], 10, half_day)
+  [_, facts, advice] = heading_of(hike) else panic("there are three lines")
+  [_, totals, ends, _] = facts.split_text(" · ").list() else panic("there are four facts")
+  expect number_before(totals, " m up") - number_before(totals, " m down")
+    == number_before(ends.cut_text(" to ").1 else "", " m") - number_before(ends, " m")
+
+  if advice.cut_text("turn around at ").1 is some(mark) {
+    [distance, out, back] = mark.split_text(", ").list() else panic("there are three parts")
+    expect minutes_in(out.trim_suffix(" out")) + minutes_in(back.trim_suffix(" back.")) <= half_day
+
+    // A guest who goes by the distance stops just short of the mark.
+    tenths = (number_before(distance, " km") * 10.0).round()
+    expect tenths <= F64(hike.distance_to(hike.turnaround)) / 10_000.0 < tenths + 1.0
+  }
+}
+
 test "a title can't break the SVG" {
   svg = draw(hike_of([0, 0], 100, "</title> & <b>\u{1}"), 3)
   expect find(svg, "title")[0].text == "</title> & <b>\u{fffd}"
@@ -69,9 +151,14 @@ test "every landmark has a label, clear of the others and the ground" (
   signs = find(svg, "sign").map(sign => (sign.number("x"), sign.number("y"), sign.number("width")))
   expect signs.size == places.size + 1
 
+  // The plot moves down as far as it takes to keep the labels off the heading.
+  move = find(svg, "g").last()?.attributes.get("transform") else panic("the plot is a group")
+  shift = number_before(move, ")")
+
   ridge = ridge_points(svg)
   for at, (left, top, size) in signs {
     expect left > 0.0 and left + size < width
+    expect top + shift > find(svg, "advice")[0].number("y")
     expect ridge.all(((x, y)) => x < left or x > left + size or y > top + 40.0)
     for (other_left, other_top, other_size) in signs[..at] {
       expect left > other_left + other_size

@@ -35,6 +35,17 @@ test "a hike's summary has its totals, sections and times" with scenarios {
   })
 }
 
+test "a saved card's heading says what the summary does" with scenarios {
+  with_tool(() => {
+    expect make_cards("walks/ridge.gpx").exit_code == 0
+    svg = read_file("cards/ridge.svg") else panic("it was saved")
+    expect find(svg, "facts")[0].text
+      == "8.0 km · 597 m up, 297 m down · from 2000 m to 2300 m · 2 h 50 out, 2 h 40 back"
+    expect find(svg, "advice")[0].text
+      == "Half day (4 h): turn around at 5.6 km, 2 h 10 out, 1 h 50 back."
+  })
+}
+
 test "the threshold and the half day can be changed" with scenarios {
   with_tool(() => {
     printed = make_cards("walks/ridge.gpx --noise 4 --half-day 6h").stdout
