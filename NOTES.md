@@ -22,11 +22,11 @@
 9. A leap is never counted as walking without a warning.
 
 ## Other rules
-- A rest is 5 minutes, or 150 m of track, within 30 m of one place, unless the track zigzags steadily up or down. It becomes one point. So a rest at either end can move that end by up to about 50 m.
+- A rest is 5 minutes, or 150 m of track, within 30 m of one place, unless the track zigzags steadily up or down. It becomes one point. So a rest at either end, or where the walk turns back, can move that place by up to about 50 m. The point has the median height of all that it replaces, so a summit or an end can lose what the slope gains in about 30 m, or 50 m where the walk turns back.
 - A move of over 50 m that takes no time, or goes back in time, is a leap. A move to or from a point with no time never is.
 - A run isn't short if any of its times is over 2 minutes from its first, either way, so a clock that's set back costs no real walking. Nor is a run that begins or ends with a point that has no time.
 - The leap warning gives the times of the points before and after the first leap, in UTC. A time with no zone is taken to be UTC.
-- Heights are smoothed over about 100 m, after spikes are removed. That takes a few meters off a sharp summit, and "the end heights" are the filtered ones.
+- Heights are smoothed over about 100 m, after spikes are removed. A point is no spike if it's out by less than its distance from its neighbors. Smoothing takes a few meters off a sharp summit, and "the end heights" are the filtered ones.
 - A dip below the threshold at either end of a hike belongs to the climb or descent beside it, if that still reaches the threshold.
 - All of a file's tracks and segments are joined in order, by straight lines. Points with no height are left out, with a warning. A height outside -500 to 9000 m is an error.
 - A card's title is its track's name, or else the name in the GPX metadata, or else the file's name. Titles and names that are too long for the card end in an ellipsis.

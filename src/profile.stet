@@ -56,9 +56,17 @@ fn without_spikes(fixes: [Fix]) -> List<Fix> {
 
     // Where fixes are far apart, a real summit can stand well above its neighbors.
     spacing = track.length(window) * 100.0 / F64(spike_window - 1)
-    is_spike = F64((fixes[at].height - median).abs()) > max(spike_centimeters, spacing)
+    offset = F64((fixes[at].height - median).abs())
+    is_spike = offset > max(spike_centimeters, spacing) and offset > clearance(fixes, at) * 100.0
     Fix { ..fixes[at], height: if is_spike { median } else { fixes[at].height } }
   })
+}
+
+// The meters from a fix to the nearer of its neighbors. A rest has none within about 50 m, so on a
+// slope it's well above or below them, however close together they are.
+fn clearance(fixes: [Fix], at: Size) -> F64 {
+  [at - 1, at + 1].filter_map(other => fixes.get(other)?.distance_to(fixes[at])).min()
+    else panic("a route has two fixes")
 }
 
 // Returns the track's two ends, and between them a point every `spacing` meters.

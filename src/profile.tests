@@ -1,5 +1,5 @@
 import random
-import ./walks { walk_north }
+import ./walks { fix_at, walk_north }
 
 fn profile_of(meters: [Int], spacing: Int) -> Profile {
   Profile.of(walk_north(meters, spacing)) else panic("the walk goes somewhere")
@@ -35,6 +35,15 @@ test "a spike is removed wherever it is, even if it lasts for two fixes" {
 test "a summit survives, whether its fixes are close or far apart" {
   expect ascent(profile_of([1000, 1100, 1200, 1100, 1000], 500)) == 196
   expect ascent(profile_of(List.filled_by(201, at => 1200 - (at - 100).abs() * 2), 10)) == 196
+}
+
+test "a lone fix at the end of a slope is no spike, unless it's as high as it's far" {
+  // 300 m at 40%, and then one fix 55 m further on, as a rest leaves it.
+  slope = walk_north(List.filled_by(31, at => 2000 + at * 4), 10)
+  for (meters, expected) in [(2142, 2142), (2200, 2116)] {
+    profile = Profile.of(slope + [fix_at(355.0, 0.0, meters, 355)]) else panic("it goes somewhere")
+    expect (profile.heights[profile.last()] - expected * 100).abs() <= 500
+  }
 }
 
 test "a track that goes nowhere has no profile" {

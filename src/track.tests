@@ -1,21 +1,63 @@
 import random
 import ./profile { Profile }
+import ./sections { Trend }
 import ./walks { fix_at, walk_north }
 
-// A flat kilometer with a rest of half an hour on the way. While it lasts, the position drifts up
+// The slope on each side of a rest, in percent, and whether the walk turns back there.
+table Ground    | before: Int | after: Int | turns_back: Bool {
+  flat          | 0           | 0          | false
+  gentle_climb  | 10          | 10         | false
+  steep_climb   | 40          | 40         | false
+  steep_descent | -40         | -40        | false
+  shoulder      | 30          | 0          | false
+  summit        | 30          | -30        | false
+  dead_end_peak | 30          | -30        | true
+  gorge         | -30         | 30         | false
+}
+
+// A kilometer at 1 m/s, with a rest at a height of 2000 m. While it lasts, the position drifts up
 // to 20 m in each direction, and the height by up to 15 m.
-fn walk_with_rest(seed: u64, rest_at: Int) -> List<Fix> {
+fn walk_with_rest(
+  seed: u64,
+  rest_at: Int,
+  ground: Ground = :flat,
+  seconds: Int = 1800,
+) -> List<Fix> {
   var rng = random.new(seed), fixes = List<Fix>(), north = 0.0, east = 0.0
-  for meter in 0..rest_at by 5 { fixes.push(fix_at(F64(meter), 0.0, 2000, meter)) }
-  for second in 0..1800 by 5 {
+  for meter in 0..rest_at by 5 { fixes.push(ground.fix(meter, rest_at, meter)) }
+  for second in 0..seconds by 5 {
     north = (north + rng.float() * 12.0 - 6.0).clamp(-20.0, 20.0)
     east = (east + rng.float() * 12.0 - 6.0).clamp(-20.0, 20.0)
     fixes.push(fix_at(F64(rest_at) + north, east, 1985 + rng.below(31), rest_at + second))
   }
 
-  for meter in rest_at..=1000 by 5 { fixes.push(fix_at(F64(meter), 0.0, 2000, 1800 + meter)) }
+  for meter in rest_at..=1000 by 5 { fixes.push(ground.fix(meter, rest_at, seconds + meter)) }
   fixes
 }
+
+fn Ground.fix(self, meter: Int, rest_at: Int, second: Int) -> Fix {
+  past = meter - rest_at
+  north = if @turns_back { rest_at - past.abs() } else { meter }
+  percent = if past < 0 { @before } else { @after }
+  Fix { ..fix_at(F64(north), 0.0, 0, second), height: Height(200_000 + past * percent) }
+}
+
+// What a card would say of a recording, in meters.
+data Outline { length: Int, ascent: Int, descent: Int, trends: List<Trend> }
+
+fn outline(fixes: [Fix]) -> Outline {
+  route = Profile.of(clean(fixes)) else panic("the walk goes somewhere")
+  parts = sections.split(route.heights, 10)
+  totals = sections.totals(route.heights, parts)
+  Outline {
+    length: route.length() / 100,
+    ascent: totals.ascent,
+    descent: totals.descent,
+    trends: parts.map(part => part.trend),
+  }
+}
+
+fn without_times(fixes: [Fix]) -> List<Fix> { fixes.map(fix => Fix { ..fix, time: none }) }
 
 test "wandering in a rest adds next to no length, with or without times" {
   for seed in 0..40 {
@@ -75,6 +117,44 @@ test "a rest makes a flat walk no hillier" {
     expect sections.totals(route.heights, sections.split(route.heights, 10))
       == sections.Totals { ascent: 0, descent: 0 }
   }
+}
+
+test "a rest on a slope, on a summit or in a gorge makes no climb, and hides none" {
+  (ground, rest_at) = (each(Ground.all), each(0, 500, 1000))
+  walked = outline(walk_with_rest(0, rest_at, ground, seconds: 0))
+  for seed in 0..20 {
+    timed = walk_with_rest(u64(seed), rest_at, ground)
+    for rested in [outline(timed), outline(without_times(timed))] {
+      expect rested.trends == walked.trends
+      expect (rested.length - walked.length).abs() <= 30
+
+      // At an end or a summit, the median of the rest's jitter stands in for the true height.
+      error = if rest_at == 500 and ground.before == ground.after { 0 } else { 6 }
+      expect (rested.ascent - walked.ascent).abs() <= error
+      expect (rested.descent - walked.descent).abs() <= error
+    }
+  }
+}
+
+// The receiver stands still, so most of the fixes that the rest takes in are from the way there.
+test "a still rest adds nothing, and only takes a little off a summit or an end" {
+  (ground, rest_at) = (each(Ground.all), each(0, 500, 1000))
+  walk = walk_with_rest(0, rest_at, ground, seconds: 0)
+  var fixes = copy walk[..=rest_at / 5]
+  for meter in rest_at..=1000 by 5 { fixes.push(ground.fix(meter, rest_at, 1800 + meter)) }
+
+  (walked, rested) = (outline(walk), outline(fixes))
+  expect rested.trends == walked.trends
+
+  // An end may move by 50 m, and a dead end is walked to and from.
+  expect 0 <= walked.length - rested.length <= if ground.turns_back { 100 } else { 50 }
+
+  // It reaches about 60 m along the path, and its median is halfway there. At a dead end, the
+  // smoothing then rounds off that lower top.
+  lost = if ground.turns_back and rest_at == 500 { 50 } else { 30 }
+  most = max(ground.before.abs(), ground.after.abs()) * lost / 100
+  expect 0 <= walked.ascent - rested.ascent <= most
+  expect 0 <= walked.descent - rested.descent <= most
 }
 
 test "tracks with no fixes, or one, are left alone" {
