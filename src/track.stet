@@ -71,7 +71,16 @@ fn is_switchbacks(stay: [Fix]) -> Bool {
   half = stay.size / 2
   meters = F64(2 * (median_height(stay[half..]) - median_height(stay[..half])).abs()) / 100.0
   is_brisk = duration_of(stay).map(spent => meters >= climbing_speed * spent.float_seconds())
-  meters >= climbing_slope * length(stay) and (is_brisk else true)
+  meters >= climbing_slope * length(stay) and (is_brisk else true) and is_steady(stay)
+}
+
+// In a short rest, jitter alone can set the halves apart. It less often puts the thirds in order.
+fn is_steady(stay: [Fix]) -> Bool {
+  third = stay.size.ceil_div(3)
+  [first, middle, last] = [0, (stay.size - third) / 2, stay.size - third].map(
+    from => median_height(stay[from..from + third])
+  ) else panic("there are three thirds")
+  first < middle < last or first > middle > last
 }
 
 fn middle_of(fixes: [Fix]) -> Position { geo.center(fixes.map(fix => fix.position)) }

@@ -106,6 +106,17 @@ test "tight switchbacks are not a rest either, since they gain height" {
     == length(fixes).round()
 }
 
+test "tight switchbacks keep their length with jitter of 2 m either way" {
+  for seed in 0..20 {
+    var rng = random.new(u64(seed))
+    fixes = List.filled_by(200, at => {
+      fix_at(F64(at) * 2.0, F64((at % 4 - 2).abs()) * 12.0, 1998 + at * 2 + rng.below(5), at * 31)
+    })
+
+    expect clean(fixes) == fixes
+  }
+}
+
 test "a very slow walk keeps its length" {
   fixes = List.filled_by(100, at => fix_at(F64(at) * 11.0, 0.0, 2000, at * 200))
   expect length(clean(fixes)) > length(fixes) - 2.0 * leaving_radius
@@ -134,6 +145,22 @@ test "a rest on a slope, on a summit or in a gorge makes no climb, and hides non
       expect (rested.descent - walked.descent).abs() <= error
     }
   }
+}
+
+// How many of 40 drawn rests make the walk longer, or give it other climbs.
+fn missed_rests(ground: Ground, seconds: Int) -> Int {
+  walked = outline(walk_with_rest(0, 500, ground, seconds: 0))
+  List
+    .filled_by(40, seed => outline(walk_with_rest(u64(seed), 500, ground, seconds)))
+    .count(rested => rested.length > walked.length + 30 or rested.trends != walked.trends)
+}
+
+test "the jitter in a short rest isn't taken for switchbacks" {
+  ground = each(Ground.all)
+  expect missed_rests(ground, 600) == 0
+
+  // An open question in NOTES.md.
+  expect missed_rests(ground, 330) <= 3
 }
 
 // The receiver stands still, so most of the fixes that the rest takes in are from the way there.
