@@ -34,6 +34,60 @@ pub spec fn has_no_leap(fixes: [Fix]) -> Bool {
   every at in 1..fixes.size { not is_leap(fixes[at - 1], fixes[at]) }
 }
 
+// No time in the run is over 2 minutes from its first, and both its ends have one.
+spec fn is_short_run(fixes: [Fix], from: Int, to: Int) -> Bool {
+  0 <= from < to <= fixes.size
+    and fixes[to - 1].time is not none
+    and fixes[from].time is some(first)
+    and every at in from..to {
+      if fixes[at].time is some(time) { (time - first).abs() <= 120s }
+    }
+}
+
+spec fn has_one_time(fixes: [Fix]) -> Bool {
+  every one in fixes {
+    every other in fixes {
+      one.time is none or other.time is none or one.time == other.time
+    }
+  }
+}
+
+// The track leaps away to `fixes[from..to]`, which is a short run, and then leaps back.
+spec fn is_stray_run(fixes: [Fix], from: Int, to: Int) -> Bool {
+  0 < from < to < fixes.size
+    and is_leap(fixes[from - 1], fixes[from])
+    and is_short_run(fixes, from, to)
+    and is_leap(fixes[to - 1], fixes[to])
+    and not is_leap(fixes[from - 1], fixes[to])
+    and (to == from + 1 or not has_one_time(fixes))
+}
+
+// After keeping the fix at `before`, it's right to keep the one at `after` next: what's between
+// them is a stray run, or else no such run begins there.
+spec fn is_next_kept(fixes: [Fix], before: Int, after: Int) -> Bool {
+  is_stray_run(fixes, before + 1, after)
+    or (after == before + 1
+      and every to in after..fixes.size { not is_stray_run(fixes, after, to) })
+}
+
+// `kept` has the fixes at these indexes, unchanged and in order, from the first fix to `last`.
+spec fn is_kept_at(kept: [Fix], indexes: [Int], fixes: [Fix], last: Int) -> Bool {
+  kept.size == indexes.size
+    and (if kept.size == 0 {
+      last == -1
+    } else {
+      indexes[0] == 0 and indexes[kept.size - 1] == last
+    })
+    and (every at, index in indexes {
+      0 <= index < fixes.size and identical(kept[at], fixes[index])
+    })
+    and (every at in 1..indexes.size { is_next_kept(fixes, indexes[at - 1], indexes[at]) })
+}
+
+spec fn loses_just_stray_runs(fixes: [Fix], kept: [Fix]) -> Bool {
+  any indexes: List<Int> { is_kept_at(kept, indexes, fixes, fixes.size - 1) }
+}
+
 // Returns the index of each fix that the track leaps to.
 pub fn leaps(fixes: [Fix]) -> List<Size> {
   claim every at in 1..fixes.size {
@@ -59,25 +113,42 @@ pub fn without_strays(fixes: [Fix]) -> List<Fix> {
 // Leaves out each short run that the track leaps away to and back from.
 fn without_stray_runs(fixes: [Fix]) -> List<Fix> {
   claim if has_no_leap(fixes) { identical(result[..], fixes) }
+  claim loses_just_stray_runs(fixes, result)
 
   // If the clock never moves, a whole round trip would pass for a short run.
   most_ahead = if is_clock_stopped(fixes) { 2 } else { fixes.size }
   var kept = List<Fix>(), at: Size = 0
+  spec var indexes = List<Int>()
   while at < fixes.size {
+    invariant at <= fixes.size and is_kept_at(kept, indexes, fixes, at - 1)
+
+    spec before = at - 1
     if at > 0 and is_leap(fixes[at - 1], fixes[at]) {
       at += stray_run_size(fixes[at - 1], fixes[at..].first_items(most_ahead))
     }
 
+    prove before < 0 or is_next_kept(fixes, before, at)
     kept.push(fixes[at])
+    spec indexes = indexes + [at]
     at += 1
   }
 
+  prove is_kept_at(kept, indexes, fixes, fixes.size - 1)
   kept
 }
 
 fn is_clock_stopped(fixes: [Fix]) -> Bool {
+  claim result == has_one_time(fixes)
+
   first = fixes.first_where(fix => fix.time is not none)?.time
   fixes.all(fix => fix.time is none or fix.time == first)
+}
+
+spec fn leaps_back_after(before: Fix, ahead: [Fix], size: Int) -> Bool {
+  0 < size < ahead.size
+    and is_short_run(ahead, 0, size)
+    and is_leap(ahead[size - 1], ahead[size])
+    and not is_leap(before, ahead[size])
 }
 
 // The track has leaped away from `before`. Returns how many of the fixes `ahead` come before it
@@ -86,12 +157,25 @@ fn is_clock_stopped(fixes: [Fix]) -> Bool {
 // Several leaps may count as back, and the one that lands nearest is taken. The first could land on
 // more of the same glitch, and the last could come after good fixes and a second glitch.
 fn stray_run_size(before: Fix, ahead: [Fix]) -> Size {
+  proved require ahead.size > 0 and is_leap(before, ahead[0])
+  claim result == 0 or leaps_back_after(before, ahead, result)
+  claim if result == 0 {
+    every size in 1..ahead.size { not leaps_back_after(before, ahead, size) }
+  }
+
   var size: Size = 0, nearest = F64.infinity()
   for at in 1..ahead.size {
+    invariant at == 1 or every seen in 0..at - 1 { not are_long_apart(ahead[0], ahead[seen]) }
+    invariant size == 0 or leaps_back_after(before, ahead, size)
+    invariant if size == 0 {
+      nearest == F64.infinity()
+        and every tried in 1..at { not leaps_back_after(before, ahead, tried) }
+    }
+
     if nearest == 0.0 or are_long_apart(ahead[0], ahead[at - 1]) { break }
     if is_leap(before, ahead[at]) or not is_leap(ahead[at - 1], ahead[at]) { continue }
     gap = seconds_needed(before, ahead[at])
-    if gap < nearest {
+    if size == 0 or gap < nearest {
       size = at
       nearest = gap
     }
