@@ -92,6 +92,9 @@ fn time_of_leap(fix: Fix) -> time.Timestamp {
 
 fn load_hike(file: cli.File, listed: [Landmark], options: Options) -> Hike {
   claim before track.clean(walked) { warn_leaps(fixes: walked) called }
+  claim before track.clean(walked) {
+    last gpx.read returned parsed and identical(walked, strays.without_strays(parsed.fixes)[..])
+  }
 
   source = read_text(file)
   recording = gpx.read(source) catch e {

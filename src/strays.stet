@@ -88,6 +88,47 @@ spec fn loses_just_stray_runs(fixes: [Fix], kept: [Fix]) -> Bool {
   any indexes: List<Int> { is_kept_at(kept, indexes, fixes, fixes.size - 1) }
 }
 
+// The run has no leap, and two of its times are over 2 minutes apart.
+spec fn is_long_walk(fixes: [Fix], from: Int, to: Int) -> Bool {
+  0 <= from < to <= fixes.size
+    and (every at in from + 1..to { not is_leap(fixes[at - 1], fixes[at]) })
+    and any one in from..to {
+      any other in from..to {
+        (fixes[one].time, fixes[other].time) is (some(first), some(second))
+          and second - first > 120s
+      }
+    }
+}
+
+// What comes before `start` is a short run, which leaps to a long walk.
+spec fn is_stray_start(fixes: [Fix], start: Int, end: Int) -> Bool {
+  is_short_run(fixes, 0, start)
+    and start < fixes.size
+    and is_leap(fixes[start - 1], fixes[start])
+    and any to in start..=end { is_long_walk(fixes, start, to) }
+}
+
+// A long walk leaps to what comes from `end` on, which is a short run.
+spec fn is_stray_end(fixes: [Fix], start: Int, end: Int) -> Bool {
+  is_short_run(fixes, end, fixes.size)
+    and end > 0
+    and is_leap(fixes[end - 1], fixes[end])
+    and any from in start..end { is_long_walk(fixes, from, end) }
+}
+
+spec fn is_trimmed_to(kept: [Fix], fixes: [Fix], start: Int, end: Int) -> Bool {
+  0 <= start <= end <= fixes.size
+    and identical(kept, fixes[start..end])
+    and (start == 0 or is_stray_start(fixes, start, end))
+    and (end == fixes.size or is_stray_end(fixes, start, end))
+}
+
+spec fn loses_only_stray_ends(fixes: [Fix], kept: [Fix]) -> Bool {
+  any start in 0..=fixes.size {
+    any end in start..=fixes.size { is_trimmed_to(kept, fixes, start, end) }
+  }
+}
+
 // Returns the index of each fix that the track leaps to.
 pub fn leaps(fixes: [Fix]) -> List<Size> {
   claim every at in 1..fixes.size {
@@ -95,6 +136,9 @@ pub fn leaps(fixes: [Fix]) -> List<Size> {
   }
 
   claim every at in result { 0 < at < fixes.size and is_leap(fixes[at - 1], fixes[at]) }
+  claim every later in 0..result.size {
+    every earlier in 0..later { result[earlier] < result[later] }
+  }
 
   var found = List<Size>()
   for at in 1..fixes.size {
@@ -106,6 +150,11 @@ pub fn leaps(fixes: [Fix]) -> List<Size> {
 
 pub fn without_strays(fixes: [Fix]) -> List<Fix> {
   claim if has_no_leap(fixes) { identical(result[..], fixes) }
+  claim loses_just_stray_runs(fixes, without_stray_runs(fixes))
+    and loses_only_stray_ends(without_stray_runs(fixes), result)
+
+  // However it leaps, a recording is never lost whole.
+  claim result.is_empty() == fixes.is_empty()
 
   without_stray_ends(without_stray_runs(fixes))
 }
@@ -184,17 +233,52 @@ fn stray_run_size(before: Fix, ahead: [Fix]) -> Size {
   size
 }
 
+spec fn is_between_leaps(fixes: [Fix], from: Int, to: Int) -> Bool {
+  0 <= from <= to <= fixes.size
+    and (from == 0 or from == fixes.size or is_leap(fixes[from - 1], fixes[from]))
+    and (to == 0 or to == fixes.size or is_leap(fixes[to - 1], fixes[to]))
+    and every at in from + 1..to { not is_leap(fixes[at - 1], fixes[at]) }
+}
+
 // Leaves out what comes before the first long stretch with no leap, if it's short, and likewise
 // what comes after the last one.
 fn without_stray_ends(take fixes: List<Fix>) -> List<Fix> {
   claim if has_no_leap(old fixes) { identical(result, old fixes) }
+  claim loses_only_stray_ends(old fixes, result)
 
   bounds = [0] + leaps(fixes) + [fixes.size]
   stretches = List.filled_by(bounds.size - 1, at => (bounds[at], bounds[at + 1]))
   long = stretches.filter(((from, to)) => is_long(fixes[from..to]))
+  spec whole = fixes
+  prove is_trimmed_to(whole, whole, 0, whole.size)
+  prove every later in 0..bounds.size {
+    every earlier in 0..later { bounds[earlier] <= bounds[later] }
+  }
+
+  prove every at in 1..fixes.size {
+    if is_leap(fixes[at - 1], fixes[at]) { bounds.has(at) }
+  }
+
+  prove every (from, to) in stretches { is_between_leaps(whole, from, to) }
+  prove every (from, to) in long {
+    is_between_leaps(whole, from, to) and is_long_walk(whole, from, to)
+  }
+
   (some((start, _)), some((_, end))) = (long.first(), long.last()) else return fixes
+  prove every later in 0..long.size {
+    every earlier in 0..later { long[earlier].1 <= long[later].0 }
+  }
+
+  prove is_long_walk(whole, start, long[0].1) and long[0].1 <= end
+  prove is_long_walk(whole, long[long.size - 1].0, end) and start <= long[long.size - 1].0
+  spec last = if is_short(fixes[end..]) { end } else { whole.size }
   if is_short(fixes[end..]) { fixes.truncate(end) }
+  spec first = if is_short(fixes[..start]) { start } else { 0 }
   if is_short(fixes[..start]) { fixes.remove_range(0, start) }
+  prove identical(fixes[..], whole[first..last])
+  prove first == 0 or is_stray_start(whole, first, last)
+  prove last == whole.size or is_stray_end(whole, first, last)
+  prove is_trimmed_to(fixes, whole, first, last)
   fixes
 }
 
@@ -205,5 +289,7 @@ fn is_long(run: [Fix]) -> Bool {
 
 // A run that begins or ends with no time may have lasted for hours.
 fn is_short(run: [Fix]) -> Bool {
+  claim result == is_short_run(run, 0, run.size)
+
   run.first()?.time is not none and run.last()?.time is not none and not is_long(run)
 }
