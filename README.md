@@ -43,7 +43,9 @@ The rule has limits:
 
 ## What's proved
 
-- A recording with no leap loses no point as a stray.
+- A move is a leap just when the rule above says so, given its length along the ground. Measuring that length is only tested.
+- A recording with no leap loses no point as a stray. One with leaps loses only the runs that the two steps under "Glitches" describe, and never all of its points. The others go on to have their rests removed, unchanged and in order.
+- Wherever the first step applies, a run is left out. Which one, if the track leaps back more than once, is only tested. So is that the second step never misses a run.
 - If any leap remains in the points that a card is made from, a warning is given.
 
 The rest hold for the filtered heights.
@@ -59,7 +61,7 @@ The rest hold for the filtered heights.
 ## What's only tested
 
 - Reading GPX and CSV, removing rests, and filtering heights. The recordings in the tests are all synthetic.
-- Which moves are leaps, which points are left out as strays, and what the two warnings say. Drawn walks with a short glitch have to give the card of the same file without it.
+- That strays get their warning, and what the two warnings say. Drawn walks with a short glitch have to give the card of the same file without it.
 - The formula for the time that a slope takes, and finding the landmarks along a route.
 - That the SVG and the printed text show what was worked out, including the heading's totals, end heights and advice, the drawn angle of a slope and the shading.
 

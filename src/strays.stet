@@ -20,6 +20,18 @@ fn seconds_needed(from: Fix, to: Fix) -> F64 {
 
 // A move that goes back in time is given no time at all.
 fn is_leap(from: Fix, to: Fix) -> Bool {
+  // The other claims all go by this function, so it's held to the rule's own numbers.
+  spec along = from.distance_to(to)
+  spec up_or_down = F64((to.height - from.height).abs()) / 100.0
+  claim if (from.time, to.time) is (some(start), some(end)) {
+    seconds = max(end - start, 0s).float_seconds()
+    result
+      == ((along > 50.0 and along / 6.0 > seconds)
+        or (up_or_down > 50.0 and up_or_down / 1.0 > seconds))
+  } else {
+    not result
+  }
+
   (some(left), some(arrived)) = (from.time, to.time) else return false
   seconds_needed(from, to) > max(arrived - left, 0s).float_seconds()
 }
