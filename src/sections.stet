@@ -193,6 +193,8 @@ fn follow(heights: [Height], first: Size, swing: Swing, noise: Size) -> Size {
   var furthest = swing.to
   for at in swing.to + 1..heights.size {
     invariant swing.to <= furthest < at
+
+    // So a setback from `furthest` is the largest that ends here.
     invariant every seen in first..at {
       progress(heights[seen], is_uphill) <= progress(heights[furthest], is_uphill)
     }

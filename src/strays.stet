@@ -183,18 +183,15 @@ fn without_stray_runs(fixes: [Fix]) -> List<Fix> {
   while at < fixes.size {
     invariant at <= fixes.size and is_kept_at(kept, indexes, fixes, at - 1)
 
-    spec before = at - 1
     if at > 0 and is_leap(fixes[at - 1], fixes[at]) {
       at += stray_run_size(fixes[at - 1], fixes[at..].first_items(most_ahead))
     }
 
-    prove before < 0 or is_next_kept(fixes, before, at)
     kept.push(fixes[at])
     spec indexes = indexes + [at]
     at += 1
   }
 
-  prove is_kept_at(kept, indexes, fixes, fixes.size - 1)
   kept
 }
 
@@ -227,7 +224,6 @@ fn stray_run_size(before: Fix, ahead: [Fix]) -> Size {
   var size: Size = 0, nearest = F64.infinity()
   for at in 1..ahead.size {
     invariant at == 1 or every seen in 0..at - 1 { not are_long_apart(ahead[0], ahead[seen]) }
-    invariant size == 0 or leaps_back_after(before, ahead, size)
     invariant if size == 0 {
       nearest == F64.infinity()
         and every tried in 1..at { not leaps_back_after(before, ahead, tried) }
@@ -262,34 +258,17 @@ fn without_stray_ends(take fixes: List<Fix>) -> List<Fix> {
   stretches = List.filled_by(bounds.size - 1, at => (bounds[at], bounds[at + 1]))
   long = stretches.filter(((from, to)) => is_long(fixes[from..to]))
   spec whole = fixes
-  prove is_trimmed_to(whole, whole, 0, whole.size)
-  prove every later in 0..bounds.size {
-    every earlier in 0..later { bounds[earlier] <= bounds[later] }
-  }
 
-  prove every at in 1..fixes.size {
-    if is_leap(fixes[at - 1], fixes[at]) { bounds.has(at) }
-  }
-
-  prove every (from, to) in stretches { is_between_leaps(whole, from, to) }
   prove every (from, to) in long {
     is_between_leaps(whole, from, to) and is_long_walk(whole, from, to)
   }
 
   (some((start, _)), some((_, end))) = (long.first(), long.last()) else return fixes
-  prove every later in 0..long.size {
-    every earlier in 0..later { long[earlier].1 <= long[later].0 }
-  }
 
-  prove is_long_walk(whole, start, long[0].1) and long[0].1 <= end
-  prove is_long_walk(whole, long[long.size - 1].0, end) and start <= long[long.size - 1].0
   spec last = if is_short(fixes[end..]) { end } else { whole.size }
   if is_short(fixes[end..]) { fixes.truncate(end) }
   spec first = if is_short(fixes[..start]) { start } else { 0 }
   if is_short(fixes[..start]) { fixes.remove_range(0, start) }
-  prove identical(fixes[..], whole[first..last])
-  prove first == 0 or is_stray_start(whole, first, last)
-  prove last == whole.size or is_stray_end(whole, first, last)
   prove is_trimmed_to(fixes, whole, first, last)
   fixes
 }

@@ -40,11 +40,7 @@ pub fn time_to_end(heights: [Height], step: Size) -> Size {
   claim result == time_out(heights, step, heights.size - 1)
 
   var ms: Size = 0
-  for at in 1..heights.size {
-    invariant ms == time_out(heights, step, at - 1)
-
-    ms += leg_time(step, heights[at] - heights[at - 1])
-  }
+  for at in 1..heights.size { ms += leg_time(step, heights[at] - heights[at - 1]) }
 
   ms
 }

@@ -40,8 +40,9 @@ pub fn half_day_advice(hike: Hike) -> Text {
 
   if hike.turnaround == 0 { return "{opening}: there's no time to set out." }
   times = hike.times[hike.turnaround]
+
+  // So this advice can't end as "the whole way and back." does.
   prove not duration(times.back).ends_with("d")
-  prove not both_ways(times).ends_with("d back")
   "{opening}: turn around at {turnaround_distance(hike)}, {both_ways(times)}."
 }
 
