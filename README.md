@@ -48,7 +48,7 @@ The rule has limits:
 - Wherever the first step applies, a run is left out. Which one, if the track leaps back more than once, is only tested. So is that the second step never misses a run.
 - If any leap remains in the points that a card is made from, a warning is given.
 
-The rest hold for the filtered heights.
+The rest hold for the filtered heights, with the threshold and the half day that were asked for. Times are by the formula for a slope, which is only tested.
 
 - Ascent minus descent equals the difference between the end heights, in whole meters.
 - Every climb gains at least the noise threshold, and every descent loses at least that. No rise that large is hidden in a descent or a level stretch, and no such fall in a climb or a level stretch.
@@ -56,11 +56,11 @@ The rest hold for the filtered heights.
 - The estimated walk to the turnaround point and back fits in the half day, both before and after the times are rounded. By the rounded times, no further point does.
 - The advice only says that there's time for the whole hike if a guest who walks to its end is back at the start within the half day, by the estimate. That's by the same path or, on a round trip, straight across the gap of up to 100 m between its ends. The same goes for a label that invites a guest to the finish. The advice does say so whenever the rounded times, with the gap's, leave room.
 - Every file that a run saves is a card drawn with that run's exaggeration. All of a card's distances and heights are scaled by one scale, whose exaggeration is the one that its legend is given. A point of the profile is placed as far up as it would be placed along at that many times its height. Writing those places into the SVG is only tested.
-- The boxes that are laid out for labels never overlap.
+- The boxes that are laid out for labels never overlap. That each landmark gets one, and is drawn in it, is only tested.
 
 ## What's only tested
 
-- Reading GPX and CSV, removing rests, and filtering heights. The recordings in the tests are all synthetic.
+- Reading GPX and CSV, removing rests, and filtering heights. Rests are tried on the flat, on slopes, on summits and in a gorge, midway and at either end. A short one with heavy jitter is sometimes missed (see NOTES.md). The recordings in the tests are all synthetic.
 - That strays get their warning, and what the two warnings say. Drawn walks with a short glitch have to give the card of the same file without it.
 - The formula for the time that a slope takes, and finding the landmarks along a route.
 - That the SVG and the printed text show what was worked out, including the heading's totals, end heights and advice, the drawn angle of a slope and the shading.

@@ -33,6 +33,19 @@ test "a height mark is level with the ground of that height" {
   expect (mark.number("y") - 4.0 - ridge_points(svg)[200].1).abs() < 1.0
 }
 
+test "a distance mark is below the ground at that distance" {
+  for (length, text, point) in [(4000, "1.5 km", 150), (900, "300 m", 30)] {
+    svg = draw(hike_of([2000, 2040], length), 3)
+    mark = find(svg, "axis").first_where(axis => axis.text == text) else panic("it's marked")
+    expect mark.number("x") == ridge_points(svg)[point].0
+  }
+}
+
+test "the legend names the threshold that was used" {
+  route = Profile.of(walk_north([2000, 2040], 900)) else panic("the walk goes somewhere")
+  expect find(draw(Hike("Test", route, [], 25, 240), 3), "note")[0].text.contains("under 25 m")
+}
+
 test "the shading follows the slope" {
   svg = draw(hike_of([2000, 2000, 2400], 1000), 3)
   expect find(svg, "polygon").filter_map(band => band.attributes.get("fill"))
@@ -137,6 +150,17 @@ test "landmarks and the turnaround are marked on the profile, with times both wa
   ridge = ridge_points(svg)
   expect find(svg, "dot").map(dot => (dot.number("cx"), dot.number("cy")))
     == [ridge[463], ridge[200]]
+}
+
+test "a label has its place's height, and the color of its kind" {
+  places = [Kind.spring, :bridge, :pass].map(kind => {
+    Landmark(kind, "", place(500.0 * F64(Int(kind) + 1)))
+  })
+
+  svg = draw(hike_of([1000, 1200], 2000, places: places), 3)
+  expect find(svg, "height").map(height => height.text) == ["1200 m", "1050 m", "1100 m", "1150 m"]
+  expect find(svg, "sign").filter_map(sign => sign.attributes.get("stroke"))
+    == ["#5b3a8c", "#2273b0", "#7d5634", "#46603f"]
 }
 
 test "every landmark has a label, clear of the others and the ground" (

@@ -96,6 +96,12 @@ fn load_hike(file: cli.File, listed: [Landmark], options: Options) -> Hike {
     last gpx.read returned parsed and identical(walked, strays.without_strays(parsed.fixes)[..])
   }
 
+  // A hike is judged by the threshold that was asked for, and is never given a longer half day.
+  claim if succeeds {
+    result.threshold == options.noise
+      and 0 <= options.half_day.seconds() - result.half_day * 60 < 60
+  }
+
   source = read_text(file)
   recording = gpx.read(source) catch e {
     fail Failure.bad_input("{file.text()}: line {e.line}: {e.message}")
