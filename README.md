@@ -54,8 +54,8 @@ The rest hold for the filtered heights, with the threshold and the half day that
 - Every climb gains at least the noise threshold, and every descent loses at least that. No rise that large is hidden in a descent or a level stretch, and no such fall in a climb or a level stretch.
 - A hike is only level at its start or end. The totals hold every climb and descent in full, and however many bumps there are, they add at most twice the threshold to each.
 - The estimated walk to the turnaround point and back fits in the half day, both before and after the times are rounded. By the rounded times, no further point does.
-- The advice only says that there's time for the whole hike if a guest who walks to its end is back at the start within the half day, by the estimate. That's by the same path or, on a round trip, straight across the gap of up to 100 m between its ends. The same goes for a label that invites a guest to the finish. The advice does say so whenever the rounded times, with the gap's, leave room.
-- Every file that a run saves is a card drawn with that run's exaggeration. All of a card's distances and heights are scaled by one scale, whose exaggeration is the one that its legend is given. A point of the profile is placed as far up as it would be placed along at that many times its height. Writing those places into the SVG is only tested.
+- The advice only says that there's time for the whole hike if a guest who walks to its end is back at the start within the half day, by the estimate. That's by the same path or, on a round trip, straight across the gap of up to 100 m between its ends. The same goes for a label that invites a guest to the finish. The advice does say so whenever the rounded times, with the gap's, leave room. The time for the gap is only tested.
+- Every file that a run saves is a card drawn with that run's exaggeration. A card has only one scale, whose exaggeration is the one that its legend is given. A point of the profile is placed as far up as it would be placed along at that many times its height. Writing those places into the SVG, and drawing the axes, are only tested.
 - The boxes that are laid out for labels never overlap. That each landmark gets one, and is drawn in it, is only tested.
 
 ## What's only tested

@@ -77,7 +77,12 @@ fn Hike.gap(self) -> F64 {
   @profile.positions[0].distance_to(@profile.positions[@profile.last()])
 }
 
-pub fn Hike.is_round_trip(self) -> Bool { @gap() <= round_trip_gap }
+pub fn Hike.is_round_trip(self) -> Bool {
+  spec ends = (@profile.positions[0], @profile.positions[@profile.positions.size - 1])
+  claim result == (ends.0.distance_to(ends.1) <= 100.0)
+
+  @gap() <= round_trip_gap
+}
 
 // The milliseconds to walk straight from the end to the start, which may be far below or above it.
 fn Hike.time_across_gap(self) -> Size {
