@@ -46,6 +46,17 @@ test "a lone fix at the end of a slope is no spike, unless it's as high as it's 
   }
 }
 
+test "a climb in a gap of the recording is no spike, even if only two fixes follow it" {
+  // The phone is off for 1.5 km at 30%, and is turned on again at the top.
+  top = [fix_at(1800.0, 0.0, 2450, 6000), fix_at(1803.0, 0.0, 2454, 6005)]
+  profile = Profile.of(walk_north(List.filled(31, 2000), 10) + top) else panic("it goes somewhere")
+  expect 450 <= ascent(profile) <= 454
+}
+
+test "the ends of a very steep slope are no spikes" {
+  expect ascent(profile_of(List.filled_by(11, at => 2000 + at * 55), 100)) == 550
+}
+
 test "a track that goes nowhere has no profile" {
   expect Profile.of([]) is none
   expect Profile.of(walk_north([2000, 2001], 3)) is none
