@@ -48,6 +48,17 @@ fn highest_of(heights: [Height]) -> Height { heights.max() else panic("there are
 fn nearest(number: F64) -> Int { number.round().to_int() else panic("a route is finite") }
 
 fn without_spikes(fixes: [Fix]) -> List<Fix> {
+  // Ground that's nowhere steeper than 45° keeps all its heights, however its fixes are spaced.
+  spec is_walkable = every at in 1..fixes.size {
+    F64((fixes[at].height - fixes[at - 1].height).abs())
+      <= fixes[at - 1].distance_to(fixes[at]) * 100.0
+  }
+
+  claim result.size == fixes.size
+  claim if is_walkable {
+    every at, fix in result { fix.height == fixes[at].height }
+  }
+
   if fixes.size < spike_window { return copy fixes }
 
   List.filled_by(fixes.size, at => {

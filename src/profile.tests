@@ -57,6 +57,18 @@ test "the ends of a very steep slope are no spikes" {
   expect ascent(profile_of(List.filled_by(11, at => 2000 + at * 55), 100)) == 550
 }
 
+test "a little jitter on steep ground is no spike, however the fixes are spaced" (seed: u64) {
+  var rng = random.new(seed), fixes = List<Fix>(), north = 0, meters = 4500
+  for _ in 0..8 {
+    fixes.push(fix_at(F64(north), 0.0, meters + rng.below(7) - 3, north))
+    run = [0, 3, 10, 30, 100, 800][rng.below(6)]
+    north += run
+    meters += run * (rng.below(141) - 70) / 100
+  }
+
+  expect without_spikes(fixes) == fixes
+}
+
 test "a track that goes nowhere has no profile" {
   expect Profile.of([]) is none
   expect Profile.of(walk_north([2000, 2001], 3)) is none
