@@ -28,7 +28,7 @@
 - A move of over 50 m that takes no time, or goes back in time, is a leap. A move to or from a point with no time never is.
 - A run isn't short if any of its times is over 2 minutes from its first, either way, so a clock that's set back costs no real walking. Nor is a run that begins or ends with a point that has no time.
 - The leap warning gives the times of the points before and after the first leap, in UTC. A time with no zone is taken to be UTC.
-- Heights are smoothed over about 100 m, after spikes are removed. A point is no spike if it's out by less than its distance from its neighbors. Smoothing takes a few meters off a sharp summit, and "the end heights" are the filtered ones.
+- Heights are smoothed over about 100 m, after spikes are removed. A point is no spike if it's out by less than its distance from its neighbors, or unless the track near it jumps over 15 m, and half of what it's out by, at more than 45°. Smoothing takes a few meters off a sharp summit, and "the end heights" are the filtered ones.
 - A dip below the threshold at either end of a hike belongs to the climb or descent beside it, if that still reaches the threshold.
 - All of a file's tracks and segments are joined in order, by straight lines. Points with no height are left out, with a warning. A height outside -500 to 9000 m is an error.
 - A card's title is its track's name, or else the name in the GPX metadata, or else the file's name. Titles and names that are too long for the card end in an ellipsis.

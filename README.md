@@ -47,6 +47,7 @@ The rule has limits:
 - A recording with no leap loses no point as a stray. One with leaps loses only the runs that the two steps under "Glitches" describe, and never all of its points. The others go on to have their rests removed, unchanged and in order.
 - Wherever the first step applies, a run is left out. Which one, if the track leaps back more than once, is only tested. So is that the second step never misses a run.
 - If any leap remains in the points that a card is made from, a warning is given.
+- Where a cleaned track is nowhere steeper than 45°, the spike filter changes none of its heights. The smoothing that follows is only tested.
 
 The rest hold for the filtered heights, with the threshold and the half day that were asked for. Times are by the formula for a slope, which is only tested.
 

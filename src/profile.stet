@@ -8,7 +8,7 @@ const point_spacing = 10.0  // meters
 // Past this, a route's points are spread further apart. It's many times what a card can show.
 const max_legs = 20_000
 
-// A height is a spike if it's further than this from the median of the fixes around it.
+// A height can only be a spike if it's further than this from the median of the fixes around it.
 const spike_centimeters = 1500.0
 const spike_window = 5
 
@@ -47,15 +47,14 @@ fn highest_of(heights: [Height]) -> Height { heights.max() else panic("there are
 
 fn nearest(number: F64) -> Int { number.round().to_int() else panic("a route is finite") }
 
+spec fn is_sheer(from: Fix, to: Fix) -> Bool {
+  F64((to.height - from.height).abs()) > from.distance_to(to) * 100.0
+}
+
 fn without_spikes(fixes: [Fix]) -> List<Fix> {
   // Ground that's nowhere steeper than 45° keeps all its heights, however its fixes are spaced.
-  spec is_walkable = every at in 1..fixes.size {
-    F64((fixes[at].height - fixes[at - 1].height).abs())
-      <= fixes[at - 1].distance_to(fixes[at]) * 100.0
-  }
-
   claim result.size == fixes.size
-  claim if is_walkable {
+  claim if (every at in 1..fixes.size { not is_sheer(fixes[at - 1], fixes[at]) }) {
     every at, fix in result { fix.height == fixes[at].height }
   }
 
@@ -68,9 +67,28 @@ fn without_spikes(fixes: [Fix]) -> List<Fix> {
     // Where fixes are far apart, a real summit can stand well above its neighbors.
     spacing = track.length(window) * 100.0 / F64(spike_window - 1)
     offset = F64((fixes[at].height - median).abs())
-    is_spike = offset > max(spike_centimeters, spacing) and offset > clearance(fixes, at) * 100.0
+    stands_out = offset > max(spike_centimeters, spacing) and offset > clearance(fixes, at) * 100.0
+
+    // So does the top of a slope, if few fixes follow it. Only a spike gets there in a jump.
+    is_spike = stands_out and has_jump(window, max(spike_centimeters, offset / 2.0))
     Fix { ..fixes[at], height: if is_spike { median } else { fixes[at].height } }
   })
+}
+
+// Whether any leg is steeper than 45°, and rises or falls by more than `centimeters`.
+fn has_jump(fixes: [Fix], centimeters: F64) -> Bool {
+  claim if result {
+    any at in 1..fixes.size { is_sheer(fixes[at - 1], fixes[at]) }
+  }
+
+  for at in 1..fixes.size {
+    change = F64((fixes[at].height - fixes[at - 1].height).abs())
+    if change > centimeters and change > fixes[at - 1].distance_to(fixes[at]) * 100.0 {
+      return true
+    }
+  }
+
+  false
 }
 
 // The meters from a fix to the nearer of its neighbors. A rest has none within about 50 m, so on a
