@@ -31,6 +31,12 @@ test "a landmark that's given twice is passed once" {
   expect passed_at(route, [spring(500.0, 0.0), spring(510.0, 5.0), bridge]) == [500, 500]
 }
 
+test "a landmark is only left out for a twin that has a label" {
+  route = route_through([(0.0, 0.0), (2000.0, 0.0)])
+  expect passed_at(route, [spring(500.0, 150.0), spring(500.0, 60.0)]) == [500]
+  expect passed_at(route, [500.0, 575.0, 650.0].map(north => spring(north, 0.0))) == [500, 650]
+}
+
 test "a kind is a whole word, in English or Georgian" {
   expect kind_in("Spring (below the pass)") == :spring
   expect kind_in("ჭაუხის უღელტეხილი") == :pass
