@@ -1,3 +1,4 @@
+import random
 import ./walks { fix_at, place }
 
 fn route_through(corners: [(F64, F64)]) -> Profile {
@@ -35,6 +36,23 @@ test "a landmark is only left out for a twin that has a label" {
   route = route_through([(0.0, 0.0), (2000.0, 0.0)])
   expect passed_at(route, [spring(500.0, 150.0), spring(500.0, 60.0)]) == [500]
   expect passed_at(route, [500.0, 575.0, 650.0].map(north => spring(north, 0.0))) == [500, 650]
+}
+
+test "every landmark on the way has a label near it, and none has two" (seed: u64) {
+  var rng = random.new(seed)
+  spots = List.filled_by(12, _ => (Kind.all[rng.below(2)], rng.below(600), rng.below(200)))
+  given = spots.map(((kind, north, east)) => Landmark(kind, "", place(F64(north), F64(east))))
+  labels = along(route_through([(0.0, 0.0), (600.0, 0.0)]), given).map(found => found.landmark)
+
+  for at, landmark in given {
+    nearby = labels.count(label => {
+      label.kind == landmark.kind and label.position.distance_to(landmark.position) <= 100.0
+    })
+
+    (_, _, east) = spots[at]
+    if east <= 100 { expect nearby >= 1 }
+    if labels.has(landmark) { expect nearby == 1 and east <= 105 }
+  }
 }
 
 test "a kind is a whole word, in English or Georgian" {
