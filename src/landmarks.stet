@@ -72,8 +72,8 @@ fn cell(rows: csv.Reader, column: Str) -> Str {
 // Returns each time that the route passes one of the landmarks, in order from the start.
 pub fn along(route: Profile, landmarks: [Landmark]) -> List<Passing> {
   var passings = List<Passing>()
-  for at, landmark in landmarks {
-    if landmarks[..at].any(earlier => earlier.is_same_as(landmark)) { continue }
+  for landmark in landmarks {
+    if passings.any(earlier => earlier.landmark.is_same_as(landmark)) { continue }
     for point in closest_points(route, landmark.position) {
       passings.push(Passing { landmark, point })
     }
