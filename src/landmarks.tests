@@ -61,6 +61,15 @@ test "a kind is a whole word, in English or Georgian" {
   expect kind_in("Compass rock") is none
 }
 
+test "a phone's quotes, dashes and capitals don't hide a kind" {
+  expect kind_in("„ძველი ხიდი“") == :bridge
+  expect kind_in("“Devil’s Bridge”") == :bridge
+  expect kind_in("Pass—3338 m") == :pass
+  expect kind_in("Cold\u{a0}spring💧") == :spring
+  expect kind_in("ᲬᲧᲐᲠᲝ") == :spring
+  expect kind_in("Passé ხიდისთავი") is none
+}
+
 fn refusal(text: Str) -> Text {
   _ = read_list(text) catch e { return "{e.line}: {e.message}" }
   "accepted"
