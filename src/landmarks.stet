@@ -9,8 +9,6 @@ import ./profile { Profile }
 const near = 100.0
 const away = 200.0
 
-const word_ends = ascii_set_where(c => not c.is_letter())
-
 pub table Kind | title: Str | georgian: Str {
   spring       | "Spring"   | "წყარო"
   bridge       | "Bridge"   | "ხიდი"
@@ -26,8 +24,8 @@ pub data BadList { line: Int, message: Text }
 
 // Returns the first kind that's a word of the text, in English or Georgian.
 pub fn kind_in(text: Str) -> Kind? {
-  text.lower_ascii()
-    .split_in(word_ends)
+  unicode
+    .split_where(unicode.lower(text), c => not unicode.is_letter(c))
     .filter_map(word => {
       Kind.all.first_where(kind => word == kind.name or word == kind.georgian)
     })
