@@ -53,6 +53,12 @@ test "a waypoint's kind comes from its type, its symbol or else its name" {
   expect recording.other_waypoints == ["Lunch"]
 }
 
+test "GPX's own elements may have a namespace prefix" {
+  point = "<g:trkpt lat='42' lon='44'><g:ele>5</g:ele><other:ele>7</other:ele></g:trkpt>"
+  recording = read("<g:gpx><g:trk><g:trkseg>{point}</g:trkseg></g:trk></g:gpx>")
+  expect recording.fixes.map(fix => fix.height) == [500]
+}
+
 test "a time needs no zone" {
   expect read(sample.replace("+04:00", "")).fixes[0].time == time.parse("2026-07-01T10:00:00Z")
 }
