@@ -59,6 +59,22 @@ test "GPX's own elements may have a namespace prefix" {
   expect recording.fixes.map(fix => fix.height) == [500]
 }
 
+test "a recording is the same however its XML is spelled" {
+  (prefix, opening, line_end) = (each("", "gpx", "ns0"), each("", "\u{feff}"), each("\n", "\r\n"))
+  plain = sample.replace("<trk>", "<wpt lat='42' lon='44'><name>Goat Pass</name></wpt><trk>")
+  var spelled = opening + plain.replace("\n", line_end).replace("&amp;", each("&amp;", "&#38;"))
+  if prefix != "" {
+    spelled = spelled.replace("xmlns", "xmlns:{prefix}")
+    for start in "gpx metadata author name wpt trk ele time extensions".words() {
+      for mark in ["<", "</"] {
+        spelled = spelled.replace(mark + start, "{mark}{prefix}:{start}")
+      }
+    }
+  }
+
+  expect read(spelled) == read(plain)
+}
+
 test "a time needs no zone" {
   expect read(sample.replace("+04:00", "")).fixes[0].time == time.parse("2026-07-01T10:00:00Z")
 }
