@@ -13,9 +13,11 @@ pub fn Element.attribute(self, name: Str) -> Str? {
 }
 
 // Calls `visit` as each element ends, so children come before their parent. Its second argument is
-// the parent's name, which is empty for the root.
+// the parent's name, which is empty for the root. Names are given without the namespace prefix that
+// the root has, if any.
 pub fn each<E>(source: Str, visit: fn(Element, Str) fails E) {
   var scanner = scan.new(source), open = List<Element>()
+  var prefix: Str = ""
   loop {
     text = scanner.eat_until('<')
     if edit open.last() is some(element) { element.text.add(html.unescape(text)) }
@@ -31,10 +33,18 @@ pub fn each<E>(source: Str, visit: fn(Element, Str) fails E) {
     } else if scanner.eat("</") {
       name = read_through(edit scanner, ">").trim()
       element = open.pop() else fail scanner.error("</{name}> closes nothing")
-      if name != element.name { fail scanner.error("expected </{element.name}>") }
+      if name.trim_prefix(prefix) != element.name {
+        fail scanner.error("expected </{element.name}>")
+      }
+
       visit(element, open.last()?.name else "")
     } else {
-      element = read_start_tag(edit scanner)
+      var element = read_start_tag(edit scanner)
+      if open.is_empty() and element.name.find(':') is some(colon) {
+        prefix = element.name[..=colon]
+      }
+
+      element.name = element.name.trim_prefix(prefix)
       is_empty = scanner.eat("/")
       scanner.expect_token(">")
       if is_empty { visit(element, open.last()?.name else "") } else { open.push(element) }
