@@ -81,6 +81,18 @@ test "a long rest with little wandering is found by its times" {
   expect length(cleaned).round() == 200.0
 }
 
+test "a rest is found if the receiver wanders at first, and then settles" {
+  var fixes = walk_north(List.filled(15, 2000), 35)
+  drift: List<(F64, Int)> = [(20.0, 2015), (-5.0, 2025), (20.0, 2025), (-5.0, 2020), (15.0, 2010)]
+  for at, (east, meters) in drift + List.filled(40, (0.0, 2000)) {
+    fixes.push(fix_at(490.0, east, meters, 520 + at * 30))
+  }
+
+  for north in 525..=980 by 35 { fixes.push(fix_at(F64(north), 0.0, 2000, 1350 + north)) }
+  rested = outline(fixes)
+  expect rested.trends == [:level] and rested.length <= 985
+}
+
 test "a steady walk is left as it is" {
   fixes = walk_north([2000, 2004, 2009, 2011, 2010], 20)
   expect clean(fixes) == fixes
