@@ -1,7 +1,7 @@
 import random
 import ./profile { Profile }
 import ./sections { Trend }
-import ./walks { fix_at, walk_north }
+import ./walks { fix_at, place, walk_north }
 
 // The slope on each side of a rest, in percent, and whether the walk turns back there.
 table Ground    | before: Int | after: Int | turns_back: Bool {
@@ -91,6 +91,28 @@ test "a rest is found if the receiver wanders at first, and then settles" {
   for north in 525..=980 by 35 { fixes.push(fix_at(F64(north), 0.0, 2000, 1350 + north)) }
   rested = outline(fixes)
   expect rested.trends == [:level] and rested.length <= 985
+}
+
+test "five minutes in one place become one fix, whenever the receiver wanders" (seed: u64) {
+  var rng = random.new(seed), north = 0.0, east = 0.0
+  (interval, wanders_from, wanders_for) = (1 + rng.below(60), rng.below(300), rng.below(300))
+  var fixes = List<Fix>(), second = 0
+  for meter in -500..0 by interval { fixes.push(fix_at(F64(meter), 0.0, 2000, meter)) }
+  while second < 300 + interval {
+    if wanders_from <= second < wanders_from + wanders_for {
+      north = rng.float() * 20.0 - 10.0
+      east = rng.float() * 20.0 - 10.0
+    }
+
+    fixes.push(fix_at(north, east, 2000, second))
+    second += interval
+  }
+
+  for meter in interval..500 by interval {
+    fixes.push(fix_at(F64(meter), 0.0, 2000, second + meter))
+  }
+
+  expect clean(fixes).count(fix => fix.position.distance_to(place(0.0)) <= 20.0) <= 1
 }
 
 test "a steady walk is left as it is" {
