@@ -37,40 +37,50 @@ pub fn median_height(fixes: [Fix]) -> Height {
 
 pub fn clean(fixes: [Fix]) -> List<Fix> { without_rests(thinned(fixes)) }
 
+// A fix that's kept. `recorded` has it and the ones after it that were too close to keep.
+data Spot { fix: Fix, recorded: [Fix] }
+
 // Keeps both ends, and between them only fixes that are `min_spacing` apart.
-fn thinned(fixes: [Fix]) -> List<Fix> {
-  var kept = List<Fix>()
-  for at, fix in fixes {
-    is_crowded = kept.last() is some(before) and before.distance_to(fix) < min_spacing
-    if not is_crowded or at == fixes.size - 1 { kept.push(fix) }
+fn thinned(fixes: [Fix]) -> List<Spot> {
+  var spots = List<Spot>(), first: Size = 0
+  for next in 1..=fixes.size {
+    if next < fixes.size - 1 and fixes[first].distance_to(fixes[next]) < min_spacing { continue }
+    spots.push(Spot { fix: fixes[first], recorded: fixes[first..next] })
+    first = next
   }
 
-  kept
+  spots
 }
 
-// Returns the index of the first fix from `from` on that's outside the circle, or else the size.
-fn first_outside(fixes: [Fix], from: Size, middle: Position, radius: F64) -> Size {
-  from
-    + (fixes[from..].find_where(fix => middle.distance_to(fix.position) > radius)
-      else fixes.size - from)
+fn fixes_of(spots: [Spot]) -> List<Fix> { spots.map(spot => spot.fix) }
+
+fn Spot.is_outside(self, middle: Position, radius: F64) -> Bool {
+  middle.distance_to(@fix.position) > radius
 }
 
-fn duration_of(stay: [Fix]) -> Duration? { (try stay.last()?.time) - (try stay.first()?.time) }
-
-fn is_rest(stay: [Fix]) -> Bool {
-  is_long =
-    length(stay) >= rest_wandering or (duration_of(stay) is some(spent) and spent >= rest_duration)
-  is_long and not is_switchbacks(stay)
+// Returns the index of the first spot from `from` on that's outside the circle, or else the size.
+fn first_outside(spots: [Spot], from: Size, middle: Position, radius: F64) -> Size {
+  from + (spots[from..].find_where(spot => spot.is_outside(middle, radius)) else spots.size - from)
 }
 
-fn is_switchbacks(stay: [Fix]) -> Bool {
+fn duration_of(stay: [Spot]) -> Duration? {
+  (try (try stay.last()).recorded.last()?.time) - (try stay[0].fix.time)
+}
+
+fn is_rest(stay: [Spot]) -> Bool {
+  (fixes, duration) = (fixes_of(stay), duration_of(stay))
+  is_long = length(fixes) >= rest_wandering or (duration is some(spent) and spent >= rest_duration)
+  is_long and not is_switchbacks(fixes, duration)
+}
+
+fn is_switchbacks(stay: [Fix], duration: Duration?) -> Bool {
   // A track that's too short to cross the circle can't be zigzagging in it.
   if length(stay) < 2.0 * rest_radius { return false }
 
   // The medians of the two halves differ by half of the change in height, and ignore jitter.
   half = stay.size / 2
   meters = F64(2 * (median_height(stay[half..]) - median_height(stay[..half])).abs()) / 100.0
-  is_brisk = duration_of(stay).map(spent => meters >= climbing_speed * spent.float_seconds())
+  is_brisk = duration.map(spent => meters >= climbing_speed * spent.float_seconds())
   meters >= climbing_slope * length(stay) and (is_brisk else true) and is_steady(stay)
 }
 
@@ -83,34 +93,34 @@ fn is_steady(stay: [Fix]) -> Bool {
   first < middle < last or first > middle > last
 }
 
-fn middle_of(fixes: [Fix]) -> Position { geo.center(fixes.map(fix => fix.position)) }
+fn middle_of(spots: [Spot]) -> Position { geo.center(spots.map(spot => spot.fix.position)) }
 
 // Replaces each rest with one fix, at its middle and its median height.
-fn without_rests(fixes: [Fix]) -> List<Fix> {
+fn without_rests(spots: [Spot]) -> List<Fix> {
   var kept = List<Fix>(), at: Size = 0
 
   // A rest never takes in an earlier one, or a chain of them could swallow a whole slope.
   var settled: Size = 0
-  while at < fixes.size {
-    stay_end = first_outside(fixes, at + 1, fixes[at].position, rest_radius)
-    if not is_rest(fixes[at..stay_end]) {
-      kept.push(fixes[at])
+  while at < spots.size {
+    stay_end = first_outside(spots, at + 1, spots[at].fix.position, rest_radius)
+    if not is_rest(spots[at..stay_end]) {
       at += 1
       continue
     }
 
     // The stay's circle is around whichever fix came first, so the rest may have begun before it
     // and may go on after it.
-    middle = middle_of(fixes[at..stay_end])
-    rest_end = first_outside(fixes, stay_end, middle, leaving_radius)
-    approach =
-      kept[settled..].find_last_where(fix => middle.distance_to(fix.position) > leaving_radius)
-    var rest = kept.split_off(settled + (if approach is some(last) { last + 1 } else { 0 }))
-    rest.extend(fixes[at..rest_end])
-    kept.push(Fix { position: middle_of(rest), height: median_height(rest) })
-    settled = kept.size
+    middle = middle_of(spots[at..stay_end])
+    approach = spots[settled..at].find_last_where(spot => spot.is_outside(middle, leaving_radius))
+    rest_start = settled + (if approach is some(last) { last + 1 } else { 0 })
+    rest_end = first_outside(spots, stay_end, middle, leaving_radius)
+    rest = spots[rest_start..rest_end]
+    kept.append(fixes_of(spots[settled..rest_start]))
+    kept.push(Fix { position: middle_of(rest), height: median_height(fixes_of(rest)) })
+    settled = rest_end
     at = rest_end
   }
 
+  kept.append(fixes_of(spots[settled..]))
   kept
 }
