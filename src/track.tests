@@ -218,6 +218,17 @@ test "a still rest adds nothing, and only takes a little off a summit or an end"
   expect 0 <= walked.descent - rested.descent <= most
 }
 
+test "a rest on top of a knoll doesn't hide it" {
+  // Out to a knoll 20 m high, half an hour there, and back.
+  fixes = List.filled_by(202, at => {
+    (meter, pause) = if at <= 100 { (at * 5, 0) } else { (at * 5 - 5, 1800) }
+    away = (meter - 500).abs()
+    fix_at(F64(-away), 0.0, 2000 + max(20 - away * 3 / 10, 0), meter + pause)
+  })
+
+  expect outline(fixes).trends == [:climb, :descent]
+}
+
 test "tracks with no fixes, or one, are left alone" {
   expect clean([]).is_empty()
   expect clean(walk_north([2000], 10)).size == 1
