@@ -197,25 +197,43 @@ test "the jitter in a short rest isn't taken for switchbacks" {
   expect missed_rests(ground, 330) <= 3
 }
 
-// The receiver stands still, so most of the fixes that the rest takes in are from the way there.
-test "a still rest adds nothing, and only takes a little off a summit or an end" {
-  (ground, rest_at) = (each(Ground.all), each(0, 500, 1000))
-  walk = walk_with_rest(0, rest_at, ground, seconds: 0)
-  var fixes = copy walk[..=rest_at / 5]
-  for meter in rest_at..=1000 by 5 { fixes.push(ground.fix(meter, rest_at, 1800 + meter)) }
+// The receiver stands still, and records a fix every `interval` seconds.
+fn walk_with_still_rest(rest_at: Int, ground: Ground, seconds: Int, interval: Int) -> List<Fix> {
+  var fixes = List<Fix>()
+  for meter in 0..rest_at by 5 { fixes.push(ground.fix(meter, rest_at, meter)) }
+  for second in 0..seconds by interval {
+    fixes.push(ground.fix(rest_at, rest_at, rest_at + second))
+  }
 
-  (walked, rested) = (outline(walk), outline(fixes))
+  for meter in rest_at..=1000 by 5 { fixes.push(ground.fix(meter, rest_at, seconds + meter)) }
+  fixes
+}
+
+test "a still rest adds nothing, and takes next to nothing off a summit or an end" {
+  (ground, rest_at, seconds) = (each(Ground.all), each(0, 500, 1000), each(330, 1800))
+  walked = outline(walk_with_rest(0, rest_at, ground, seconds: 0))
+  rested = outline(walk_with_still_rest(rest_at, ground, seconds, each(1, 30, seconds)))
   expect rested.trends == walked.trends
+  expect 0 <= walked.length - rested.length <= 20
+  expect 0 <= walked.ascent - rested.ascent <= 2
+  expect 0 <= walked.descent - rested.descent <= 2
+}
 
-  // An end may move by 50 m, and a dead end is walked to and from.
-  expect 0 <= walked.length - rested.length <= if ground.turns_back { 100 } else { 50 }
+test "one bad height never sets a rest's, even if the recording is paused on it" {
+  (rest_at, interval) = (each(0, 500, 1000), each(30, 1800))
+  var fixes = walk_with_still_rest(rest_at, :flat, 1800, interval)
+  fixes[rest_at / 5 + each(0, 1)].height += each(-4000, 4000)
+  expect outline(fixes).trends == [:level]
+}
 
-  // It reaches about 60 m along the path, and its median is halfway there. At a dead end, the
-  // smoothing then rounds off that lower top.
-  lost = if ground.turns_back and rest_at == 500 { 50 } else { 30 }
-  most = max(ground.before.abs(), ground.after.abs()) * lost / 100
-  expect 0 <= walked.ascent - rested.ascent <= most
-  expect 0 <= walked.descent - rested.descent <= most
+test "a height that drifts for as long as a rest lasts makes no climb" {
+  var fixes = walk_with_still_rest(500, :flat, 1800, 30)
+  (east, meters) = (each(0.0, 12.0), each(1970, 2030))
+  for at in 102..158 {
+    fixes[at] = fix_at(500.0, if at % 9 == 0 { east } else { 0.0 }, meters, at * 30 - 2500)
+  }
+
+  expect outline(fixes).trends == [:level]
 }
 
 test "a rest on top of a knoll doesn't hide it" {
