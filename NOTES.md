@@ -8,7 +8,6 @@
 - **What are "both directions"?** The time out from the start to a landmark, and the time from there back to the start by the same path.
 - **Does the gap at the end of a round trip count?** It may be 100 m along the ground, and any height. It's timed as one straight slope before the card says that there's time for the whole round trip. So a card can show an end that's reached within the half day, and still say to turn around.
 - **How should a short, noisy rest be told from tight switchbacks?** Rule 5 can fail for one. If a rest of under 10 minutes wanders 20 m each way, with heights 15 m out, it's missed about one time in 20, and adds up to about 200 m and a false bump. Without times, a rest is missed until it has wandered 150 m. Taking more for a rest would shorten real switchbacks, so the program errs toward the longer hike.
-- **Should a rest keep a summit's full height?** It has the median height of all that it replaces, which hides jitter but includes the way there. If the receiver stands still, a peak with sides of 30% can lose 13 m, so a knoll that's only just over the threshold can drop below it.
 - **Which run is left out if the track leaps back more than once within 2 minutes?** The one that ends nearest to the last point kept, going by the least time on foot, or else the shortest. So a scattered glitch goes whole, and good points between two glitches stay unless the walker has turned back.
 - **What if all of a file's points have the same time,** as a drawn route's may? Every step over 50 m is then a leap, and a whole round trip would be a short run. So in such a file only single points are left out, and the other leaps get their warning.
 
@@ -24,7 +23,7 @@
 9. A leap is never counted as walking without a warning.
 
 ## Other rules
-- A rest is 5 minutes, or 150 m of track, within 30 m of one place, unless the track zigzags steadily up or down. It becomes one point. So a rest at either end, or where the walk turns back, can move that place by up to about 50 m. The point has the median height of all that it replaces, so a summit or an end can lose what the slope gains in about 30 m, or 50 m where the walk turns back.
+- A rest is 5 minutes, or 150 m of track, within about 30 m of one place, unless the track zigzags steadily up or down. With the track within 50 m of it, it becomes one point, at its middle and its median height, both going by the time that was spent. That height is never above or below all those on the way in and out.
 - A move of over 50 m that takes no time, or goes back in time, is a leap. A move to or from a point with no time never is.
 - A run isn't short if any of its times is over 2 minutes from its first, either way, so a clock that's set back costs no real walking. Nor is a run that begins or ends with a point that has no time.
 - The leap warning gives the times of the points before and after the first leap, in UTC. A time with no zone is taken to be UTC.

@@ -38,11 +38,16 @@ pub fn Position.toward(self, other: Position, share: F64) -> Position {
   }
 }
 
-pub fn center(positions: [Position]) -> Position {
-  require positions.size > 0
+// Each position comes with its weight.
+pub fn center(positions: [(Position, Int)]) -> Position {
+  require positions.size > 0 and positions.all(((_, weight)) => weight > 0)
 
-  var mean = positions[0]
-  for at, position in positions { mean = mean.toward(position, 1.0 / F64(at + 1)) }
+  var mean = positions[0].0, total = 0
+  for (position, weight) in positions {
+    total += weight
+    mean = mean.toward(position, F64(weight) / F64(total))
+  }
+
   mean
 }
 

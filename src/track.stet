@@ -93,9 +93,54 @@ fn is_steady(stay: [Fix]) -> Bool {
   first < middle < last or first > middle > last
 }
 
-fn middle_of(spots: [Spot]) -> Position { geo.center(spots.map(spot => spot.fix.position)) }
+// The fix that stands for a rest, at its middle and its median height. Each recorded fix counts for
+// the time that was spent there, or the way to a summit would outweigh the stay on top.
+fn resting_place(rest: [Spot]) -> Fix {
+  fixes = rest.flat_map(spot => copy spot.recorded)
+  weighted = List.filled_by(fixes.size, at => (fixes[at], weight_of(fixes, at)))
+  position = middle_of(weighted.map(((fix, weight)) => (fix.position, weight)))
+  height = weighted_median(weighted.map(((fix, weight)) => (fix.height, weight)))
 
-// Replaces each rest with one fix, at its middle and its median height.
+  // A height can drift for a whole rest, so it's held to those of the walk.
+  walked = way_through(fixes, position).map(fix => fix.height).sorted()
+  Fix { position, height: height.clamp(walked[0], walked[walked.size - 1]) }
+}
+
+// The seconds between two fixes count for both, so that no one fix can outweigh all the others. If
+// there are no times, all count alike.
+fn weight_of(fixes: [Fix], at: Size) -> Int {
+  gaps = [at - 1, at + 1].filter_map(other => (try fixes.get(other)?.time) - (try fixes[at].time))
+  1 + gaps.sum(gap => gap.abs().seconds())
+}
+
+// At a dead end, the way there pulls the center toward it. So the center is taken again, without
+// what's well away from it.
+fn middle_of(positions: [(Position, Int)]) -> Position {
+  rough = geo.center(positions)
+  near = positions.filter(((position, _)) => position.distance_to(rough) <= rest_radius)
+  if near.is_empty() { rough } else { geo.center(near) }
+}
+
+fn weighted_median(heights: [(Height, Int)]) -> Height {
+  var to_go = heights.sum(((_, weight)) => weight) / 2
+  for (height, weight) in heights.sorted() {
+    to_go -= weight
+    if to_go < 0 { return height }
+  }
+
+  panic("the weights add up to more than their half")
+}
+
+// The fixes until the track first reaches a place, and from when it last leaves it.
+fn way_through(fixes: [Fix], place: Position) -> List<Fix> {
+  distances = fixes.map(fix => place.distance_to(fix.position))
+  reach = (distances.min() else panic("a rest has a fix")) + min_spacing / 2.0
+  arrival = distances.find_where(distance => distance <= reach) else panic("one is nearest")
+  departure = distances.find_last_where(distance => distance <= reach) else panic("one is nearest")
+  fixes[..=arrival] + fixes[departure..]
+}
+
+// Replaces each rest with one fix.
 fn without_rests(spots: [Spot]) -> List<Fix> {
   var kept = List<Fix>(), at: Size = 0
 
@@ -110,13 +155,12 @@ fn without_rests(spots: [Spot]) -> List<Fix> {
 
     // The stay's circle is around whichever fix came first, so the rest may have begun before it
     // and may go on after it.
-    middle = middle_of(spots[at..stay_end])
+    middle = geo.center(spots[at..stay_end].map(spot => (spot.fix.position, 1)))
     approach = spots[settled..at].find_last_where(spot => spot.is_outside(middle, leaving_radius))
     rest_start = settled + (if approach is some(last) { last + 1 } else { 0 })
     rest_end = first_outside(spots, stay_end, middle, leaving_radius)
-    rest = spots[rest_start..rest_end]
     kept.append(fixes_of(spots[settled..rest_start]))
-    kept.push(Fix { position: middle_of(rest), height: median_height(fixes_of(rest)) })
+    kept.push(resting_place(spots[rest_start..rest_end]))
     settled = rest_end
     at = rest_end
   }

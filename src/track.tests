@@ -57,6 +57,11 @@ fn outline(fixes: [Fix]) -> Outline {
   }
 }
 
+// The walk with no rest. Its fixes are too far apart to be thinned, so one is on the very summit.
+fn true_outline(rest_at: Int, ground: Ground) -> Outline {
+  outline(List.filled_by(51, at => ground.fix(at * 20, rest_at, at * 20)))
+}
+
 fn without_times(fixes: [Fix]) -> List<Fix> { fixes.map(fix => Fix { ..fix, time: none }) }
 
 test "wandering in a rest adds next to no length, with or without times" {
@@ -183,7 +188,7 @@ test "a rest on a slope, on a summit or in a gorge makes no climb, and hides non
 
 // How many of 40 drawn rests make the walk longer, or give it other climbs.
 fn missed_rests(ground: Ground, seconds: Int) -> Int {
-  walked = outline(walk_with_rest(0, 500, ground, seconds: 0))
+  walked = true_outline(500, ground)
   List
     .filled_by(40, seed => outline(walk_with_rest(u64(seed), 500, ground, seconds)))
     .count(rested => rested.length > walked.length + 30 or rested.trends != walked.trends)
@@ -211,12 +216,12 @@ fn walk_with_still_rest(rest_at: Int, ground: Ground, seconds: Int, interval: In
 
 test "a still rest adds nothing, and takes next to nothing off a summit or an end" {
   (ground, rest_at, seconds) = (each(Ground.all), each(0, 500, 1000), each(330, 1800))
-  walked = outline(walk_with_rest(0, rest_at, ground, seconds: 0))
+  walked = true_outline(rest_at, ground)
   rested = outline(walk_with_still_rest(rest_at, ground, seconds, each(1, 30, seconds)))
   expect rested.trends == walked.trends
   expect 0 <= walked.length - rested.length <= 20
-  expect 0 <= walked.ascent - rested.ascent <= 2
-  expect 0 <= walked.descent - rested.descent <= 2
+  expect 0 <= walked.ascent - rested.ascent <= 3
+  expect 0 <= walked.descent - rested.descent <= 3
 }
 
 test "one bad height never sets a rest's, even if the recording is paused on it" {
