@@ -96,6 +96,15 @@ fn load_hike(file: cli.File, listed: [Landmark], options: Options) -> Hike {
     last gpx.read returned parsed and identical(walked, strays.without_strays(parsed.fixes)[..])
   }
 
+  // The hike is made from what's left of those points, and from nothing else.
+  claim before Profile.of(used) {
+    last track.clean returned cleaned and identical(used, cleaned[..])
+  }
+
+  claim if succeeds {
+    last Profile.of returned some(made) and identical(result.profile, made)
+  }
+
   // A hike is judged by the threshold that was asked for, and is never given a longer half day.
   claim if succeeds {
     result.threshold == options.noise

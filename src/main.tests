@@ -141,6 +141,16 @@ test "landmarks from the recording and the list get times both ways" with scenar
   })
 }
 
+test "a listed landmark only has to be on one of the hikes" with scenarios {
+  with_tool(() => {
+    write_file("short.gpx", gpx_north([2000, 2100], 900))
+    write_file("l.csv", "kind,name,lat,lon\npass,Goat Pass,{latitude(5000.0)},44.6")
+    expect make_cards("short.gpx walks/ridge.gpx --landmarks l.csv").stderr == ""
+    expect read_file("cards/ridge.svg")?.contains("Goat Pass") == true
+    expect read_file("cards/short.svg")?.contains("Goat Pass") == false
+  })
+}
+
 test "each hike gets a card, unless any input is bad" with scenarios {
   with_tool(() => {
     write_file("ტბა.GPX", gpx_north([2000, 2100], 900))
