@@ -5,11 +5,13 @@
 - **How long is a half day?** The spec doesn't say. It's 4 hours of walking, with no time set aside for rests, and `--half-day` changes it.
 - **What is the noise threshold?** It's 10 m, and `--noise` changes it. It applies to the filtered heights.
 - **What if a hike rises less than the threshold?** Two of the spec's rules meet here: the totals have to show the rise, and it can't be a climb. Such a stretch is called level, and only its net change goes in the totals. It can only be the first or last section of a hike.
-- **What are "both directions"?** The time out from the start to a landmark, and the time from there back to the start by the same path.
+- **What are "both directions"?** The time out from the start to a landmark, and the time from there back to the start by the same path. That holds on a round trip too, so a spring 5 minutes from the finish can say "2 h 10 back". It could give the time onward instead.
 - **Does the gap at the end of a round trip count?** It may be 100 m along the ground, and any height. It's timed as one straight slope before the card says that there's time for the whole round trip. So a card can show an end that's reached within the half day, and still say to turn around.
-- **How should a short, noisy rest be told from tight switchbacks?** Rule 5 can fail for one. If a rest of under 10 minutes wanders 20 m each way, with heights 15 m out, it's missed about one time in 20, and adds up to about 200 m and a false bump. Without times, a rest is missed until it has wandered 150 m. Taking more for a rest would shorten real switchbacks, so the program errs toward the longer hike.
+- **How should a short, noisy rest be told from tight switchbacks?** Rule 5 can fail for one. If a rest of under 10 minutes wanders 20 m each way, with heights 15 m out, it's missed about one time in 20, and adds up to about 200 m and a false bump. Without times, a rest is missed until it has wandered 150 m. Taking more for a rest would shorten real switchbacks, which already happens. A rest among switchbacks that are 10 m apart takes 400 m off the length, though not off the climb. If they're 4 m apart, with 5 m of jitter, they can pass for rests themselves, and lose half their length and, at an end of the hike, much of their climb. Real recordings would show which way to lean.
 - **Which run is left out if the track leaps back more than once within 2 minutes?** The one that ends nearest to the last point kept, going by the least time on foot, or else the shortest. So a scattered glitch goes whole, and good points between two glitches stay unless the walker has turned back.
-- **What if all of a file's points have the same time,** as a drawn route's may? Every step over 50 m is then a leap, and a whole round trip would be a short run. So in such a file only single points are left out, and the other leaps get their warning.
+- **What if all of a file's points have the same time,** as a drawn route's may? Every step over 50 m is then a leap, and a whole round trip would be a short run. So in such a file only single points are left out, and the other leaps get their warning. If even one time differs, the rule applies as it's written, and a whole round trip can be left out as strays. Such a file is slow too: 40,000 leaps take 5 seconds, and twice as many take 20. Never calling a run short if the clock stands still in it would mend both, but changes the rule.
+- **Should a long gap in a recording get a warning?** If it could have been walked in the time, it's a straight line with no warning, even 20 km between two days' tracks in one file. A warning would also go to drawn routes with few points.
+- **Should the landmark list take more spellings?** A decimal comma, as in `42,6`, or a row of empty cells is refused with its line, though a spreadsheet may save either. A plural such as "springs" is no kind, in the list or in a waypoint.
 
 ## Rules that must always hold
 1. Ascent minus descent equals the difference between the end heights, in whole meters.
