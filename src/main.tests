@@ -360,13 +360,32 @@ test "a glitch that lasts longer is never counted without a warning" (seed: u64)
   with_tool(() => {
     // It ends on the way, or lasts to the end.
     for (until, leaps) in [(from + 180 + rng.below(60), 2), (1000, 1)] {
-      outcome = make_card_of(walk.map(point => {
+      recorded = walk.map(point => {
         if from <= point.second < until { point.shifted(offset) } else { point }
-      }))
+      })
 
       first = walk.count(point => point.second < from)
-      expect outcome.exit_code == 0
-      expect outcome.stderr == leap_warning(leaps, walk[first - 1].time(), walk[first].time())
+      warning = leap_warning(leaps, walk[first - 1].time(), walk[first].time())
+      outcome = make_card_of(recorded)
+      if outcome == all_rest_after(warning) {
+        expect recorded.all(point => point.north.abs() <= 100 and point.east.abs() <= 100)
+      } else {
+        expect (outcome.exit_code, outcome.stderr) == (0, warning)
+      }
     }
   })
+}
+
+fn all_rest_after(warning: Str) -> CommandResult {
+  refused = refusal("a.gpx: the track never leaves its start")
+  CommandResult { ..refused, stderr: warning + refused.stderr }
+}
+
+test "a recording that's all one rest is refused, even if its height leaps" with scenarios {
+  points = List.filled_by(24, at => {
+    Point { north: at % 2 * 20, meters: if at < 12 { 2000 } else { 1880 }, second: at * 30 }
+  })
+
+  warning = leap_warning(1, points[11].time(), points[12].time())
+  with_tool(() => { expect make_card_of(points) == all_rest_after(warning) })
 }
