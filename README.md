@@ -61,7 +61,7 @@ The rest hold for the filtered heights, with the threshold and the half day that
 
 ## What's only tested
 
-- Reading GPX and CSV, removing rests, and filtering heights. Rests are tried on the flat, on slopes, on summits and in a gorge, midway and at either end. A short one with heavy jitter is sometimes missed (see NOTES.md). The recordings in the tests are all synthetic.
+- Reading GPX and CSV, removing rests, and filtering heights. Rests are tried on the flat, on slopes, on summits and in a gorge, midway and at either end. A short one with heavy jitter is sometimes missed, and one among tight switchbacks shortens them (see NOTES.md). The recordings in the tests are all synthetic.
 - That strays get their warning, and what the two warnings say. Drawn walks with a short glitch have to give the card of the same file without it.
 - The formula for the time that a slope takes, and finding the landmarks along a route.
 - That the SVG and the printed text show what was worked out, including the heading's totals, end heights and advice, the drawn angle of a slope and the shading.

@@ -367,11 +367,11 @@ test "a glitch that lasts longer is never counted without a warning" (seed: u64)
       first = walk.count(point => point.second < from)
       warning = leap_warning(leaps, walk[first - 1].time(), walk[first].time())
       outcome = make_card_of(recorded)
-      if outcome == all_rest_after(warning) {
-        expect recorded.all(point => point.north.abs() <= 100 and point.east.abs() <= 100)
-      } else {
-        expect (outcome.exit_code, outcome.stderr) == (0, warning)
-      }
+
+      // Once in a long while, a drawn walk stays in one place.
+      stays = recorded.all(point => point.north.abs() <= 100 and point.east.abs() <= 100)
+      expect (outcome.exit_code, outcome.stderr) == (0, warning)
+        or (stays and outcome == all_rest_after(warning))
     }
   })
 }
