@@ -23,6 +23,8 @@ That saves chaukhi-pass.svg and river-loop.svg in tmp/cards. The examples are ma
 
 **Times** come from Tobler's hiking function at 4 km/h on the flat, and are rounded up to 5 minutes. They don't include rests.
 
+**Tight switchbacks** come out short, even with no rest: 2.0 km in legs of 25 m can show as about 1.3 km. Very tight ones may pass for rests, and lose some of their climb too.
+
 The exit code is 1 for a bad input file, in which case no card is changed, 2 for a bad command line, and 3 if the output couldn't be written.
 
 ## Glitches

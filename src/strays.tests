@@ -99,7 +99,7 @@ test "the ends are judged after the runs on the way are gone" {
   expect strays_of([4000, 0, 0, 900, 0, 0, 0]) == [0, 3]
 }
 
-// An open question in NOTES.md.
+// A limit of rule 7 in NOTES.md.
 test "at an end, a stray in walking reach beyond another passes for a good fix" {
   expect strays_of(path + [900, -300]) == [6]
   expect strays_of([-300, 900] + path) == [1]

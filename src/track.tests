@@ -198,7 +198,7 @@ test "the jitter in a short rest isn't taken for switchbacks" {
   ground = each(Ground.all)
   expect missed_rests(ground, 600) == 0
 
-  // An open question in NOTES.md.
+  // The limit of rule 5 in NOTES.md.
   expect missed_rests(ground, 330) <= 3
 }
 
