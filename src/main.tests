@@ -389,3 +389,46 @@ test "a recording that's all one rest is refused, even if its height leaps" with
   warning = leap_warning(1, points[11].time(), points[12].time())
   with_tool(() => { expect make_card_of(points) == all_rest_after(warning) })
 }
+
+// What's printed for a walk at 2000 m, which takes as long each way.
+fn level_summary(length: Str, each_way: Str, whole: Str = "way and back") -> Text {
+  """
+    Hike
+      {length} km, from 2000 m to 2000 m, with 0 m of ascent and 0 m of descent
+      level       0 m  0.0 km to {length} km
+      End at {length} km: {each_way} out, {each_way} back
+      Half day (4 h): there's time for the whole {whole}.
+
+    """
+}
+
+fn break_warning(count: Int, longest: Str, file: Str = "a.gpx") -> Text {
+  breaks = "{count.with_noun("break", "breaks")} in the recording"
+  "hike-cards: {file}: check the card: it counts {breaks} as walking, the longest {longest} km\n"
+}
+
+test "a walk with the phone off over a ridge gets a warning" with scenarios {
+  points = List.filled_by(20, at => {
+    (meters_lost, seconds_lost) = if at < 10 { (0, 0) } else { (1900, 4900) }
+    Point { north: at * 100 + meters_lost, meters: 2000, second: at * 100 + seconds_lost }
+  })
+
+  with_tool(() => {
+    expect make_card_of(points)
+      == CommandResult { stdout: level_summary("3.8", "1 h"), stderr: break_warning(1, "2.0") }
+  })
+}
+
+test "a break needs no times, and may lie between segments or tracks" with scenarios {
+  points = [0.0, 100.0, 200.0, 300.0, 810.0, 910.0, 1010.0, 1110.0].map(north => {
+    "<trkpt lat='{latitude(north)}' lon='44.6'><ele>2000</ele></trkpt>"
+  })
+
+  seam = each("", "</trkseg><trkseg>", "</trkseg></trk><trk><trkseg>")
+  joined = points[..4].join("") + seam + points[4..].join("")
+  with_tool(() => {
+    write_file("a.gpx", "<gpx><trk><name>Hike</name><trkseg>{joined}</trkseg></trk></gpx>")
+    expect make_cards("a.gpx")
+      == CommandResult { stdout: level_summary("1.1", "20 min"), stderr: break_warning(1, "0.5") }
+  })
+}
