@@ -4,6 +4,7 @@ import io
 import system
 import time
 import unicode
+import ./breaks
 import ./card
 import ./gpx
 import ./hike { Hike }
@@ -92,6 +93,7 @@ fn time_of_leap(fix: Fix) -> time.Timestamp {
 
 fn load_hike(file: cli.File, listed: [Landmark], options: Options) -> Hike {
   claim before track.clean(walked) { warn_leaps(fixes: walked) called }
+  claim before track.clean(walked) { breaks.has_no_break(walked) or warn called }
   claim before track.clean(walked) {
     last gpx.read returned parsed and identical(walked, strays.without_strays(parsed.fixes)[..])
   }

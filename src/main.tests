@@ -432,3 +432,21 @@ test "a break needs no times, and may lie between segments or tracks" with scena
       == CommandResult { stdout: level_summary("1.1", "20 min"), stderr: break_warning(1, "0.5") }
   })
 }
+
+test "one warning counts a file's breaks, and gives the longest" (seed: u64) with scenarios {
+  var rng = random.new(seed), points: List<Point> = [Point { north: 0, meters: 2000, second: 0 }]
+
+  // Each is an odd number of meters, so it's never a tie with the limit or in the rounding.
+  moves = List.filled_by(1 + rng.below(8), _ => [499, 501, 101 + 2 * rng.below(1500)][rng.below(3)])
+  for move in moves {
+    north = points[points.size - 1].north + move
+    points.push(Point { north, meters: 2000 + rng.below(50), second: north })
+  }
+
+  long = moves.filter(move => move > 500)
+  warning = long.max().map(most => break_warning(long.size, (F64(most) / 1000.0).to_fixed(1)))
+  with_tool(() => {
+    outcome = make_card_of(points)
+    expect (outcome.exit_code, outcome.stderr) == (0, warning else "")
+  })
+}

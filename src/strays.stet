@@ -19,7 +19,7 @@ fn seconds_needed(from: Fix, to: Fix) -> F64 {
 }
 
 // A move that goes back in time is given no time at all.
-fn is_leap(from: Fix, to: Fix) -> Bool {
+pub fn is_leap(from: Fix, to: Fix) -> Bool {
   // The other claims all go by this function, so it's held to the rule's own numbers.
   spec along = from.distance_to(to)
   spec up_or_down = F64((to.height - from.height).abs()) / 100.0
