@@ -43,12 +43,24 @@ The rule has limits:
 - A track without times has no leaps, so its glitches stay, with no warning. If all its points have the same time, only single points are left out.
 - An error that could have been walked in the time isn't a leap. So a slow drift stays, as does an old position that has its old time. Within a scattered glitch, such a point can pass for the way back, most easily at either end of a recording.
 
+## Breaks
+
+A *break* is a move of over 500 m along the ground, from one point to the next, that isn't a leap, as when the phone was off. It counts with or without times, and between a file's tracks or segments. Breaks are judged once strays and points with no height are left out, and before rests are removed.
+
+The card takes a break for a straight, even slope, so it misses any ridge or bend on the way. One warning for the file says how many breaks there are and how long the longest is, so check that card. The exit code doesn't change.
+
+The rule has limits:
+
+- A gap of 500 m or less gets no warning, however long it lasted. So a summit is lost without one if the phone was off all the way there and back.
+- A drawn route gets the warning if its points are over 500 m apart, even where the way really is straight.
+
 ## What's proved
 
 - A move is a leap just when the rule above says so, given its length along the ground. Measuring that length is only tested.
 - A recording with no leap loses no point as a stray. One with leaps loses only the runs that the two steps under "Glitches" describe, and never all of its points. The others go on to have their rests removed, unchanged and in order.
 - Wherever the first step applies, a run is left out. Which one, if the track leaps back more than once, is only tested. So is that the second step never misses a run.
 - If any leap remains in the points that a card is made from, a warning is given.
+- The warning about breaks is given just when those points have a break, given the length of each move.
 - Where a cleaned track is nowhere steeper than 45°, the spike filter changes none of its heights. The smoothing that follows is only tested.
 
 The rest hold for the filtered heights, with the threshold and the half day that were asked for. Times are by the formula for a slope, which is only tested.
@@ -64,7 +76,7 @@ The rest hold for the filtered heights, with the threshold and the half day that
 ## What's only tested
 
 - Reading GPX and CSV, removing rests, and filtering heights. Rests are tried on the flat, on slopes, on summits and in a gorge, midway and at either end. A short one with heavy jitter is sometimes missed, and one among tight switchbacks shortens them (see NOTES.md). The recordings in the tests are all synthetic.
-- That strays get their warning, and what the two warnings say. Drawn walks with a short glitch have to give the card of the same file without it.
+- That strays get their warning, and what the warnings about strays, leaps and breaks say. Drawn walks with a short glitch have to give the card of the same file without it.
 - The formula for the time that a slope takes, and finding the landmarks along a route.
 - That the SVG and the printed text show what was worked out, including the heading's totals, end heights and advice, the drawn angle of a slope and the shading.
 

@@ -91,9 +91,19 @@ fn time_of_leap(fix: Fix) -> time.Timestamp {
   time.Timestamp.of(fix.time else panic("a leap has a time at each end"))
 }
 
+fn warn_breaks(file: cli.File, fixes: [Fix]) {
+  claim if breaks.has_no_break(fixes) { warn never called } else { warn called }
+
+  lengths = breaks.lengths(fixes)
+  meters = lengths.max() else return
+  count = "{lengths.size.with_noun("break", "breaks")} in the recording"
+  longest = "{(meters / 1000.0).to_fixed(1)} km"
+  warn("{file.text()}: check the card: it counts {count} as walking, the longest {longest}")
+}
+
 fn load_hike(file: cli.File, listed: [Landmark], options: Options) -> Hike {
   claim before track.clean(walked) { warn_leaps(fixes: walked) called }
-  claim before track.clean(walked) { breaks.has_no_break(walked) or warn called }
+  claim before track.clean(walked) { warn_breaks(fixes: walked) called }
   claim before track.clean(walked) {
     last gpx.read returned parsed and identical(walked, strays.without_strays(parsed.fixes)[..])
   }
@@ -134,6 +144,7 @@ fn load_hike(file: cli.File, listed: [Landmark], options: Options) -> Hike {
   }
 
   warn_leaps(file, fixes)
+  warn_breaks(file, fixes)
   route = Profile.of(track.clean(fixes))
     else fail Failure.bad_input("{file.text()}: the track never leaves its start")
   title = recording.title else stem(file)

@@ -31,7 +31,8 @@ test "a hike's summary has its totals, sections and times" with scenarios {
 
     """
   with_tool(() => {
-    expect make_cards("walks/ridge.gpx") == CommandResult { stdout: expected }
+    expect make_cards("walks/ridge.gpx")
+      == CommandResult { stdout: expected, stderr: break_warning(8, "1.0", "walks/ridge.gpx") }
   })
 }
 
@@ -109,7 +110,8 @@ test "points with no height are reported" with scenarios {
     write_file("x.gpx", ridge().replace("<ele>2500</ele>", ""))
     outcome = make_cards("x.gpx")
     expect outcome.exit_code == 0
-    expect outcome.stderr == "hike-cards: x.gpx: left out 1 point with no height\n"
+    expect outcome.stderr
+      == "hike-cards: x.gpx: left out 1 point with no height\n" + break_warning(7, "2.0", "x.gpx")
   })
 }
 
@@ -130,6 +132,7 @@ test "landmarks from the recording and the list get times both ways" with scenar
         Goat Pass (pass) at 5.0 km: 2 h 05 out, 1 h 35 back
       """)
     expect outcome.stderr.lines() == [
+      break_warning(8, "1.0", "x.gpx").trim_end(),
       "hike-cards: x.gpx: left out, as not a spring, bridge or pass: 'Lunch'",
       "hike-cards: x.gpx: left out, as not on the way: 'Far bridge'",
       "hike-cards: l.csv: left out, as not on the way: 'Typo'",
@@ -145,7 +148,8 @@ test "a listed landmark only has to be on one of the hikes" with scenarios {
   with_tool(() => {
     write_file("short.gpx", gpx_north([2000, 2100], 900))
     write_file("l.csv", "kind,name,lat,lon\npass,Goat Pass,{latitude(5000.0)},44.6")
-    expect make_cards("short.gpx walks/ridge.gpx --landmarks l.csv").stderr == ""
+    expect make_cards("short.gpx walks/ridge.gpx --landmarks l.csv").stderr
+      == break_warning(1, "0.9", "short.gpx") + break_warning(8, "1.0", "walks/ridge.gpx")
     expect read_file("cards/ridge.svg")?.contains("Goat Pass") == true
     expect read_file("cards/short.svg")?.contains("Goat Pass") == false
   })
@@ -449,4 +453,25 @@ test "one warning counts a file's breaks, and gives the longest" (seed: u64) wit
     outcome = make_card_of(points)
     expect (outcome.exit_code, outcome.stderr) == (0, warning else "")
   })
+}
+
+test "a break is judged once the strays are left out" with scenarios {
+  // The moves to the stray and back are leaps, and the one that's left in their place isn't.
+  points = [(0, 0, 0), (255, 2000, 60), (510, 0, 120)].map(((north, east, second)) => {
+    Point { north, east, meters: 2000, second }
+  })
+
+  with_tool(() => {
+    expect make_card_of(points).stderr == stray_warning(1) + break_warning(1, "0.5")
+  })
+}
+
+test "a break is judged before the rests are removed" with scenarios {
+  // The rest becomes one point at 0 m, which is 20 m from where the walk sets out.
+  (sets_out, arrives, warning) = each((20, 510, ""), (-20, 490, break_warning(1, "0.5")))
+  points = [(0, 0), (0, 1800), (sets_out, 1820), (arrives, 2400)].map(((north, second)) => {
+    Point { north, meters: 2000, second }
+  })
+
+  with_tool(() => { expect make_card_of(points).stderr == warning })
 }
