@@ -475,3 +475,30 @@ test "a break is judged before the rests are removed" with scenarios {
 
   with_tool(() => { expect make_card_of(points).stderr == warning })
 }
+
+// 1.2 km on the level, with these waypoints.
+fn level_walk(waypoints: Str = "") -> Text {
+  gpx_north(List.filled(13, 2000), 100, "<name>Hike</name>{waypoints}")
+}
+
+// What's printed for `level_walk`, given a line for each of its landmarks.
+fn level_walk_summary(lines: [Str]) -> Text {
+  level_summary("1.2", "20 min").replace("End at", "{lines.join("\n  ")}\n  End at")
+}
+
+test "a plural gives a waypoint its kind, unless it has one" with scenarios {
+  waypoints = [
+    (300.0, "<name>A</name><type>Mineral Springs</type>"),
+    (600.0, "<name>B</name><type>Path passes the bridge</type>"),
+    (900.0, "<name>C</name><type>springs</type><sym>pass</sym>"),
+  ].map(((north, inside)) => "<wpt lat='{latitude(north)}' lon='44.6'>{inside}</wpt>")
+  expected = level_walk_summary([
+    "A (spring) at 0.3 km: 5 min out, 5 min back",
+    "B (bridge) at 0.6 km: 10 min out, 10 min back",
+    "C (pass) at 0.9 km: 15 min out, 15 min back",
+  ])
+  with_tool(() => {
+    write_file("a.gpx", level_walk(waypoints.join("")))
+    expect make_cards("a.gpx") == CommandResult { stdout: expected }
+  })
+}
