@@ -1,3 +1,4 @@
+import random
 import tasks
 
 const sample = """
@@ -51,6 +52,34 @@ test "a waypoint's kind comes from its type, its symbol or else its name" {
   recording = read("<gpx>{source}</gpx>")
   expect recording.landmarks.map(landmark => landmark.kind) == [:spring, :bridge, :pass]
   expect recording.other_waypoints == ["Lunch"]
+}
+
+const singulars: List<Text> = ["spring", "Bridge", "pass", "წყარო", "ხიდი", "უღელტეხილი"]
+const plurals: List<Text> = ["Springs", "bridges", "PASSES", "წყაროები", "ხიდები", "უღელტეხილები"]
+
+// The kind of the first of the words that's one of these names.
+fn first_named(words: [Text], names: [Text]) -> Kind? {
+  Kind.all[(try words.filter_map(word => names.find(word)).first()) % 3]
+}
+
+test "a plural names a kind just when no singular does, as a waypoint or listed" (seed: u64) {
+  var rng = random.new(seed)
+  choices = singulars + plurals + List.filled(12, "old") + ["compasses", "passe", "bridgees"]
+  words = List.filled_by(6, _ => choices[rng.below(choices.size)])
+  expected = first_named(words, singulars) else first_named(words, plurals)
+
+  pairs = words.chunks(2).map(pair => pair.join(" "))
+  var children: List<Text> = [
+    "<type>{pairs[0]}</type>",
+    "<sym>{pairs[1]}</sym>",
+    "<name>{pairs[2]}</name>",
+  ]
+  rng.shuffle(edit children)
+  recording = read("<gpx><wpt lat='42' lon='44'>{children.join("")}</wpt></gpx>")
+  expect recording.landmarks.first()?.kind == expected
+
+  listed = landmarks.read_list("kind,name,lat,lon\n{words.join(" ")},Pass,42,44") catch _ { [] }
+  expect listed.first()?.kind == expected
 }
 
 test "GPX's own elements may have a namespace prefix" {
