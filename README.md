@@ -19,7 +19,7 @@ That saves chaukhi-pass.svg and river-loop.svg in tmp/cards. The examples are ma
 
 **Tracks** are GPX files in UTF-8, with heights. Times are optional, and help to find rests and glitches.
 
-**Landmarks** come from a CSV file with the columns `kind`, `name`, `lat` and `lon` (decimal degrees), and from each track's own waypoints. The kind is spring, bridge or pass, or in Georgian წყარო, ხიდი or უღელტეხილი. A waypoint counts if its type, symbol or name has one of those words. A landmark goes on each card whose route comes within about 100 m of it, and any that are left out are named in a warning.
+**Landmarks** come from a CSV file with the columns `kind`, `name`, `lat` and `lon` (decimal degrees), and from each track's own waypoints. The kind is spring, bridge or pass, or in Georgian წყარო, ხიდი or უღელტეხილი. A waypoint counts if its type, symbol or name has one of those words. The plurals springs, bridges, passes, წყაროები, ხიდები and უღელტეხილები count too, but only if no singular gives the landmark a kind, so "Path passes the bridge" is a bridge. A landmark goes on each card whose route comes within about 100 m of it, and any that are left out are named in a warning.
 
 **Times** come from Tobler's hiking function at 4 km/h on the flat, and are rounded up to 5 minutes. They don't include rests.
 

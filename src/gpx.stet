@@ -4,7 +4,7 @@ import time
 import unicode
 import ./elements { Element }
 import ./geo { Position }
-import ./landmarks { Kind, Landmark }
+import ./landmarks { Landmark }
 import ./sections { Height }
 import ./track { Fix }
 
@@ -18,8 +18,9 @@ pub data Recording {
   other_waypoints: List<Text> = [],
 }
 
-// What's known of the point that's being read, whose children end before it does.
-data Details { height: Height? = none, time: Moment? = none, name: Text = "", kind: Kind? = none }
+// What's known of the point that's being read, whose children end before it does. `tags` has a
+// waypoint's type and then its symbol.
+data Details { height: Height? = none, time: Moment? = none, name: Text = "", tags: Text = "" }
 
 pub fn read(source: Str) -> Recording fails scan.ParseError {
   var recording = Recording {}, details = Details {}
@@ -40,11 +41,11 @@ pub fn read(source: Str) -> Recording fails scan.ParseError {
         details = Details {}
       }
       ("wpt", "name") => details.name = name_in(element) else ""
-      ("wpt", "type") => details.kind = landmarks.kind_in(element.text) else details.kind
-      ("wpt", "sym") => details.kind = details.kind else landmarks.kind_in(element.text)
+      ("wpt", "type") => details.tags = "{element.text} {details.tags}"
+      ("wpt", "sym") => details.tags.add(" {element.text}")
       ("gpx", "wpt") => {
         position = read_position(source, element)
-        match details.kind else landmarks.kind_in(details.name) {
+        match landmarks.kind_in("{details.tags} {details.name}") {
           some(kind) => recording.landmarks.push(Landmark(kind, details.name, position))
           none => recording.other_waypoints.push(details.name)
         }

@@ -1,5 +1,6 @@
 import random
 import tasks
+import ./landmarks { Kind }
 
 const sample = """
   <?xml version="1.0" encoding="UTF-8"?>

@@ -9,10 +9,10 @@ import ./profile { Profile }
 const near = 100.0
 const away = 200.0
 
-pub table Kind | title: Str | georgian: Str {
-  spring       | "Spring"   | "წყარო"
-  bridge       | "Bridge"   | "ხიდი"
-  pass         | "Pass"     | "უღელტეხილი"
+pub table Kind | title: Str | plural: Str | georgian: Str | georgian_plural: Str {
+  spring       | "Spring"   | "springs"   | "წყარო"       | "წყაროები"
+  bridge       | "Bridge"   | "bridges"   | "ხიდი"        | "ხიდები"
+  pass         | "Pass"     | "passes"    | "უღელტეხილი"  | "უღელტეხილები"
 }
 
 pub data Landmark { kind: Kind, name: Text, position: Position }
@@ -22,14 +22,17 @@ pub data Passing { landmark: Landmark, point: Size }
 
 pub data BadList { line: Int, message: Text }
 
-// Returns the first kind that's a word of the text, in English or Georgian.
+// Returns the first kind that's a word of the text, in English or Georgian. A plural only counts if
+// there's no singular, since "Path passes the bridge" is no pass.
 pub fn kind_in(text: Str) -> Kind? {
-  unicode
-    .split_where(unicode.lower(text), c => not unicode.is_letter(c))
-    .filter_map(word => {
-      Kind.all.first_where(kind => word == kind.name or word == kind.georgian)
-    })
-    .first()
+  lower = unicode.lower(text)
+  words = unicode.split_where(lower, c => not unicode.is_letter(c))
+  first_kind(words, (kind, word) => word == kind.name or word == kind.georgian)
+    else first_kind(words, (kind, word) => word == kind.plural or word == kind.georgian_plural)
+}
+
+fn first_kind(words: [Str], is_called: fn(Kind, Str) -> Bool) -> Kind? {
+  words.filter_map(word => Kind.all.first_where(kind => is_called(kind, word))).first()
 }
 
 // A landmark with no name is called by its kind.
