@@ -502,3 +502,26 @@ test "a plural gives a waypoint its kind, unless it has one" with scenarios {
     expect make_cards("a.gpx") == CommandResult { stdout: expected }
   })
 }
+
+test "a list may have decimal commas, empty rows and plurals" with scenarios {
+  rows = "springs;A;42,6026980;44,6\n;;;\nხიდები;B;42,6080939;44,6\n ; ; ; \n"
+  expected = level_walk_summary([
+    "A (spring) at 0.3 km: 5 min out, 5 min back",
+    "B (bridge) at 0.9 km: 15 min out, 15 min back",
+  ])
+  with_tool(() => {
+    write_file("a.gpx", level_walk())
+    write_file("l.csv", "kind;name;lat;lon\n{rows}")
+    expect make_cards("a.gpx --landmarks l.csv") == CommandResult { stdout: expected }
+  })
+}
+
+test "a number with two commas is refused, on a line that counts empty rows" with scenarios {
+  rows = [",,,", `spring,A,"42,6026980","44,6"`, `bridge,B,"42,608,1","44,6"`]
+  with_tool(() => {
+    write_file("a.gpx", level_walk())
+    write_file("l.csv", "kind,name,lat,lon\n{rows.join("\n")}\n")
+    expect make_cards("a.gpx --landmarks l.csv")
+      == refusal("l.csv: line 4: expected a lat from -90 to 90 and a lon from -180 to 180")
+  })
+}
