@@ -110,13 +110,17 @@ test "a time needs no zone" {
 }
 
 test "a bad value is refused, with its line" {
-  for height in ["9001", "-501", "NaN", "1e300", "high"] {
+  for height in ["9001", "-501", "NaN", "1e300", "high", "2150,456"] {
     expect refusal(sample.replace("2150.456", height))
       == "11: expected a height from -500 to 9000 meters"
   }
 
   expect refusal(sample.replace("42.62", "91"))
     == "15: expected a lat from -90 to 90 and a lon from -180 to 180"
+  expect refusal(sample.replace("42.62", "42,62"))
+    == "15: expected a lat from -90 to 90 and a lon from -180 to 180"
+  expect refusal("<gpx><wpt lat='42' lon='44,6'/></gpx>")
+    == "1: expected a lat from -90 to 90 and a lon from -180 to 180"
   expect refusal(sample.replace("T10", " at 10"))
     == "11: expected a time such as 2026-07-01T09:30:00Z"
   expect refusal(sample.replace("</trk>", "</track>")) == "16: expected </trk>"

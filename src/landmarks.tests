@@ -91,3 +91,50 @@ test "a mistake in a list is refused, with its line" {
     == "2: expected a lat from -90 to 90 and a lon from -180 to 180"
   expect refusal("kind,name,lat,lon\npass,A,1").starts_with("2: ")
 }
+
+// Up to 30 rows, each with any number of cells that are empty or spaces.
+fn draw_empty_rows(edit rng: random.Rng, separator: Str) -> List<Text> {
+  blanks = ["", " ", "\u{a0}", `""`, `"  "`]
+  List.filled_by([0, 1, 2, 30][rng.below(4)], _ => {
+    List.filled_by(1 + rng.below(6), _ => blanks[rng.below(blanks.size)]).join(separator)
+  })
+}
+
+test "a list is the same with decimal commas or empty rows as without" (seed: u64) {
+  var rng = random.new(seed)
+  (separator, line_end) = (each(",", ";", "\t", "|"), ["\n", "\r\n"][rng.below(2)])
+  rows = [
+    ["kind", "name", "lat", "lon"],
+    ["spring", "Cold, clear, sweet, free", "42.6026980", " 44.6 "],
+    ["bridge", "", "-0.5", "44"],
+    ["pass", "3,5 km; left", "42.61", "-44.625"],
+  ]
+  var lines = draw_empty_rows(edit rng, separator)
+  for row in rows {
+    cells = row.map(text => text.replace(".", [".", ","][rng.below(2)]))
+    quoted = cells.map(text => if text.contains(separator) { "\"{text}\"" } else { text })
+    lines.push(quoted.join(separator))
+    lines.append(draw_empty_rows(edit rng, separator))
+  }
+
+  plain = read_list(rows.map(row => row.join("\t")).join("\n"))
+  expect plain.size == 3 and read_list(lines.join(line_end)) == plain
+
+  lines.push(["", "Lake", "", ""].join(separator))
+  expect refusal(lines.join(line_end)) == "{lines.size}: expected spring, bridge or pass"
+}
+
+test "a number has at most one decimal mark" {
+  number = each("42,6.1", "4.2,6", "42,6,1", "42,,6", "42.6,", ",")
+  expect refusal("kind;name;lat;lon\npass;A;{each("{number};44", "42;{number}")}")
+    == "2: expected a lat from -90 to 90 and a lon from -180 to 180"
+}
+
+test "a bad header or a row of the wrong length is refused, below empty rows too" {
+  (above, line) = each(("", 1), (";;;\n \n", 3))
+  expect refusal("{above}kind;name;lat") == "{line}: expected the columns kind, name, lat and lon"
+  expect refusal("{above}kind;name;lat;lon; Lat") == "{line}: two columns have the same name"
+  expect refusal("{above}kind;name;lat;lon;;\npass;A;1;2;;") == "accepted"
+  expect refusal("{above}kind;name;lat;lon\npass;A;{each("1", "42;6;44;6")}")
+    == "{line + 1}: a row has a different number of cells than the header"
+}
