@@ -2,7 +2,6 @@
 
 ## Open questions
 - **What if all of a file's points have the same time,** as a drawn route's may? Every step over 50 m is then a leap, and a whole round trip would be a short run. So in such a file only single points are left out, and the other leaps get their warning. If even one time differs, the rule applies as it's written, and a whole round trip can be left out as strays. Such a file is slow too: 40,000 leaps take 5 seconds, and twice as many take 20. Never calling a run short if the clock stands still in it would mend both, but changes the rule.
-- **Should the landmark list take more spellings?** A decimal comma, as in `42,6`, or a row of empty cells is refused with its line, though a spreadsheet may save either.
 
 ### Settled by the owner
 - **A half day** is 4 hours of walking, with no time set aside for rests, and **the noise threshold** is 10 m of the filtered heights, unless the options say otherwise.
@@ -27,6 +26,7 @@
 9. A leap is never counted as walking without a warning.
 10. A break is never counted as walking without a warning.
 11. A plural never changes the kind that a singular gives a landmark.
+12. A landmark list gives the same cards with decimal commas or empty rows as without.
 
 ## Other rules
 - A rest is 5 minutes, or 150 m of track, within about 30 m of one place, unless the track zigzags steadily up or down. With the track within 50 m of it, it becomes one point, at its middle and its median height, both going by the time that was spent. That height is never above or below all those on the way in and out.

@@ -21,6 +21,8 @@ That saves chaukhi-pass.svg and river-loop.svg in tmp/cards. The examples are ma
 
 **Landmarks** come from a CSV file with the columns `kind`, `name`, `lat` and `lon` (decimal degrees), and from each track's own waypoints. The kind is spring, bridge or pass, or in Georgian წყარო, ხიდი or უღელტეხილი. A waypoint counts if its type, symbol or name has one of those words. The plurals springs, bridges, passes, წყაროები, ხიდები and უღელტეხილები count too, but only if no singular gives the landmark a kind, so "Path passes the bridge" is a bridge. A landmark goes on each card whose route comes within about 100 m of it, and any that are left out are named in a warning.
 
+In the list, `lat` and `lon` may have a decimal comma in place of the point, as in `42,6`, which needs quotes if commas also separate the cells. In GPX they may not. A row whose cells are all empty or spaces is skipped, even above the header, but counts in the line numbers of errors.
+
 **Times** come from Tobler's hiking function at 4 km/h on the flat, and are rounded up to 5 minutes. They don't include rests.
 
 **Tight switchbacks** come out short, even with no rest: 2.0 km in legs of 25 m can show as about 1.3 km. Very tight ones may pass for rests, and lose some of their climb too.

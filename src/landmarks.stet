@@ -48,26 +48,59 @@ pub fn read_list(text: Str) -> List<Landmark> {
   }
 }
 
+// csv.named_reader would take an empty row for the header, and refuse one of another length.
 fn read_rows(text: Str) -> List<Landmark> {
-  var rows = csv.named_reader(text, csv.guess_separator(text)), list = List<Landmark>()
-  rows.rename_columns(name => name.trim().lower_ascii())
-  if not ["kind", "name", "lat", "lon"].all(column => rows.names.has(column)) {
-    fail BadList { line: 1, message: "expected the columns kind, name, lat and lon" }
+  var rows = csv.reader(text, separator_of(text)), list = List<Landmark>()
+  header = read_header(edit rows)
+  named = header.filter(name => not name.is_empty())
+  if Set.of(named).size < named.size {
+    fail csv.ParseError { line: rows.line, kind: :duplicate_column }
   }
 
-  while rows.next() {
-    kind = kind_in(cell(rows, "kind"))
+  [kind_at, name_at, lat_at, lon_at] = find_columns(header)
+    else fail BadList { line: rows.line, message: "expected the columns kind, name, lat and lon" }
+
+  while next_filled_row(edit rows) {
+    cells = rows.row
+    if cells.size != header.size {
+      fail csv.ParseError { line: rows.line, kind: :wrong_cell_count }
+    }
+
+    kind = kind_in(cells[kind_at])
       else fail BadList { line: rows.line, message: "expected spring, bridge or pass" }
-    position = Position.read(cell(rows, "lat"), cell(rows, "lon"))
+    position = Position.read(cells[lat_at].replace(",", "."), cells[lon_at].replace(",", "."))
       else fail BadList { line: rows.line, message: geo.bad_position }
-    list.push(Landmark(kind, cell(rows, "name"), position))
+    list.push(Landmark(kind, cells[name_at], position))
   }
 
   list
 }
 
-fn cell(rows: csv.Reader, column: Str) -> Str {
-  rows.get(column) else panic("the header was checked")
+// Empty rows can mislead the guess, so it gives way to a separator that finds more of the columns.
+fn separator_of(text: Str) -> csv.Separator {
+  separators: List<csv.Separator> = [csv.guess_separator(text), ',', ';', '\t', '|']
+  separators.max_by(separator => {
+    var rows = csv.reader(text, separator)
+    find_columns(read_header(edit rows) catch _ { [] }).size
+  }) else panic("there are separators")
+}
+
+fn read_header(edit rows: csv.Reader) -> List<Text> {
+  if next_filled_row(edit rows) { rows.row.map(name => name.trim().lower_ascii()) } else { [] }
+}
+
+// Returns where the header has kind, name, lat and lon, leaving out any that it lacks.
+fn find_columns(header: [Text]) -> List<Size> {
+  ["kind", "name", "lat", "lon"].filter_map(column => header.find(column))
+}
+
+// Moves past any rows whose cells are all empty or spaces. Returns false if no other row is left.
+fn next_filled_row(edit rows: csv.Reader) -> Bool {
+  while rows.next() {
+    if rows.row.any(cell => not unicode.trim(cell).is_empty()) { return true }
+  }
+
+  false
 }
 
 // Returns each time that the route passes one of the landmarks, in order from the start.
