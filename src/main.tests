@@ -1,4 +1,5 @@
 // These tests run the real main on a simulated machine.
+import math { tau }
 import random
 import server/scenarios { CommandResult, check_all_or_nothing, read_file, run_command, write_file }
 import ./drawn { find, ridge_points }
@@ -523,5 +524,41 @@ test "a number with two commas is refused, on a line that counts empty rows" wit
     write_file("l.csv", "kind,name,lat,lon\n{rows.join("\n")}\n")
     expect make_cards("a.gpx --landmarks l.csv")
       == refusal("l.csv: line 4: expected a lat from -90 to 90 and a lon from -180 to 180")
+  })
+}
+
+test "a round trip with a stuck clock gets its card" with scenarios {
+  points = List.filled_by(31, at => {
+    angle = tau * F64(at) / 30.0
+    [north, east] = [1.0 - angle.cos(), angle.sin()].map(share => {
+      (share * 500.0).round().to_int() else panic("it's on the circle")
+    }) else panic("there are two")
+
+    Point { north, east, meters: 2000, second: at / 30 }
+  })
+
+  with_tool(() => {
+    expect make_card_of(points) == CommandResult {
+      stdout: level_summary("3.1", "50 min", "round trip"),
+      stderr: leap_warning(30, points[0].time(), points[1].time()),
+    }
+  })
+}
+
+// 1.2 km on the level. Halfway, there are so many points to the east, all with one time.
+fn walk_with_frozen_glitch(count: Int, east: Int) -> List<Point> {
+  walk = List.filled_by(31, at => Point { north: at * 40, meters: 2000, second: at * 30 })
+  glitch = List.filled(count, Point { north: 620, east, meters: 2000, second: 465 })
+  walk[..16] + glitch + walk[16..]
+}
+
+test "a glitch of 10 points with one time is left out, and one of 11 is kept" with scenarios {
+  with_tool(() => {
+    expect make_card_of(walk_with_frozen_glitch(10, 400))
+      == CommandResult { stdout: level_summary("1.2", "20 min"), stderr: stray_warning(10) }
+    expect make_card_of(walk_with_frozen_glitch(11, 470)) == CommandResult {
+      stdout: level_summary("2.1", "35 min"),
+      stderr: leap_warning(2, "2026-07-01T06:07:30Z", "2026-07-01T06:07:45Z"),
+    }
   })
 }
