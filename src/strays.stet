@@ -64,11 +64,27 @@ spec fn has_one_time(fixes: [Fix]) -> Bool {
   }
 }
 
+// The fix is one of more than 10 in a row that have the same time.
+spec fn is_stuck(fixes: [Fix], at: Int) -> Bool {
+  0 <= at < fixes.size and fixes[at].time is not none and any from in 0..=at {
+    any to in at + 1..=fixes.size {
+      to - from > 10 and every other in from..to { fixes[other].time == fixes[at].time }
+    }
+  }
+}
+
+spec fn holds_two_stuck(fixes: [Fix], from: Int, to: Int) -> Bool {
+  any later in from..to {
+    any earlier in from..later { is_stuck(fixes, earlier) and is_stuck(fixes, later) }
+  }
+}
+
 // The track leaps away to `fixes[from..to]`, which is a short run, and then leaps back.
 spec fn is_stray_run(fixes: [Fix], from: Int, to: Int) -> Bool {
   0 < from < to < fixes.size
     and is_leap(fixes[from - 1], fixes[from])
     and is_short_run(fixes, from, to)
+    and not holds_two_stuck(fixes, from, to)
     and is_leap(fixes[to - 1], fixes[to])
     and not is_leap(fixes[from - 1], fixes[to])
     and (to == from + 1 or not has_one_time(fixes))

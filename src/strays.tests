@@ -1,3 +1,4 @@
+import random
 import ./walks { fix_at }
 
 // A flat walk north at 1 m/s, with a fix every 30 seconds that's this many meters east of the path.
@@ -120,6 +121,41 @@ test "if the clock never moves, only a single fix is a short run" {
   out_and_back = [0, 60, 120, 180, 240, 235, 175, 115, 55, 5]
   expect strays_in(out_and_back.map(north => fix_at(F64(north), 0.0, 2000, 0))) == []
   expect strays_in([0, 10, 400, 30, 40].map(north => fix_at(F64(north), 0.0, 2000, 0))) == [2]
+}
+
+// Five minutes of a slow walk. The 100 fixes' clock stands still for `count` of them.
+fn walk_with_frozen_clock(from: Int, count: Int) -> List<Fix> {
+  List.filled_by(100, at => {
+    fix_at(F64(at), 0.0, 2000, 3 * if from <= at < from + count { from } else { at })
+  })
+}
+
+test "a short glitch stays just when it holds two points of a stuck clock" (seed: u64) {
+  var rng = random.new(seed)
+  (size, count) = (1 + rng.below(15), 8 + rng.below(7))
+  first = each(0, 40, 100 - size)
+  glitch = List.filled_by(size, at => first + at)
+  for from in max(first - count, 0)..=min(first + size, 100 - count) {
+    var fixes = walk_with_frozen_clock(from, count)
+    for at in glitch { fixes[at].height = 0 }
+    stays = count > 10 and glitch.count(at => from <= at < from + count) >= 2
+    expect strays_in(fixes) == if stays { [] } else { glitch }
+  }
+}
+
+test "a clock is still stuck at an end, once a stray among its 11 points is gone" {
+  first = each(0, 89)
+  var fixes = walk_with_frozen_clock(first, 11)
+  for at in first..first + 11 { fixes[at].height = 0 }
+  fixes[first + 5].height = 500_000
+  expect strays_in(fixes) == [first + 5]
+}
+
+test "points with no time aren't a stuck clock" {
+  var fixes = walk_with_frozen_clock(0, 0)
+  for at in 40..55 { fixes[at].height = 0 }
+  for at in 41..54 { fixes[at].time = none }
+  expect strays_in(fixes).size == 15
 }
 
 test "tracks with no fixes, or one, have no strays" {
