@@ -1,7 +1,9 @@
 # Notes
 
 ## Open questions
-- **What if all of a file's points have the same time,** as a drawn route's may? Every step over 50 m is then a leap, and a whole round trip would be a short run. So in such a file only single points are left out, and the other leaps get their warning. If even one time differs, the rule applies as it's written, and a whole round trip can be left out as strays. Such a file is slow too: 40,000 leaps take 5 seconds, and twice as many take 20. Never calling a run short if the clock stands still in it would mend both, but changes the rule.
+- **Which points count toward a stuck clock?** The ticket doesn't say. It's judged once, after points with no height are left out and before any strays are. A point with no time ends the row. A run that holds one point from each of two stuck rows isn't short either.
+- **Is a clock stuck if it flickers between two times?** By the rule it isn't, as it never has 11 alike in a row. So such a file can still lose a round trip as strays, with the warning, and 40,000 leaps in it take over 5 seconds.
+- **Should a long pause count as a break?** If the phone is off on the way to a summit and back, the move is under 500 m, and the card loses the summit with no warning. In the file, it looks just like a rest with the recording paused.
 
 ### Settled by the owner
 - **A half day** is 4 hours of walking, with no time set aside for rests, and **the noise threshold** is 10 m of the filtered heights, unless the options say otherwise.
@@ -21,12 +23,13 @@
 4. All cards share one vertical exaggeration, so the same slope looks the same on each.
 5. Wandering about during a rest doesn't make a hike longer or hillier. The limit is that a short, noisy rest may be missed.
 6. Every landmark on the way gets a label with both times, and no label covers another.
-7. A short glitch never makes a hike longer, higher or slower than the same recording without those points. The limit is that a scattered point at an end may stay.
+7. A short glitch never makes a hike longer, higher or slower than the same recording without those points. The limits are that a scattered point at an end may stay, and that a glitch stays if it holds two or more points of a stuck clock.
 8. A recording with no leap loses no point as a stray.
 9. A leap is never counted as walking without a warning.
 10. A break is never counted as walking without a warning.
 11. A plural never changes the kind that a singular gives a landmark.
 12. A landmark list gives the same cards with decimal commas or empty rows as without.
+13. A stuck clock never makes two or more of its points in a row go as one stray run.
 
 ## Other rules
 - A rest is 5 minutes, or 150 m of track, within about 30 m of one place, unless the track zigzags steadily up or down. With the track within 50 m of it, it becomes one point, at its middle and its median height, both going by the time that was spent. That height is never above or below all those on the way in and out.

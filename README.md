@@ -33,6 +33,8 @@ The exit code is 1 for a bad input file, in which case no card is changed, 2 for
 
 A *leap* is a move between two points with times that nobody could make on foot: over 50 m along the ground at more than 6 m a second, or over 50 m up or down at more than 1 m a second. A run of points is *short* if its last is at most 2 minutes after its first.
 
+Where more than 10 points in a row have the same time, the clock is *stuck*. A run that holds two or more of those points is never short, on the way or at either end. A single stray point still goes.
+
 1. Where the track leaps away, and after a short run leaps back, the run is left out. "Back" means that the point after the run is no leap from the last point kept before it. The run's points may leap among themselves.
 2. After that, a short run at the very start that ends in a leap is left out, if the track then goes on for more than 2 minutes with no leap. The same goes for the very end, in reverse.
 
@@ -43,6 +45,8 @@ The rule has limits:
 - A glitch that lasts over 2 minutes stays, with the warning about leaps.
 - Good points between two glitches that are alike can be taken for the glitch, if they last 2 minutes or less and the first glitch is long or at the start. The leaps that remain get the warning.
 - A track without times has no leaps, so its glitches stay, with no warning. If all its points have the same time, only single points are left out.
+- A glitch that holds two or more points of a stuck clock stays, with the warning about leaps. While the clock is stuck, every real step of over 50 m is a leap too, so the tip of a sharp turn can go as a single stray, and a real stray stays if its neighbors are over 50 m apart. One at an end still needs over 2 minutes with no leap beside it.
+- Up to 10 points in a row with one time aren't a stuck clock, so a real detour that's recorded that way can be left out as a glitch.
 - An error that could have been walked in the time isn't a leap. So a slow drift stays, as does an old position that has its old time. Within a scattered glitch, such a point can pass for the way back, most easily at either end of a recording.
 
 ## Breaks
@@ -60,6 +64,7 @@ The rule has limits:
 
 - A move is a leap just when the rule above says so, given its length along the ground. Measuring that length is only tested.
 - A recording with no leap loses no point as a stray. One with leaps loses only the runs that the two steps under "Glitches" describe, and never all of its points. The others go on to have their rests removed, unchanged and in order.
+- No run that's left out, by either step, holds two or more points of a stuck clock.
 - Wherever the first step applies, a run is left out. Which one, if the track leaps back more than once, is only tested. So is that the second step never misses a run.
 - If any leap remains in the points that a card is made from, a warning is given.
 - The warning about breaks is given just when those points have a break, given the length of each move.
@@ -79,6 +84,7 @@ The rest hold for the filtered heights, with the threshold and the half day that
 
 - Reading GPX and CSV, removing rests, and filtering heights. Rests are tried on the flat, on slopes, on summits and in a gorge, midway and at either end. A short one with heavy jitter is sometimes missed, and one among tight switchbacks shortens them (see NOTES.md). The recordings in the tests are all synthetic.
 - That strays get their warning, and what the warnings about strays, leaps and breaks say. Drawn walks with a short glitch have to give the card of the same file without it.
+- That a landmark list is the same with decimal commas or empty rows as without, and that a plural never changes a kind.
 - The formula for the time that a slope takes, and finding the landmarks along a route.
 - That the SVG and the printed text show what was worked out, including the heading's totals, end heights and advice, the drawn angle of a slope and the shading.
 

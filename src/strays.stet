@@ -8,6 +8,9 @@ const vertical_speed = 1.0
 
 const short_run = 2m
 
+// If more fixes in a row than this have the same time, the clock is stuck.
+const max_same_time = 10
+
 // The least time that a move takes on foot. One that's too small to be a leap counts as 0.
 fn seconds_needed(from: Fix, to: Fix) -> F64 {
   along = from.distance_to(to)
@@ -64,19 +67,26 @@ spec fn has_one_time(fixes: [Fix]) -> Bool {
   }
 }
 
-// The fix is one of more than 10 in a row that have the same time.
+// These are more than 10 fixes in a row that have the same time.
+spec fn is_stuck_stretch(fixes: [Fix], from: Int, to: Int) -> Bool {
+  0 <= from
+    and from + 10 < to <= fixes.size
+    and fixes[from].time is not none
+    and every at in from..to { fixes[at].time == fixes[from].time }
+}
+
 spec fn is_stuck(fixes: [Fix], at: Int) -> Bool {
-  0 <= at < fixes.size and fixes[at].time is not none and any from in 0..=at {
-    any to in at + 1..=fixes.size {
-      to - from > 10 and every other in from..to { fixes[other].time == fixes[at].time }
-    }
+  any from in 0..=at {
+    any to in at + 1..=fixes.size { is_stuck_stretch(fixes, from, to) }
   }
 }
 
-spec fn holds_two_stuck(fixes: [Fix], from: Int, to: Int) -> Bool {
-  any later in from..to {
-    any earlier in from..later { is_stuck(fixes, earlier) and is_stuck(fixes, later) }
-  }
+spec fn stuck_marks(fixes: [Fix]) -> [Bool] {
+  range_list(0, fixes.size).map(at => is_stuck(fixes, at))
+}
+
+spec fn holds_two(stuck: [Bool], from: Int, to: Int) -> Bool {
+  0 <= from < to <= stuck.size and stuck[from..to].count(mark => mark) >= 2
 }
 
 // The track leaps away to `fixes[from..to]`, which is a short run, and then leaps back.
@@ -84,7 +94,7 @@ spec fn is_stray_run(fixes: [Fix], from: Int, to: Int) -> Bool {
   0 < from < to < fixes.size
     and is_leap(fixes[from - 1], fixes[from])
     and is_short_run(fixes, from, to)
-    and not holds_two_stuck(fixes, from, to)
+    and not holds_two(stuck_marks(fixes), from, to)
     and is_leap(fixes[to - 1], fixes[to])
     and not is_leap(fixes[from - 1], fixes[to])
     and (to == from + 1 or not has_one_time(fixes))
@@ -99,21 +109,25 @@ spec fn is_next_kept(fixes: [Fix], before: Int, after: Int) -> Bool {
 }
 
 // `kept` has the fixes at these indexes, unchanged and in order, from the first fix to `last`.
-spec fn is_kept_at(kept: [Fix], indexes: [Int], fixes: [Fix], last: Int) -> Bool {
+// `stuck` says which of them had a stuck clock.
+spec fn is_kept_at(kept: [Fix], stuck: [Bool], indexes: [Int], fixes: [Fix], last: Int) -> Bool {
   kept.size == indexes.size
+    and stuck.size == indexes.size
     and (if kept.size == 0 {
       last == -1
     } else {
       indexes[0] == 0 and indexes[kept.size - 1] == last
     })
     and (every at, index in indexes {
-      0 <= index < fixes.size and identical(kept[at], fixes[index])
+      0 <= index < fixes.size
+        and identical(kept[at], fixes[index])
+        and stuck[at] == stuck_marks(fixes)[index]
     })
     and (every at in 1..indexes.size { is_next_kept(fixes, indexes[at - 1], indexes[at]) })
 }
 
-spec fn loses_just_stray_runs(fixes: [Fix], kept: [Fix]) -> Bool {
-  any indexes: List<Int> { is_kept_at(kept, indexes, fixes, fixes.size - 1) }
+spec fn loses_just_stray_runs(fixes: [Fix], kept: [Fix], stuck: [Bool]) -> Bool {
+  any indexes: List<Int> { is_kept_at(kept, stuck, indexes, fixes, fixes.size - 1) }
 }
 
 // The run has no leap, and two of its times are over 2 minutes apart.
@@ -144,16 +158,18 @@ spec fn is_stray_end(fixes: [Fix], start: Int, end: Int) -> Bool {
     and any from in start..end { is_long_walk(fixes, from, end) }
 }
 
-spec fn is_trimmed_to(kept: [Fix], fixes: [Fix], start: Int, end: Int) -> Bool {
+spec fn is_trimmed_to(kept: [Fix], fixes: [Fix], stuck: [Bool], start: Int, end: Int) -> Bool {
   0 <= start <= end <= fixes.size
     and identical(kept, fixes[start..end])
     and (start == 0 or is_stray_start(fixes, start, end))
     and (end == fixes.size or is_stray_end(fixes, start, end))
+    and not holds_two(stuck, 0, start)
+    and not holds_two(stuck, end, fixes.size)
 }
 
-spec fn loses_only_stray_ends(fixes: [Fix], kept: [Fix]) -> Bool {
+spec fn loses_only_stray_ends(fixes: [Fix], stuck: [Bool], kept: [Fix]) -> Bool {
   any start in 0..=fixes.size {
-    any end in start..=fixes.size { is_trimmed_to(kept, fixes, start, end) }
+    any end in start..=fixes.size { is_trimmed_to(kept, fixes, stuck, start, end) }
   }
 }
 
@@ -178,37 +194,67 @@ pub fn leaps(fixes: [Fix]) -> List<Size> {
 
 pub fn without_strays(fixes: [Fix]) -> List<Fix> {
   claim if has_no_leap(fixes) { identical(result[..], fixes) }
-  claim loses_just_stray_runs(fixes, without_stray_runs(fixes))
-    and loses_only_stray_ends(without_stray_runs(fixes), result)
+  claim without_stray_runs(fixes) is (left, marks)
+    and loses_just_stray_runs(fixes, left, marks)
+    and loses_only_stray_ends(left, marks, result)
 
   // However it leaps, a recording is never lost whole.
   claim result.is_empty() == fixes.is_empty()
 
-  without_stray_ends(without_stray_runs(fixes))
+  (kept, stuck) = without_stray_runs(fixes)
+  without_stray_ends(kept, stuck)
 }
 
-// Leaves out each short run that the track leaps away to and back from.
-fn without_stray_runs(fixes: [Fix]) -> List<Fix> {
-  claim if has_no_leap(fixes) { identical(result[..], fixes) }
-  claim loses_just_stray_runs(fixes, result)
+// Leaves out each short run that the track leaps away to and back from. Also returns whether each
+// fix that's kept had a stuck clock, which can't be told once some of its neighbors are gone.
+fn without_stray_runs(fixes: [Fix]) -> (List<Fix>, List<Bool>) {
+  claim if has_no_leap(fixes) { identical(result.0[..], fixes) }
+  claim loses_just_stray_runs(fixes, result.0, result.1)
 
   // If the clock never moves, a whole round trip would pass for a short run.
   most_ahead = if is_clock_stopped(fixes) { 2 } else { fixes.size }
-  var kept = List<Fix>(), at: Size = 0
+  stuck = find_stuck(fixes)
+  var kept = List<Fix>(), kept_stuck = List<Bool>(), at: Size = 0
   spec var indexes = List<Int>()
   while at < fixes.size {
-    invariant at <= fixes.size and is_kept_at(kept, indexes, fixes, at - 1)
+    invariant at <= fixes.size and is_kept_at(kept, kept_stuck, indexes, fixes, at - 1)
 
     if at > 0 and is_leap(fixes[at - 1], fixes[at]) {
-      at += stray_run_size(fixes[at - 1], fixes[at..].first_items(most_ahead))
+      at += stray_run_size(fixes[at - 1], fixes[at..].first_items(most_ahead), stuck[at..])
     }
 
     kept.push(fixes[at])
+    kept_stuck.push(stuck[at])
     spec indexes = indexes + [at]
     at += 1
   }
 
-  kept
+  (kept, kept_stuck)
+}
+
+fn find_stuck(fixes: [Fix]) -> List<Bool> {
+  claim result == stuck_marks(fixes)
+
+  List.filled_by(fixes.size, at => has_stuck_clock(fixes, at))
+}
+
+fn has_stuck_clock(fixes: [Fix], at: Size) -> Bool {
+  claim result == is_stuck(fixes, at)
+
+  time = fixes[at].time else return false
+  var from = at, to = at + 1
+  while to - from <= max_same_time {
+    if from > 0 and fixes[from - 1].time == time {
+      from -= 1
+    } else if to < fixes.size and fixes[to].time == time {
+      to += 1
+    } else {
+      return false
+    }
+  }
+
+  prove is_stuck_stretch(fixes, from, to)
+  true
 }
 
 fn is_clock_stopped(fixes: [Fix]) -> Bool {
@@ -218,9 +264,10 @@ fn is_clock_stopped(fixes: [Fix]) -> Bool {
   fixes.all(fix => fix.time is none or fix.time == first)
 }
 
-spec fn leaps_back_after(before: Fix, ahead: [Fix], size: Int) -> Bool {
+spec fn leaps_back_after(before: Fix, ahead: [Fix], stuck: [Bool], size: Int) -> Bool {
   0 < size < ahead.size
     and is_short_run(ahead, 0, size)
+    and not holds_two(stuck, 0, size)
     and is_leap(ahead[size - 1], ahead[size])
     and not is_leap(before, ahead[size])
 }
@@ -230,22 +277,24 @@ spec fn leaps_back_after(before: Fix, ahead: [Fix], size: Int) -> Bool {
 //
 // Several leaps may count as back, and the one that lands nearest is taken. The first could land on
 // more of the same glitch, and the last could come after good fixes and a second glitch.
-fn stray_run_size(before: Fix, ahead: [Fix]) -> Size {
-  proved require ahead.size > 0 and is_leap(before, ahead[0])
-  claim result == 0 or leaps_back_after(before, ahead, result)
+fn stray_run_size(before: Fix, ahead: [Fix], stuck: [Bool]) -> Size {
+  proved require 0 < ahead.size <= stuck.size and is_leap(before, ahead[0])
+  claim result == 0 or leaps_back_after(before, ahead, stuck, result)
   claim if result == 0 {
-    every size in 1..ahead.size { not leaps_back_after(before, ahead, size) }
+    every size in 1..ahead.size { not leaps_back_after(before, ahead, stuck, size) }
   }
 
-  var size: Size = 0, nearest = F64.infinity()
+  var size: Size = 0, nearest = F64.infinity(), stuck_count = 0
   for at in 1..ahead.size {
     invariant at == 1 or every seen in 0..at - 1 { not are_long_apart(ahead[0], ahead[seen]) }
+    invariant stuck_count == stuck[..at - 1].count(mark => mark)
     invariant if size == 0 {
       nearest == F64.infinity()
-        and every tried in 1..at { not leaps_back_after(before, ahead, tried) }
+        and every tried in 1..at { not leaps_back_after(before, ahead, stuck, tried) }
     }
 
-    if nearest == 0.0 or are_long_apart(ahead[0], ahead[at - 1]) { break }
+    if stuck[at - 1] { stuck_count += 1 }
+    if nearest == 0.0 or stuck_count > 1 or are_long_apart(ahead[0], ahead[at - 1]) { break }
     if is_leap(before, ahead[at]) or not is_leap(ahead[at - 1], ahead[at]) { continue }
     gap = seconds_needed(before, ahead[at])
     if size == 0 or gap < nearest {
@@ -266,9 +315,10 @@ spec fn is_between_leaps(fixes: [Fix], from: Int, to: Int) -> Bool {
 
 // Leaves out what comes before the first long stretch with no leap, if it's short, and likewise
 // what comes after the last one.
-fn without_stray_ends(take fixes: List<Fix>) -> List<Fix> {
+fn without_stray_ends(take fixes: List<Fix>, stuck: [Bool]) -> List<Fix> {
+  proved require stuck.size == fixes.size
   claim if has_no_leap(old fixes) { identical(result, old fixes) }
-  claim loses_only_stray_ends(old fixes, result)
+  claim loses_only_stray_ends(old fixes, stuck, result)
 
   bounds = [0] + leaps(fixes) + [fixes.size]
   stretches = List.filled_by(bounds.size - 1, at => (bounds[at], bounds[at + 1]))
@@ -279,13 +329,14 @@ fn without_stray_ends(take fixes: List<Fix>) -> List<Fix> {
     is_between_leaps(whole, from, to) and is_long_walk(whole, from, to)
   }
 
+  prove is_trimmed_to(fixes, whole, stuck, 0, whole.size)
   (some((start, _)), some((_, end))) = (long.first(), long.last()) else return fixes
 
-  spec last = if is_short(fixes[end..]) { end } else { whole.size }
-  if is_short(fixes[end..]) { fixes.truncate(end) }
-  spec first = if is_short(fixes[..start]) { start } else { 0 }
-  if is_short(fixes[..start]) { fixes.remove_range(0, start) }
-  prove is_trimmed_to(fixes, whole, first, last)
+  spec last = if is_short(fixes[end..], stuck[end..]) { end } else { whole.size }
+  if is_short(fixes[end..], stuck[end..]) { fixes.truncate(end) }
+  spec first = if is_short(fixes[..start], stuck[..start]) { start } else { 0 }
+  if is_short(fixes[..start], stuck[..start]) { fixes.remove_range(0, start) }
+  prove is_trimmed_to(fixes, whole, stuck, first, last)
   fixes
 }
 
@@ -294,9 +345,12 @@ fn is_long(run: [Fix]) -> Bool {
     and run.any(fix => are_long_apart(first, fix))
 }
 
-// A run that begins or ends with no time may have lasted for hours.
-fn is_short(run: [Fix]) -> Bool {
-  claim result == is_short_run(run, 0, run.size)
+// A run that begins or ends with no time, or whose clock is stuck, may have lasted for hours.
+fn is_short(run: [Fix], stuck: [Bool]) -> Bool {
+  claim result == (is_short_run(run, 0, run.size) and not holds_two(stuck, 0, stuck.size))
 
-  run.first()?.time is not none and run.last()?.time is not none and not is_long(run)
+  run.first()?.time is not none
+    and run.last()?.time is not none
+    and not is_long(run)
+    and stuck.count(mark => mark) <= 1
 }

@@ -52,6 +52,19 @@ cmp without/glitches.svg cards/glitches.svg
 test "$(cat warnings1)" = 'hike-cards: glitches.gpx: left out 250,000 stray points'
 grep -q 'it counts 4,999 leaps' warnings0
 
+# A million fixes, each a leap from the last, with a clock that's stuck until the last of them.
+awk 'BEGIN {
+  print "<gpx><trk><trkseg>"
+  for (i = 0; i < 1000000; i++) {
+    printf "<trkpt lat=\"%.6f\" lon=\"%.6f\"><ele>2000</ele>", 42 + sin(i / 1000), 44 + cos(i / 1000)
+    printf "<time>2026-07-01T06:00:0%dZ</time></trkpt>\n", i == 999999
+  }
+  print "</trkseg></trk></gpx>"
+}' > stuck.gpx
+
+"$PROGRAM" stuck.gpx --out cards > summary 2> warnings
+grep -q 'it counts 999,999 leaps' warnings
+
 # The longest legs and the steepest heights that GPX can describe.
 awk 'BEGIN {
   print "<gpx><trk><trkseg>"
@@ -61,5 +74,6 @@ awk 'BEGIN {
   print "</trkseg></trk></gpx>"
 }' > poles.gpx
 
-"$PROGRAM" poles.gpx --exaggeration 20 --out cards > summary
+"$PROGRAM" poles.gpx --exaggeration 20 --out cards > summary 2> warnings
+grep -q 'it counts 100,000 breaks' warnings
 grep -q '</svg>' cards/poles.svg
