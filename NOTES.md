@@ -1,25 +1,28 @@
 # Notes
 
 ## Open questions
-- **Which points count toward a stuck clock?** The ticket doesn't say. It's judged once, after points with no height are left out and before any strays are. A point with no time ends the row. A run that holds one point from each of two stuck rows isn't short either.
-- **Is a clock stuck if it flickers between two times?** By the rule it isn't, as it never has 11 alike in a row. So such a file can still lose a round trip as strays, with the warning, and 40,000 leaps in it take over 5 seconds.
-- **Should a long pause count as a break?** If the phone is off on the way to a summit and back, the move is under 500 m, and the card loses the summit with no warning. In the file, it looks just like a rest with the recording paused.
+- **How exact is "no place over 100 m from the way that's shown"?** It's judged at the profile's spacing, as the rule for there and back is. So the tip of a sharp spur, between two points, can be up to half a spacing further off. That's 5 m, on a way of up to 200 km.
+- **Should a small climb on the way home make a trip a loop?** By the rule it doesn't, if it stays within 100 m and 30 m of the way out. So a knoll of 25 m beside the path isn't on the card, though it's above the noise threshold. Rule 2 is taken to be about the way that's shown.
+- **Should the half-day mark at a loop's finish have its own icon?** The ticket gives it none, so it has the turnaround's arrow, with the name "Half-day finish". It isn't a turnaround mark: there may be no time to retrace from it.
 
 ### Settled by the owner
 - **A half day** is 4 hours of walking, with no time set aside for rests, and **the noise threshold** is 10 m of the filtered heights, unless the options say otherwise.
 - **A hike's ends may be level.** A first or last stretch that rises or falls less than the threshold is called level, and only its net change goes in the totals.
 - **The exaggeration is fixed,** and isn't fitted to the hikes.
 - **The gap at the end of a round trip is timed,** as one straight slope of up to 100 m along the ground. So a card can show an end that's reached within the half day, and still say to turn around.
-- **The time back means retracing,** on a round trip too, for now. So a spring 5 minutes from the finish can say "2 h 10 back".
+- **The time back means retracing,** on a loop too, where the time on is given beside it.
 - **"Back" from a glitch asks for no walking pace,** only for no leap. If the last two points are 900 m and 300 m off the path, 30 seconds apart, the second stays, with only the warning about the first.
 - **The nearest landing wins** if the track leaps back more than once. The run that's left out is the one that ends nearest to the last point kept, going by the least time on foot, or else the shortest.
 - **A short, noisy rest may be missed.** One of under 10 minutes that wanders 20 m each way, with heights 15 m out, is missed about one time in 20, and adds up to about 200 m and a false bump. Without times, a rest is missed until it has wandered 150 m.
 - **Very tight switchbacks may pass for rests.** If they're 4 m apart, with 5 m of jitter, they can lose half their length and, at an end of the hike, much of their climb. A rest among ones that are 10 m apart takes 400 m off the length, though not off the climb.
+- **A stuck clock is judged once,** after points with no height are left out and before any strays are. A point with no time ends the row. A run that holds one point from each of two stuck rows isn't short either.
+- **A clock that flickers between two times isn't stuck.** So such a file can lose a round trip as strays, with the warning, and 40,000 leaps in it take over 5 seconds.
+- **A long pause isn't a break.** If the phone is off on the way to a summit and back, the card loses the summit with no warning.
 
 ## Rules that must always hold
 1. Ascent minus descent equals the difference between the end heights, in whole meters.
 2. A bump below the noise threshold never counts as a climb, and a real climb is never hidden. The limit is that very tight switchbacks may pass for rests.
-3. A guest who turns around at the mark is back within the half day, by the times on the card. So is one who's told that there's time for the whole hike.
+3. A guest who follows the half-day advice, or turns at a turnaround mark, is home within the half day, by the times on the card.
 4. All cards share one vertical exaggeration, so the same slope looks the same on each.
 5. Wandering about during a rest doesn't make a hike longer or hillier. The limit is that a short, noisy rest may be missed.
 6. Every landmark on the way gets a label with both times, and no label covers another.
@@ -30,6 +33,8 @@
 11. A plural never changes the kind that a singular gives a landmark.
 12. A landmark list gives the same cards with decimal commas or empty rows as without.
 13. A stuck clock never makes two or more of its points in a row go as one stray run.
+14. Showing only the way out never loses a landmark, or any place over 100 m from the way that's shown. The limit is that places are judged at the profile's spacing.
+15. A loop's labels never contradict "Quicker to walk on". Before that point, the time back is never longer than the time on, and from there, the time on is never longer than the time back.
 
 ## Other rules
 - A rest is 5 minutes, or 150 m of track, within about 30 m of one place, unless the track zigzags steadily up or down. With the track within 50 m of it, it becomes one point, at its middle and its median height, both going by the time that was spent. That height is never above or below all those on the way in and out.
@@ -43,6 +48,9 @@
 - Two tracks whose cards would have the same name are refused. A card from an earlier run is replaced.
 - Slopes above 50% are timed as a zigzag at 50%.
 - The turnaround's distance is rounded down to 0.1 km. If the whole hike fits in the half day, the mark is at its end.
-- A hike that ends within 100 m of its start is a round trip. If walking all of it, and then straight from its end to its start, fits in the half day, the card says so, and the mark still shows how far one can go and retrace.
+- A hike that ends within 100 m of its start is a round trip. One that's there and back is shown as its way out, with a warning, unless the run has `--as-recorded`. Every other is a loop.
+- Distances from the start that are the same to the millimeter are tied for the far point. The way out and the way home are each filtered as a hike of their own, and then compared. A landmark that's given twice is one landmark there too.
+- A loop has time for "the whole round trip" just when its first "Round trip" time, as shown, fits the half day. Otherwise its advice and its turnaround mark are those of a one-way hike, with no time on.
+- "Quicker to walk on" goes by the times before rounding, and its distance is rounded to the nearest 0.1 km. So a landmark just before that point can show the same distance.
 - A landmark gets a label each time that it's passed, if the route has been 200 m away in between. One that's given twice, with the same kind and name within 100 m, is labeled once.
 - The exaggeration doesn't depend on the hikes, so cards from separate runs match unless `--exaggeration` differs. A steep hike is drawn narrower, and not flatter. All cards are equally wide, and as tall as they need to be.
