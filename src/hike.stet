@@ -2,13 +2,10 @@
 import ./landmarks { Landmark, Passing }
 import ./profile { Profile }
 import ./sections { Section, Threshold, Totals }
-import ./timing { Times }
-
-// A hike that ends this many meters from its start, or fewer, is a round trip.
-const round_trip_gap = 100.0
+import ./timing { LoopTimes, Times }
 
 // `times` has an entry for each point of the profile, and `turnaround` is one of those points.
-// `half_day` is in minutes.
+// `half_day` is in minutes. Only a loop has `loop_times`.
 pub type Hike {
   pub readonly title: Text,
   pub readonly profile: Profile,
@@ -16,6 +13,7 @@ pub type Hike {
   pub readonly sections: List<Section>,
   pub readonly totals: Totals,
   pub readonly times: List<Times>,
+  pub readonly loop_times: LoopTimes?,
   pub readonly passings: List<Passing>,
   pub readonly half_day: Size,
   pub readonly turnaround: Size,
@@ -55,9 +53,26 @@ pub fn Hike.new(
   totals = sections.totals(profile.heights, parts)
   proof sections.bumps_add_little(profile.heights, parts, threshold, parts.size)
   times = timing.timetable(profile.heights, profile.step)
+  loop_times: LoopTimes? = if profile.is_round_trip() {
+    timing.loop_times(profile.heights, profile.step, profile.gap_centimeters())
+  } else {
+    none
+  }
+
   turnaround = timing.turnaround(times, half_day)
   passings = landmarks.along(profile, places)
-  Hike { title, profile, threshold, sections: parts, totals, times, passings, half_day, turnaround }
+  Hike {
+    title,
+    profile,
+    threshold,
+    sections: parts,
+    totals,
+    times,
+    loop_times,
+    passings,
+    half_day,
+    turnaround,
+  }
 }
 
 // The centimeters from the start to a point.
@@ -72,21 +87,11 @@ pub fn Hike.passes(self, landmark: Landmark) -> Bool {
 // The times to the far end and back.
 pub fn Hike.full_times(self) -> Times { @times[@profile.last()] }
 
-// The meters in a straight line from the end to the start.
-fn Hike.gap(self) -> F64 {
-  @profile.positions[0].distance_to(@profile.positions[@profile.last()])
-}
-
-pub fn Hike.is_round_trip(self) -> Bool {
-  spec ends = (@profile.positions[0], @profile.positions[@profile.positions.size - 1])
-  claim result == (ends.0.distance_to(ends.1) <= 100.0)
-
-  @gap() <= round_trip_gap
-}
+pub fn Hike.is_round_trip(self) -> Bool { @profile.is_round_trip() }
 
 // The milliseconds to walk straight from the end to the start, which may be far below or above it.
 fn Hike.time_across_gap(self) -> Size {
-  run = (@gap() * 100.0).ceil().to_int() else panic("a gap is finite")
+  run = @profile.gap_centimeters()
   timing.leg_time(run, @profile.heights[0] - @profile.heights[@profile.last()])
 }
 

@@ -31,11 +31,11 @@ data Label { icon: Icon, name: Text, height: Text, times: Text, point: Size }
 pub data Drawing { picture: Html, top: F64 }
 
 pub fn draw(hike: Hike, chart: Plot, max_x: F64) -> Drawing {
-  var labels: List<Label> = [label_at(hike, :turnaround, turnaround_name(hike), hike.turnaround)]
+  var labels: List<Label> = [half_day_label(hike)]
   for passing in hike.passings {
-    labels.push(
-      label_at(hike, icon_for(passing.landmark.kind), passing.landmark.name, passing.point)
-    )
+    (landmark, point) = (passing.landmark, passing.point)
+    times = wording.times_at(hike, point)
+    labels.push(label_at(hike, icon_for(landmark.kind), landmark.name, times, point))
   }
 
   requests =
@@ -78,12 +78,17 @@ fn turnaround_name(hike: Hike) -> Str {
   }
 }
 
-fn label_at(hike: Hike, icon: Icon, name: Str, point: Size) -> Label {
+fn half_day_label(hike: Hike) -> Label {
+  times = wording.both_ways(hike.times[hike.turnaround])
+  label_at(hike, :turnaround, turnaround_name(hike), times, hike.turnaround)
+}
+
+fn label_at(hike: Hike, icon: Icon, name: Str, times: Str, point: Size) -> Label {
   Label {
     icon,
     name: lettering.shortened(name, 13.0, max_name_width),
     height: "{hike.meters_at(point)} m",
-    times: wording.both_ways(hike.times[point]),
+    times,
     point,
   }
 }

@@ -3,7 +3,9 @@ import math { tau }
 import random
 import server/scenarios { CommandResult, check_all_or_nothing, read_file, run_command, write_file }
 import ./drawn { find, ridge_points }
-import ./walks { Point, draw_offset, draw_walk, gpx_north, gpx_of, latitude, steady_climb }
+import ./walks {
+  Point, draw_offset, draw_walk, gpx_north, gpx_of, gpx_through, latitude, steady_climb, waypoint,
+}
 
 // 8 km: up 400 m, a bump of 6 m, up 200 m more, and then down 300 m. Filtering takes 3 m off the
 // top.
@@ -560,5 +562,43 @@ test "a glitch of 10 points with one time is left out, and one of 11 is kept" wi
       stdout: level_summary("2.1", "35 min"),
       stderr: leap_warning(2, "2026-07-01T06:07:30Z", "2026-07-01T06:07:45Z"),
     }
+  })
+}
+
+fn make_card_from(recording: Str, options: Str = "") -> CommandResult {
+  write_file("a.gpx", recording)
+  make_cards("a.gpx {options}")
+}
+
+// The texts of this class on the card that was saved last.
+fn saved_texts(class: Str) -> List<Text> {
+  svg = read_file("cards/a.svg") else panic("it was saved")
+  find(svg, class).map(element => "{element.text.trim()}")
+}
+
+// 5.5 km: steeply up to a pass, and gently down to a bridge that's 500 m from the finish.
+fn pass_loop() -> Text {
+  gpx_through(
+    [(0, 0, 2000), (1200, 0, 2300), (1200, 1550, 2200), (0, 1550, 2100), (0, 0, 2000)],
+    waypoint("P", "pass", 1200, 0) + waypoint("B", "bridge", 0, 500),
+  )
+}
+
+test "a loop's text and card show the way on" with scenarios {
+  expected = """
+    Hike
+      5.5 km, from 2000 m to 2000 m, with 298 m of ascent and 298 m of descent
+      climb    +298 m  0.0 km to 1.2 km
+      descent  -298 m  1.2 km to 5.5 km
+      P (pass) at 1.2 km: 45 min out, 35 min back, 1 h on
+      B (bridge) at 5.0 km: 1 h 35 out, 1 h 45 back, 10 min on
+      End at 5.5 km: 1 h 45 out, 1 h 55 back
+      Half day (2 h): there's time for the whole round trip.
+
+    """
+  with_tool(() => {
+    expect make_card_from(pass_loop(), "--half-day 2h") == CommandResult { stdout: expected }
+    expect saved_texts("times")[1..]
+      == ["45 min out, 35 min back, 1 h on", "1 h 35 out, 1 h 45 back, 10 min on"]
   })
 }

@@ -15,6 +15,9 @@ const spike_window = 5
 // Heights are averaged over this many centimeters before and after each point.
 const smoothing_reach = 5000
 
+// A route that ends this many meters from its start, or fewer, is a round trip.
+const round_trip_gap = 100.0
+
 // The points are `step` centimeters apart along the route.
 pub data Profile { step: Size, heights: List<Height>, positions: List<Position> }
   where step > 0 and heights.size >= 2 and positions.size == heights.size
@@ -38,6 +41,17 @@ pub fn Profile.last(self) -> Size { @heights.size - 1 }
 
 // In centimeters.
 pub fn Profile.length(self) -> Size { @last() * @step }
+
+// The meters in a straight line from the end to the start.
+fn Profile.gap(self) -> F64 { @positions[0].distance_to(@positions[@last()]) }
+
+pub fn Profile.gap_centimeters(self) -> Size { nearest((@gap() * 100.0).ceil()) }
+
+pub fn Profile.is_round_trip(self) -> Bool {
+  claim result == (@positions[0].distance_to(@positions[@positions.size - 1]) <= 100.0)
+
+  @gap() <= round_trip_gap
+}
 
 pub fn Profile.lowest(self) -> Height { lowest_of(@heights) }
 pub fn Profile.highest(self) -> Height { highest_of(@heights) }

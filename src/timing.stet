@@ -82,6 +82,25 @@ pub fn timetable(heights: [Height], step: Size) -> List<Times> {
   table
 }
 
+// `on` has the minutes from each point of a loop to its end, and across the gap to its start.
+pub data LoopTimes { on: List<Size> }
+
+// The gap is one straight slope of `gap` centimeters, as the end may be far below or above the
+// start.
+pub fn loop_times(heights: [Height], step: Size, gap: Size) -> LoopTimes {
+  require heights.size > 0
+
+  gap_rise = heights[0] - heights[heights.size - 1]
+  var on_ms: Size = time_to_end(heights, step) + leg_time(gap, gap_rise)
+  var on = List<Size>()
+  for at in 0..heights.size {
+    if at > 0 { on_ms -= leg_time(step, heights[at] - heights[at - 1]) }
+    on.push(signpost_minutes(on_ms))
+  }
+
+  LoopTimes { on }
+}
+
 // Returns the furthest point that leaves time to walk back within `half_day` minutes. It goes by
 // the rounded times, so that the numbers on the card add up too.
 pub fn turnaround(table: [Times], half_day: Size) -> Size {

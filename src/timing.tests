@@ -47,3 +47,22 @@ test "a guest who walks to the mark and back is never late" (route: List<Height>
   for at in 1..walk.size { ms += leg_time(50_000, walk[at] - walk[at - 1]) }
   expect ms <= Int(half_day) * 60_000
 }
+
+// The milliseconds to walk through these heights, which are 50 m apart.
+fn walking_time(heights: [Height]) -> Int {
+  var ms = 0
+  for at in 1..heights.size { ms += leg_time(5000, heights[at] - heights[at - 1]) }
+  ms
+}
+
+fn rounded_up(ms: Int) -> Int { (ms + 299_999) / 300_000 * 5 }
+
+test "a loop's times are those of walking it from each point" (route: List<u8>, gap_meters: u8) {
+  heights: List<Height> = [2000] + route.map(height => Height(Int(height) * 20))
+  gap = Int(gap_meters) % 101 * 100
+  across = leg_time(gap, heights[0] - heights[heights.size - 1])
+  on = List.filled_by(heights.size, at => walking_time(heights[at..]) + across)
+
+  around = loop_times(heights, 5000, gap)
+  expect around.on.map(minutes => Int(minutes)) == on.map(ms => rounded_up(ms))
+}

@@ -91,3 +91,31 @@ pub fn draw_offset(edit rng: Rng, is_far: Bool = false) -> Offset {
 pub fn Point.shifted(self, offset: Offset) -> Point {
   Point { ..self, east: @east + offset.east, meters: @meters + offset.up }
 }
+
+// A corner of a route, in meters north, east and above the sea.
+pub type Corner = (Int, Int, Int)
+
+// A recording with no times that goes straight from corner to corner, in legs of up to 400 m.
+pub fn gpx_through(corners: [Corner], waypoints: Str = "") -> Text {
+  var points = point_between(corners[0], corners[0], 0.0)
+  for at in 1..corners.size {
+    (from, to) = (corners[at - 1], corners[at])
+    legs = ((to.0 - from.0).pow(2) + (to.1 - from.1).pow(2)).isqrt().ceil_div(400)
+    for leg in 1..=legs { points.add(point_between(from, to, F64(leg) / F64(legs))) }
+  }
+
+  "<gpx>{waypoints}<trk><name>Hike</name><trkseg>\n{points}</trkseg></trk></gpx>\n"
+}
+
+fn point_between(from: Corner, to: Corner, share: F64) -> Text {
+  (north, east) = (between(from.0, to.0, share), between(from.1, to.1, share))
+  meters = between(from.2, to.2, share)
+  "<trkpt lat='{latitude(north)}' lon='{longitude(east)}'><ele>{meters}</ele></trkpt>\n"
+}
+
+fn between(from: Int, to: Int, share: F64) -> F64 { F64(from) + F64(to - from) * share }
+
+pub fn waypoint(name: Str, kind: Str, north: Int, east: Int) -> Text {
+  position = "lat='{latitude(F64(north))}' lon='{longitude(F64(east))}'"
+  "<wpt {position}><name>{name}</name><type>{kind}</type></wpt>"
+}

@@ -17,6 +17,12 @@ pub fn duration(minutes: Size) -> Text {
 
 pub fn both_ways(times: Times) -> Text { "{duration(times.out)} out, {duration(times.back)} back" }
 
+// The times out and back, and on a loop the time on.
+pub fn times_at(hike: Hike, point: Size) -> Text {
+  both = both_ways(hike.times[point])
+  if hike.loop_times is some(around) { "{both}, {duration(around.on[point])} on" } else { both }
+}
+
 // Rounded down, so that a guest who goes by the distance doesn't pass the mark.
 pub fn turnaround_distance(hike: Hike) -> Text {
   kilometers(hike.distance_to(hike.turnaround) / 10_000 * 10_000)
