@@ -52,7 +52,8 @@ fn heading(hike: Hike) -> Html {
     wording.kilometers(hike.profile.length()),
     "{hike.totals.ascent} m up, {hike.totals.descent} m down",
     "from {hike.meters_at(0)} m to {hike.meters_at(hike.profile.last())} m",
-    wording.both_ways(hike.full_times()),
+    hike.loop_times.map(around => wording.round_trip(around))
+      else wording.both_ways(hike.full_times()),
   ].join(" · ")
   """
     <text class="title" x="{x}" y="56">{lettering.shortened(hike.title, 28.0, width - 2.0 * margin)}</text>

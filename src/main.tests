@@ -88,7 +88,9 @@ test "a round trip has to leave time to get from its end to the start" with scen
 
     // This one ends on top of a cliff, 200 m above its start.
     cliff = make_card_of(open_loop(15_000, 2200)).stdout
-    expect cliff.contains("End at 15.0 km: 4 h out") and cliff.contains("turn around at")
+    expect cliff.contains("15.0 km, from")
+      and cliff.contains("Round trip: 4 h 25, or 4 h 10 in reverse")
+      and cliff.contains("turn around at")
 
     // Such a cliff takes 24 minutes down, and 35 up. These hikes leave 28 and 31.
     expect make_card_of(open_loop(13_400, 2200)).stdout.contains("time for the whole round trip")
@@ -398,13 +400,25 @@ test "a recording that's all one rest is refused, even if its height leaps" with
 }
 
 // What's printed for a walk at 2000 m, which takes as long each way.
-fn level_summary(length: Str, each_way: Str, whole: Str = "way and back") -> Text {
+fn level_summary(length: Str, each_way: Str) -> Text {
   """
     Hike
       {length} km, from 2000 m to 2000 m, with 0 m of ascent and 0 m of descent
       level       0 m  0.0 km to {length} km
       End at {length} km: {each_way} out, {each_way} back
-      Half day (4 h): there's time for the whole {whole}.
+      Half day (4 h): there's time for the whole way and back.
+
+    """
+}
+
+// The same for a loop.
+fn level_loop_summary(length: Str, each_way: Str) -> Text {
+  """
+    Hike
+      {length} km, from 2000 m to 2000 m, with 0 m of ascent and 0 m of descent
+      level       0 m  0.0 km to {length} km
+      Round trip: {each_way}, or {each_way} in reverse
+      Half day (4 h): there's time for the whole round trip.
 
     """
 }
@@ -541,7 +555,7 @@ test "a round trip with a stuck clock gets its card" with scenarios {
 
   with_tool(() => {
     expect make_card_of(points) == CommandResult {
-      stdout: level_summary("3.1", "50 min", "round trip"),
+      stdout: level_loop_summary("3.1", "50 min"),
       stderr: leap_warning(30, points[0].time(), points[1].time()),
     }
   })
@@ -592,12 +606,13 @@ test "a loop's text and card show the way on" with scenarios {
       descent  -298 m  1.2 km to 5.5 km
       P (pass) at 1.2 km: 45 min out, 35 min back, 1 h on
       B (bridge) at 5.0 km: 1 h 35 out, 1 h 45 back, 10 min on
-      End at 5.5 km: 1 h 45 out, 1 h 55 back
+      Round trip: 1 h 45, or 1 h 55 in reverse
       Half day (2 h): there's time for the whole round trip.
 
     """
   with_tool(() => {
     expect make_card_from(pass_loop(), "--half-day 2h") == CommandResult { stdout: expected }
+    expect saved_texts("facts")[0].ends_with("2000 m · Round trip: 1 h 45, or 1 h 55 in reverse")
     expect saved_texts("times")[1..]
       == ["45 min out, 35 min back, 1 h on", "1 h 35 out, 1 h 45 back, 10 min on"]
   })

@@ -9,12 +9,15 @@ pub fn describe(hike: Hike) -> Text {
   for section in hike.sections { lines.push(section_line(hike, section)) }
   for passing in hike.passings {
     landmark = passing.landmark
-    place =
-      "{landmark.name} ({landmark.kind.name}) at {kilometers(hike.distance_to(passing.point))}"
-    lines.push("{place}: {wording.times_at(hike, passing.point)}")
+    lines.push(times_line(hike, "{landmark.name} ({landmark.kind.name})", passing.point))
   }
 
-  lines.push("End at {kilometers(hike.profile.length())}: {wording.both_ways(hike.full_times())}")
+  if hike.loop_times is some(around) {
+    lines.push(wording.round_trip(around))
+  } else {
+    lines.push(times_line(hike, "End", hike.profile.last()))
+  }
+
   lines.push(wording.half_day_advice(hike))
 
   var text = "{printf.replace_control_chars(hike.title)}\n"
@@ -34,4 +37,8 @@ fn section_line(hike: Hike, section: Section) -> Text {
   from = kilometers(hike.distance_to(section.first))
   to = kilometers(hike.distance_to(section.last))
   "{section.trend.name.pad_end(7)} {signed.pad_start(5)} m  {from} to {to}"
+}
+
+fn times_line(hike: Hike, name: Str, point: Size) -> Text {
+  "{name} at {kilometers(hike.distance_to(point))}: {wording.times_at(hike, point)}"
 }

@@ -83,7 +83,10 @@ pub fn timetable(heights: [Height], step: Size) -> List<Times> {
 }
 
 // `on` has the minutes from each point of a loop to its end, and across the gap to its start.
-pub data LoopTimes { on: List<Size> }
+// `in_reverse` is the minutes from the start across the gap, and then all the way back.
+pub data LoopTimes { on: List<Size>, in_reverse: Size }
+
+pub fn LoopTimes.round_trip(self) -> Size { @on[0] }
 
 // The gap is one straight slope of `gap` centimeters, as the end may be far below or above the
 // start.
@@ -92,13 +95,17 @@ pub fn loop_times(heights: [Height], step: Size, gap: Size) -> LoopTimes {
 
   gap_rise = heights[0] - heights[heights.size - 1]
   var on_ms: Size = time_to_end(heights, step) + leg_time(gap, gap_rise)
-  var on = List<Size>()
+  var back_ms: Size = 0, on = List<Size>()
   for at in 0..heights.size {
-    if at > 0 { on_ms -= leg_time(step, heights[at] - heights[at - 1]) }
+    if at > 0 {
+      on_ms -= leg_time(step, heights[at] - heights[at - 1])
+      back_ms += leg_time(step, heights[at - 1] - heights[at])
+    }
+
     on.push(signpost_minutes(on_ms))
   }
 
-  LoopTimes { on }
+  LoopTimes { on, in_reverse: signpost_minutes(leg_time(gap, -gap_rise) + back_ms) }
 }
 
 // Returns the furthest point that leaves time to walk back within `half_day` minutes. It goes by

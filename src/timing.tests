@@ -65,4 +65,7 @@ test "a loop's times are those of walking it from each point" (route: List<u8>, 
 
   around = loop_times(heights, 5000, gap)
   expect around.on.map(minutes => Int(minutes)) == on.map(ms => rounded_up(ms))
+
+  to_end = leg_time(gap, heights[heights.size - 1] - heights[0])
+  expect around.in_reverse == rounded_up(to_end + walking_time(heights.reversed()))
 }

@@ -1,6 +1,6 @@
 // The words and numbers that the cards and the printed summaries share.
 import ./hike { Hike }
-import ./timing { Times }
+import ./timing { LoopTimes, Times }
 
 pub fn kilometers(centimeters: Size) -> Text {
   tenths = (centimeters + 5000) / 10_000
@@ -21,6 +21,10 @@ pub fn both_ways(times: Times) -> Text { "{duration(times.out)} out, {duration(t
 pub fn times_at(hike: Hike, point: Size) -> Text {
   both = both_ways(hike.times[point])
   if hike.loop_times is some(around) { "{both}, {duration(around.on[point])} on" } else { both }
+}
+
+pub fn round_trip(around: LoopTimes) -> Text {
+  "Round trip: {duration(around.round_trip())}, or {duration(around.in_reverse)} in reverse"
 }
 
 // Rounded down, so that a guest who goes by the distance doesn't pass the mark.
