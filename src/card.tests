@@ -172,8 +172,12 @@ test "every landmark has a label, clear of the others and the ground" (
   })
 
   svg = draw(hike_of([2000, 2060, 2010, 2030], 170, places: places), 3)
+  check_labels_are_clear(svg, places.size + 1)
+}
+
+fn check_labels_are_clear(svg: Str, count: Int) {
   signs = find(svg, "sign").map(sign => (sign.number("x"), sign.number("y"), sign.number("width")))
-  expect signs.size == places.size + 1
+  expect signs.size == count
 
   // The plot moves down as far as it takes to keep the labels off the heading.
   move = find(svg, "g").last()?.attributes.get("transform") else panic("the plot is a group")
@@ -203,4 +207,62 @@ test "a bump gets no bar of its own" {
   svg = draw(hike_of([2000, 2009, 2000], 1000), 3)
   expect find(svg, "climb").is_empty()
   expect find(svg, "on-level").map(caption => caption.text) == ["level for 2.0 km"]
+}
+
+test "where it's quicker to walk on is marked on the profile, with an icon of its own" {
+  places = Kind.all.map(kind => Landmark(kind, "", place(500.0)))
+  svg = draw(square_loop(1000, [0, 0, 0, 0], 50, 30, places), 3)
+  expect find(svg, "name")[1].text == "Quicker to walk on from 2.0 km "
+  expect (find(svg, "dot")[1].number("cx") - ridge_points(svg)[200].0).abs() < 3.0
+  expect Set.of(find(svg, "icon").filter_map(icon => icon.attributes.get("d"))).size == 5
+}
+
+// Sets out due north, and stops `gap` meters east of its start. The other corners and the end are
+// so many meters above 2000 m, and the start is as high as the middle corner.
+fn square_loop(
+  side: Int,
+  rises: [u8; 4],
+  gap: Int,
+  half_day: Size,
+  places: [Landmark] = [],
+) -> Hike {
+  corners = [
+    (0, 0, rises[1]),
+    (side, 0, rises[0]),
+    (side, side, rises[1]),
+    (0, side, rises[2]),
+    (0, gap, rises[3]),
+  ]
+  fixes = corners.map(((north, east, rise)) => fix_at(F64(north), F64(east), 2000 + Int(rise), 0))
+  Hike("Loop", Profile.of(fixes) else panic("the walk goes somewhere"), places, 10, half_day)
+}
+
+// The minutes in each of a list of times, such as "1 h 05 out, 45 min back".
+fn minutes_each_way(times: Str) -> List<Int> {
+  times.split_text(", ").map(time => minutes_in(time.cut_last(' ').0))
+}
+
+test "a loop's labels are clear, and agree about the quicker way home" (
+  size: u8,
+  rises: [u8; 4],
+  gap: u8,
+) {
+  // Each side has a spring at every fifth of its length.
+  side = 110 + 3 * Int(size)
+  places = List.filled_by(20, at => {
+    (along, far) = (F64(side * (at % 5) / 5), F64(side))
+    (north, east) = [(along, 0.0), (far, along), (far - along, far), (0.0, far - along)][at / 5]
+    Landmark(:spring, "{at}", place(north, east))
+  })
+
+  hike = square_loop(side, rises, Int(gap) % 100, 240, places)
+  svg = draw(hike, 3)
+  (dots, times) = (find(svg, "dot"), find(svg, "times"))
+  quicker = find(svg, "name").find_where(name => name.text.starts_with("Quicker"))
+  check_labels_are_clear(svg, hike.passings.size + if quicker is none { 1 } else { 2 })
+  for at in 1..times.size {
+    [_, back, on] = minutes_each_way(times[at].text) else panic("there are three times")
+    is_past = quicker is some(mark) and dots[at].number("cx") >= dots[mark].number("cx")
+    expect if is_past { on <= back } else { back <= on }
+  }
 }

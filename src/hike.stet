@@ -87,6 +87,9 @@ pub fn Hike.passes(self, landmark: Landmark) -> Bool {
 // The times to the far end and back.
 pub fn Hike.full_times(self) -> Times { @times[@profile.last()] }
 
+// The point of a loop from which it's quicker to walk on, if it has one.
+pub fn Hike.quicker_from(self) -> Size? { (try @loop_times).quicker_from }
+
 pub fn Hike.is_round_trip(self) -> Bool { @profile.is_round_trip() }
 
 // The milliseconds to walk straight from the end to the start, which may be far below or above it.

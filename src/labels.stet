@@ -1,4 +1,4 @@
-// Draws the labels for a hike's landmarks and its turnaround point.
+// Draws the labels for a hike's landmarks, its half-day mark and where it's quicker to walk on.
 import markup
 import ./boxes { Request, Spot }
 import ./hike { Hike }
@@ -17,6 +17,7 @@ table Icon   | color: Str | picture: Str {
   bridge     | "#7d5634"  | "M-5.5-3h11M-5 4C-4-1.5 4-1.5 5 4M-5-3v7M5-3v7"
   pass       | "#46603f"  | "M-6.5 3.5l3-7.5Q0 4 3.5-4l3 7.5z"
   turnaround | "#5b3a8c"  | "M-3-4H1.5a3.2 3.2 0 0 1 0 6.4H-4.5M-2 0l-2.6 2.4L-2 5"
+  walk_on    | "#0f7570"  | "M-5.5 0h11M1.5-4l4 4-4 4"
 }
 
 table icon_for(kind: Kind) -> Icon {
@@ -32,6 +33,11 @@ pub data Drawing { picture: Html, top: F64 }
 
 pub fn draw(hike: Hike, chart: Plot, max_x: F64) -> Drawing {
   var labels: List<Label> = [half_day_label(hike)]
+  if hike.quicker_from() is some(point) {
+    name = wording.quicker_from(hike, point)
+    labels.push(label_at(hike, :walk_on, name, wording.times_at(hike, point), point))
+  }
+
   for passing in hike.passings {
     (landmark, point) = (passing.landmark, passing.point)
     times = wording.times_at(hike, point)

@@ -412,12 +412,13 @@ fn level_summary(length: Str, each_way: Str) -> Text {
 }
 
 // The same for a loop.
-fn level_loop_summary(length: Str, each_way: Str) -> Text {
+fn level_loop_summary(length: Str, each_way: Str, halfway: Str) -> Text {
   """
     Hike
       {length} km, from 2000 m to 2000 m, with 0 m of ascent and 0 m of descent
       level       0 m  0.0 km to {length} km
       Round trip: {each_way}, or {each_way} in reverse
+      Quicker to walk on from {halfway} km
       Half day (4 h): there's time for the whole round trip.
 
     """
@@ -555,7 +556,7 @@ test "a round trip with a stuck clock gets its card" with scenarios {
 
   with_tool(() => {
     expect make_card_of(points) == CommandResult {
-      stdout: level_loop_summary("3.1", "50 min"),
+      stdout: level_loop_summary("3.1", "50 min", "1.6"),
       stderr: leap_warning(30, points[0].time(), points[1].time()),
     }
   })
@@ -607,13 +608,18 @@ test "a loop's text and card show the way on" with scenarios {
       P (pass) at 1.2 km: 45 min out, 35 min back, 1 h on
       B (bridge) at 5.0 km: 1 h 35 out, 1 h 45 back, 10 min on
       Round trip: 1 h 45, or 1 h 55 in reverse
+      Quicker to walk on from 2.1 km
       Half day (2 h): there's time for the whole round trip.
 
     """
   with_tool(() => {
     expect make_card_from(pass_loop(), "--half-day 2h") == CommandResult { stdout: expected }
     expect saved_texts("facts")[0].ends_with("2000 m · Round trip: 1 h 45, or 1 h 55 in reverse")
-    expect saved_texts("times")[1..]
-      == ["45 min out, 35 min back, 1 h on", "1 h 35 out, 1 h 45 back, 10 min on"]
+    expect saved_texts("name")[1..] == ["Quicker to walk on from 2.1 km", "P", "B"]
+    expect saved_texts("times")[1..] == [
+      "55 min out, 50 min back, 50 min on",
+      "45 min out, 35 min back, 1 h on",
+      "1 h 35 out, 1 h 45 back, 10 min on",
+    ]
   })
 }

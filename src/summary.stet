@@ -18,6 +18,7 @@ pub fn describe(hike: Hike) -> Text {
     lines.push(times_line(hike, "End", hike.profile.last()))
   }
 
+  if hike.quicker_from() is some(point) { lines.push(wording.quicker_from(hike, point)) }
   lines.push(wording.half_day_advice(hike))
 
   var text = "{printf.replace_control_chars(hike.title)}\n"

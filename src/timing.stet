@@ -84,7 +84,9 @@ pub fn timetable(heights: [Height], step: Size) -> List<Times> {
 
 // `on` has the minutes from each point of a loop to its end, and across the gap to its start.
 // `in_reverse` is the minutes from the start across the gap, and then all the way back.
-pub data LoopTimes { on: List<Size>, in_reverse: Size }
+// `quicker_from` is the first point where, before rounding, walking on takes no longer than going
+// back.
+pub data LoopTimes { on: List<Size>, in_reverse: Size, quicker_from: Size? }
 
 pub fn LoopTimes.round_trip(self) -> Size { @on[0] }
 
@@ -95,7 +97,7 @@ pub fn loop_times(heights: [Height], step: Size, gap: Size) -> LoopTimes {
 
   gap_rise = heights[0] - heights[heights.size - 1]
   var on_ms: Size = time_to_end(heights, step) + leg_time(gap, gap_rise)
-  var back_ms: Size = 0, on = List<Size>()
+  var back_ms: Size = 0, on = List<Size>(), quicker_from: Size? = none
   for at in 0..heights.size {
     if at > 0 {
       on_ms -= leg_time(step, heights[at] - heights[at - 1])
@@ -103,9 +105,10 @@ pub fn loop_times(heights: [Height], step: Size, gap: Size) -> LoopTimes {
     }
 
     on.push(signpost_minutes(on_ms))
+    if quicker_from is none and on_ms <= back_ms { quicker_from = at }
   }
 
-  LoopTimes { on, in_reverse: signpost_minutes(leg_time(gap, -gap_rise) + back_ms) }
+  LoopTimes { on, in_reverse: signpost_minutes(leg_time(gap, -gap_rise) + back_ms), quicker_from }
 }
 
 // Returns the furthest point that leaves time to walk back within `half_day` minutes. It goes by

@@ -68,4 +68,15 @@ test "a loop's times are those of walking it from each point" (route: List<u8>, 
 
   to_end = leg_time(gap, heights[heights.size - 1] - heights[0])
   expect around.in_reverse == rounded_up(to_end + walking_time(heights.reversed()))
+
+  is_quicker = List.filled_by(heights.size, at => on[at] <= walking_time(heights[..=at].reversed()))
+  expect around.quicker_from.map(point => Int(point)) == is_quicker.find(true)
+}
+
+test "it's quicker to walk on from a tie, but not from one that's only in the rounding" {
+  level = List.filled(5, Height(0))
+  expect loop_times(level, 1000, 0).quicker_from == 2
+  expect loop_times(level, 1000, 1).quicker_from == 3
+  expect loop_times(level, 1000, 4000).quicker_from == 4
+  expect loop_times(level, 1000, 4001).quicker_from is none
 }

@@ -27,6 +27,10 @@ pub fn round_trip(around: LoopTimes) -> Text {
   "Round trip: {duration(around.round_trip())}, or {duration(around.in_reverse)} in reverse"
 }
 
+pub fn quicker_from(hike: Hike, point: Size) -> Text {
+  "Quicker to walk on from {kilometers(hike.distance_to(point))}"
+}
+
 // Rounded down, so that a guest who goes by the distance doesn't pass the mark.
 pub fn turnaround_distance(hike: Hike) -> Text {
   kilometers(hike.distance_to(hike.turnaround) / 10_000 * 10_000)
