@@ -78,7 +78,7 @@ fn flat_hike(corners: [(Int, Int)], half_day: Size) -> Hike {
   Hike("Flat", route else panic("the walk goes somewhere"), [], 10, half_day)
 }
 
-// The heading's advice, and the name on the turnaround's label.
+// The heading's advice, and the name on the half-day mark.
 fn advice_of(corners: [(Int, Int)], half_day: Size) -> Text {
   hike = flat_hike(corners, half_day)
   "{heading_of(hike)[2]} [{find(draw(hike, 3), "name")[0].text.trim()}]"
@@ -93,7 +93,7 @@ test advice_of {
   one_way, 359    => "Half day (5 h 59): turn around at 11.6 km, 2 h 55 out, 2 h 55 back. [Half-day turnaround]"
   one_way, 9      => "Half day (9 min): there's no time to set out. [Half-day turnaround]"
   round_trip, 360 => "Half day (6 h): there's time for the whole round trip. [Half-day finish]"
-  round_trip, 180 => "Half day (3 h): there's time for the whole round trip. [Turn here, or walk on to the finish]"
+  round_trip, 180 => "Half day (3 h): there's time for the whole round trip. [Half-day finish]"
   round_trip, 179 => "Half day (2 h 59): turn around at 5.6 km, 1 h 25 out, 1 h 25 back. [Half-day turnaround]"
 }
 
@@ -264,5 +264,30 @@ test "a loop's labels are clear, and agree about the quicker way home" (
     [_, back, on] = minutes_each_way(times[at].text) else panic("there are three times")
     is_past = quicker is some(mark) and dots[at].number("cx") >= dots[mark].number("cx")
     expect if is_past { on <= back } else { back <= on }
+  }
+}
+
+test "a guest who follows a loop's card is home in time" (
+  size: u8,
+  rises: [u8; 4],
+  gap: u8,
+  half_day: u8,
+) {
+  svg = draw(square_loop(110 + 3 * Int(size), rises, Int(gap) % 100, half_day), 3)
+  shown =
+    find(svg, "facts")[0].text.cut_text("Round trip: ").1.map(rest => minutes_in(rest.cut(',').0))
+  (advice, name, times) =
+    (find(svg, "advice")[0].text, find(svg, "name")[0].text, find(svg, "times")[0].text)
+  is_at_end = ridge_points(svg).last()?.0 == find(svg, "dot")[0].number("cx")
+
+  around = shown else panic("a loop's heading has its round trip")
+  expect advice.ends_with("time for the whole round trip.") == (around <= half_day)
+  if around <= half_day {
+    expect name == "Half-day finish " and is_at_end and minutes_in(times) == around
+  } else {
+    [out, back] = minutes_each_way(times) else panic("there are two times")
+    expect name == "Half-day turnaround " and out + back <= half_day
+    expect advice.ends_with("time for the whole way and back.") == is_at_end
+    expect is_at_end or out == 0 or advice.ends_with("{times}.")
   }
 }

@@ -90,10 +90,8 @@ pub fn Hike.full_times(self) -> Times { @times[@profile.last()] }
 // The point of a loop from which it's quicker to walk on, if it has one.
 pub fn Hike.quicker_from(self) -> Size? { (try @loop_times).quicker_from }
 
-pub fn Hike.is_round_trip(self) -> Bool { @profile.is_round_trip() }
-
 // The milliseconds to walk straight from the end to the start, which may be far below or above it.
-fn Hike.time_across_gap(self) -> Size {
+spec fn Hike.time_across_gap(self) -> Int {
   run = @profile.gap_centimeters()
   timing.leg_time(run, @profile.heights[0] - @profile.heights[@profile.last()])
 }
@@ -105,35 +103,22 @@ pub spec fn Hike.has_time_to_retrace(self, point: Int) -> Bool {
     <= @half_day * 60_000
 }
 
-// A guest who walks to the end is back at the start within the half day, either by the same path or
-// across a gap of 100 m at most.
-pub spec fn Hike.has_time_to_finish(self) -> Bool {
+// Before any rounding, the walk to the end and across a gap of 100 m at most fits in these minutes.
+pub spec fn Hike.goes_around_in(self, minutes: Int) -> Bool {
   last = @profile.heights.size - 1
-  @has_time_to_retrace(last)
-    or (@profile.positions[0].distance_to(@profile.positions[last]) <= 100.0
-      and timing.time_out(@profile.heights, @profile.step, last) + @time_across_gap()
-        <= @half_day * 60_000)
+  @profile.positions[0].distance_to(@profile.positions[last]) <= 100.0
+    and timing.time_out(@profile.heights, @profile.step, last) + @time_across_gap()
+      <= minutes * 60_000
 }
 
-// At the end of a round trip, there's only the gap to walk back.
-pub fn Hike.fits_half_day(self) -> Bool {
-  claim if result { @has_time_to_finish() }
-
-  // The times on the card agree.
-  claim if result and @is_round_trip() { @full_times().out <= @half_day }
-  claim if not @is_round_trip() {
-    result == (@full_times().out + @full_times().back <= @half_day)
+// Goes by the rounded time, so that the numbers on the card agree.
+pub fn Hike.has_time_for_round_trip(self) -> Bool {
+  claim if result {
+    @goes_around_in(@half_day) and @full_times().out <= @half_day
   }
 
-  // A round trip isn't refused if there's time for it.
-  claim if @is_round_trip()
-      and @full_times().out * 60_000 + @time_across_gap() <= @half_day * 60_000 {
-    result
-  }
+  // A round trip is only refused if it doesn't fit in the half day's whole steps of 5 minutes.
+  claim result == @goes_around_in(@half_day / 5 * 5)
 
-  if @turnaround == @profile.last() { return true }
-  @is_round_trip()
-    and @full_times().out <= @half_day
-    and timing.time_to_end(@profile.heights, @profile.step) + @time_across_gap()
-      <= @half_day * 60_000
+  @loop_times is some(around) and around.round_trip() <= @half_day
 }

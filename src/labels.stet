@@ -72,21 +72,25 @@ pub fn legend(hike: Hike, left: F64, baseline: F64) -> List<Html> {
 
 fn whole(pixels: F64) -> Int { pixels.round().to_int() else panic("a coordinate is finite") }
 
-fn turnaround_name(hike: Hike) -> Str {
-  // The other names invite a guest to walk to the end.
-  claim result == "Half-day turnaround" or hike.has_time_to_finish()
-
-  if not (hike.is_round_trip() and hike.fits_half_day()) { return "Half-day turnaround" }
-  if hike.turnaround == hike.profile.last() {
-    "Half-day finish"
-  } else {
-    "Turn here, or walk on to the finish"
-  }
+fn half_day_label(hike: Hike) -> Label {
+  (name, point, times) = half_day_mark(hike)
+  label_at(hike, :turnaround, name, times, point)
 }
 
-fn half_day_label(hike: Hike) -> Label {
-  times = wording.both_ways(hike.times[hike.turnaround])
-  label_at(hike, :turnaround, turnaround_name(hike), times, hike.turnaround)
+// Returns the mark's name, its point and its times.
+fn half_day_mark(hike: Hike) -> (Str, Size, Text) {
+  // Any other name invites a guest to walk to the end.
+  claim if result.0 == "Half-day turnaround" {
+    result.1 == hike.turnaround and not hike.has_time_for_round_trip()
+  } else {
+    result.1 == hike.profile.last() and hike.has_time_for_round_trip()
+  }
+
+  if hike.loop_times is some(around) and hike.has_time_for_round_trip() {
+    ("Half-day finish", hike.profile.last(), wording.duration(around.round_trip()))
+  } else {
+    ("Half-day turnaround", hike.turnaround, wording.both_ways(hike.times[hike.turnaround]))
+  }
 }
 
 fn label_at(hike: Hike, icon: Icon, name: Str, times: Str, point: Size) -> Label {

@@ -623,3 +623,42 @@ test "a loop's text and card show the way on" with scenarios {
     ]
   })
 }
+
+test "a round trip has to fit the half day once it's rounded" with scenarios {
+  // It takes 50.8 minutes, with the gap of 90 m.
+  corners = [(0, 0, 2000), (846, 0, 2000), (846, 846, 2000), (0, 846, 2000), (0, 90, 2000)]
+  recording = gpx_through(corners, waypoint("B", "bridge", 0, 480))
+  expected = """
+    Hike
+      3.3 km, from 2000 m to 2000 m, with 0 m of ascent and 0 m of descent
+      level       0 m  0.0 km to 3.3 km
+      B (bridge) at 2.9 km: 45 min out, 45 min back, 10 min on
+      Round trip: 55 min, or 55 min in reverse
+      Quicker to walk on from 1.7 km
+      Half day (52 min): turn around at 1.6 km, 25 min out, 25 min back.
+
+    """
+  with_tool(() => {
+    expect make_card_from(recording, "--half-day 52m") == CommandResult { stdout: expected }
+    expect saved_texts("times")[0] == "25 min out, 25 min back"
+    expect make_card_from(recording, "--half-day 55m").stdout.contains("the whole round trip")
+    expect saved_texts("times")[0] == "55 min"
+  })
+}
+
+test "a loop that ends below a cliff is quicker to retrace" with scenarios {
+  corners = [(0, 0, 2289), (260, 0, 2212), (260, 260, 2136), (0, 260, 2059), (0, 60, 2000)]
+  expected = """
+    Hike
+      1.0 km, from 2289 m to 2000 m, with 0 m of ascent and 289 m of descent
+      descent  -289 m  0.0 km to 1.0 km
+      Round trip: 1 h 20, or 1 h 20 in reverse
+      Half day (1 h 15): there's time for the whole way and back.
+
+    """
+  with_tool(() => {
+    expect make_card_from(gpx_through(corners), "--half-day 1h15m")
+      == CommandResult { stdout: expected }
+    expect saved_texts("name") == ["Half-day turnaround"]
+  })
+}

@@ -37,19 +37,19 @@ pub fn turnaround_distance(hike: Hike) -> Text {
 }
 
 pub fn half_day_advice(hike: Hike) -> Text {
-  claim result.ends_with("there's time for the whole round trip.")
-    == (hike.fits_half_day() and hike.is_round_trip())
+  spec full = hike.full_times()
+  claim result.ends_with("there's time for the whole round trip.") == hike.has_time_for_round_trip()
   claim result.ends_with("there's time for the whole way and back.")
-    == (hike.fits_half_day() and not hike.is_round_trip())
+    == (full.out + full.back <= hike.half_day and not hike.has_time_for_round_trip())
 
   // Neither promise leaves a guest out after the half day.
-  claim if result.ends_with("round trip.") { hike.has_time_to_finish() }
+  claim if result.ends_with("round trip.") { hike.goes_around_in(hike.half_day) }
   claim if result.ends_with("and back.") { hike.has_time_to_retrace(hike.profile.last()) }
 
   opening = "Half day ({duration(hike.half_day)})"
-  if hike.fits_half_day() {
-    whole = if hike.is_round_trip() { "the whole round trip" } else { "the whole way and back" }
-    return "{opening}: there's time for {whole}."
+  if hike.has_time_for_round_trip() { return "{opening}: there's time for the whole round trip." }
+  if hike.turnaround == hike.profile.last() {
+    return "{opening}: there's time for the whole way and back."
   }
 
   if hike.turnaround == 0 { return "{opening}: there's no time to set out." }
