@@ -14,6 +14,7 @@ import ./scale { Exaggeration }
 import ./sections { Threshold }
 import ./strays
 import ./summary
+import ./there_and_back
 import ./track { Fix }
 
 type Tracks = List<cli.File> where it.size > 0
@@ -27,6 +28,7 @@ data Options {
   half_day: HalfDay = 4h,          // the time to walk out and back, such as 3h30m
   noise: Threshold = 10,           // the smallest climb or descent that counts
   exaggeration: Exaggeration = 3,  // how much every card stretches heights
+  as_recorded: Bool,               // show all of a walk that's there and back
 }
 
 Options is cli.Cli {
@@ -101,6 +103,16 @@ fn warn_breaks(file: cli.File, fixes: [Fix]) {
   warn("{file.text()}: check the card: it counts {count} as walking, the longest {longest}")
 }
 
+// The profile of a clean track, or of just its way out if it's there and back.
+fn route_to_show(file: cli.File, fixes: [Fix], places: [Landmark], as_recorded: Bool) -> Profile {
+  whole =
+    Profile.of(fixes) else fail Failure.bad_input("{file.text()}: the track never leaves its start")
+  if as_recorded { return whole }
+  out = there_and_back.way_out(fixes, whole, places) else return whole
+  warn("{file.text()}: the walk is there and back, so its card shows only the way out")
+  out
+}
+
 fn load_hike(file: cli.File, listed: [Landmark], options: Options) -> Hike {
   claim before track.clean(walked) { warn_leaps(fixes: walked) called }
   claim before track.clean(walked) { warn_breaks(fixes: walked) called }
@@ -109,12 +121,12 @@ fn load_hike(file: cli.File, listed: [Landmark], options: Options) -> Hike {
   }
 
   // The hike is made from what's left of those points, and from nothing else.
-  claim before Profile.of(used) {
+  claim before route_to_show(_, used, _, _) {
     last track.clean returned cleaned and identical(used, cleaned[..])
   }
 
   claim if succeeds {
-    last Profile.of returned some(made) and identical(result.profile, made)
+    last route_to_show returned made and identical(result.profile, made)
   }
 
   // A hike is judged by the threshold that was asked for, and is never given a longer half day.
@@ -145,11 +157,11 @@ fn load_hike(file: cli.File, listed: [Landmark], options: Options) -> Hike {
 
   warn_leaps(file, fixes)
   warn_breaks(file, fixes)
-  route = Profile.of(track.clean(fixes))
-    else fail Failure.bad_input("{file.text()}: the track never leaves its start")
+  places = recording.landmarks + listed
+  route = route_to_show(file, track.clean(fixes), places, options.as_recorded)
   title = recording.title else stem(file)
   minutes = options.half_day.seconds() / 60
-  walk = Hike(title, route, recording.landmarks + listed, options.noise, minutes)
+  walk = Hike(title, route, places, options.noise, minutes)
   warn_left_out(file, "as not a spring, bridge or pass", recording.other_waypoints)
   warn_unpassed(file, recording.landmarks, [walk])
   walk

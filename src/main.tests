@@ -4,7 +4,8 @@ import random
 import server/scenarios { CommandResult, check_all_or_nothing, read_file, run_command, write_file }
 import ./drawn { find, ridge_points }
 import ./walks {
-  Point, draw_offset, draw_walk, gpx_north, gpx_of, gpx_through, latitude, steady_climb, waypoint,
+  Point, draw_offset, draw_walk, gpx_north, gpx_of, gpx_through, latitude, longitude, steady_climb,
+  waypoint,
 }
 
 // 8 km: up 400 m, a bump of 6 m, up 200 m more, and then down 300 m. Filtering takes 3 m off the
@@ -83,8 +84,9 @@ fn open_loop(length: Int, end_meters: Int) -> List<Point> {
 test "a round trip has to leave time to get from its end to the start" with scenarios {
   with_tool(() => {
     // On the flat, 16 km take exactly the half day.
-    expect make_card_of(open_loop(15_900, 2000)).stdout.contains("time for the whole round trip")
-    expect make_card_of(open_loop(15_960, 2000)).stdout.contains("turn around at")
+    expect make_card_of(open_loop(15_900, 2000), "--as-recorded").stdout
+      .contains("time for the whole round trip")
+    expect make_card_of(open_loop(15_960, 2000), "--as-recorded").stdout.contains("turn around at")
 
     // This one ends on top of a cliff, 200 m above its start.
     cliff = make_card_of(open_loop(15_000, 2200)).stdout
@@ -224,9 +226,8 @@ test "whatever fails, a card is the old one or the new one" with scenarios {
   })
 }
 
-fn make_card_of(points: [Point]) -> CommandResult {
-  write_file("a.gpx", gpx_of(points))
-  make_cards("a.gpx")
+fn make_card_of(points: [Point], options: Str = "") -> CommandResult {
+  make_card_from(gpx_of(points), options)
 }
 
 // What's printed for `steady_climb`, or for a walk like it.
@@ -320,6 +321,12 @@ test "a file gets one warning for all its strays, and one for all its leaps" wit
   })
 }
 
+// Now and then, a drawn walk is there and back. Given what was printed for the last recording, this
+// returns that warning just if some of the walk wasn't shown.
+fn warning_if_cut(outcome: CommandResult) -> Text {
+  if outcome.stdout == make_cards("a.gpx --as-recorded").stdout { "" } else { way_out_warning }
+}
+
 type Place = start | midway | end
 
 test "a short glitch gives the card of the recording without it" (seed: u64) with scenarios {
@@ -350,8 +357,8 @@ test "a short glitch gives the card of the recording without it" (seed: u64) wit
       }
 
       without = make_card_of(walk[..first] + walk[first + size..])
-      expect without.stderr == "" or without == all_rest
       svg = read_file("cards/a.svg")
+      expect without.stderr == warning_if_cut(without) or without == all_rest
       expect make_card_of(recorded)
         == CommandResult { ..without, stderr: stray_warning(size) + without.stderr }
       expect read_file("cards/a.svg") == svg
@@ -379,7 +386,7 @@ test "a glitch that lasts longer is never counted without a warning" (seed: u64)
 
       // Once in a long while, a drawn walk stays in one place.
       stays = recorded.all(point => point.north.abs() <= 100 and point.east.abs() <= 100)
-      expect (outcome.exit_code, outcome.stderr) == (0, warning)
+      expect (outcome.exit_code, outcome.stderr) == (0, warning + warning_if_cut(outcome))
         or (stays and outcome == all_rest_after(warning))
     }
   })
@@ -660,5 +667,145 @@ test "a loop that ends below a cliff is quicker to retrace" with scenarios {
     expect make_card_from(gpx_through(corners), "--half-day 1h15m")
       == CommandResult { stdout: expected }
     expect saved_texts("name") == ["Half-day turnaround"]
+  })
+}
+
+const way_out_warning =
+  "hike-cards: a.gpx: the walk is there and back, so its card shows only the way out\n"
+
+// 1.8 km up past a spring. On the way home, the receiver is 30 m to the east and 5 m too high.
+fn spring_and_back() -> Text {
+  corners = [(0, 0, 2000), (1800, 0, 2180), (1500, 30, 2155), (0, 30, 2005)]
+  gpx_through(corners, waypoint("A", "spring", 600, 10))
+}
+
+test "a walk that's there and back gets the text and the card of its way out" with scenarios {
+  expected = """
+    Hike
+      1.8 km, from 2000 m to 2180 m, with 180 m of ascent and 0 m of descent
+      climb    +180 m  0.0 km to 1.8 km
+      A (spring) at 0.6 km: 15 min out, 10 min back
+      End at 1.8 km: 40 min out, 30 min back
+      Half day (4 h): there's time for the whole way and back.
+
+    """
+  one_way = gpx_through([(0, 0, 2000), (1800, 0, 2180)], waypoint("A", "spring", 600, 10))
+  with_tool(() => {
+    expect make_card_from(spring_and_back())
+      == CommandResult { stdout: expected, stderr: way_out_warning }
+    svg = read_file("cards/a.svg")
+    for options in ["", "--as-recorded"] {
+      expect make_card_from(one_way, options) == CommandResult { stdout: expected }
+      expect read_file("cards/a.svg") == svg
+    }
+  })
+}
+
+test "as recorded, a walk that's there and back is a loop" with scenarios {
+  expected = """
+    Hike
+      3.6 km, from 2000 m to 2005 m, with 178 m of ascent and 173 m of descent
+      climb    +178 m  0.0 km to 1.8 km
+      descent  -173 m  1.8 km to 3.6 km
+      A (spring) at 0.6 km: 15 min out, 10 min back, 55 min on
+      A (spring) at 3.0 km: 1 h out, 55 min back, 10 min on
+      Round trip: 1 h 10, or 1 h 10 in reverse
+      Quicker to walk on from 1.8 km
+      Half day (4 h): there's time for the whole round trip.
+
+    """
+  with_tool(() => {
+    expect make_card_from(spring_and_back(), "--as-recorded") == CommandResult { stdout: expected }
+  })
+}
+
+test "a detour of 150 m on the way home makes a loop" with scenarios {
+  corners = [(0, 0), (1760, 0), (1200, 0), (1000, 150), (800, 0), (0, 0)]
+  recording = gpx_through(corners.map(((north, east)) => (north, east, 2000)))
+  with_tool(() => {
+    expect make_card_from(recording)
+      == CommandResult { stdout: level_loop_summary("3.6", "55 min", "1.8") }
+  })
+}
+
+test "a waypoint or a listed landmark that's only on the way home makes a loop" with scenarios {
+  corners = [(0, 0, 2000), (1790, 0, 2000), (1500, 80, 2000), (300, 80, 2000), (0, 0, 2000)]
+  spring = "A (spring) at 2.8 km: 45 min out, 45 min back, 15 min on"
+  expected = CommandResult {
+    stdout: level_loop_summary("3.6", "55 min", "1.8").replace("Round", "{spring}\n  Round"),
+  }
+
+  with_tool(() => {
+    expect make_card_from(gpx_through(corners, waypoint("A", "spring", 800, 150))) == expected
+    write_file("l.csv", "kind,name,lat,lon\nspring,A,{latitude(800.0)},{longitude(150.0)}")
+    expect make_card_from(gpx_through(corners), "--landmarks l.csv") == expected
+    expect make_card_from(gpx_through(corners)).stderr == way_out_warning
+  })
+}
+
+test "a knoll of 60 m on the way home makes a loop" with scenarios {
+  recording = gpx_through([
+    (0, 0, 2000),
+    (1790, 0, 2000),
+    (1500, 80, 2000),
+    (1200, 80, 2000),
+    (900, 80, 2060),
+    (600, 80, 2000),
+    (300, 80, 2000),
+    (0, 0, 2000),
+  ])
+  expected = """
+    Hike
+      3.6 km, from 2000 m to 2000 m, with 56 m of ascent and 56 m of descent
+      climb     +56 m  0.0 km to 2.7 km
+      descent   -56 m  2.7 km to 3.6 km
+      Round trip: 1 h, or 1 h in reverse
+      Quicker to walk on from 2.0 km
+      Half day (4 h): there's time for the whole round trip.
+
+    """
+  with_tool(() => {
+    expect make_card_from(recording) == CommandResult { stdout: expected }
+  })
+}
+
+test "strays, leaps and breaks on the way home still get their warnings" with scenarios {
+  // The stray would be the far point, if it stayed.
+  home = [(1170, 5000, 1230), (1140, 0, 1260), (840, 0, 1290), (0, 0, 2400)].map(
+    ((north, east, second)) => Point { north, east, meters: 2000 + north / 10, second }
+  )
+  warnings =
+    stray_warning(1) + leap_warning(1, home[1].time(), home[2].time()) + break_warning(1, "0.8")
+  with_tool(() => {
+    expect make_card_of(steady_climb() + home)
+      == CommandResult { stdout: climb_summary(), stderr: warnings + way_out_warning }
+  })
+}
+
+test "wandering during a rest doesn't move the far point" with scenarios {
+  out = List.filled_by(32, at => Point { north: at * 40, meters: 2000, second: at * 30 })
+  rest = List.filled_by(60, at => {
+    Point { north: [1255, 1240, 1225, 1240][at % 4], meters: 2000, second: 960 + at * 30 }
+  })
+
+  home = out.reversed().map(point => Point { ..point, second: 3690 - point.second })
+  with_tool(() => {
+    expect make_card_of(out + rest + home)
+      == CommandResult { stdout: level_summary("1.2", "20 min"), stderr: way_out_warning }
+  })
+}
+
+test "a long glitch can pass for the far point, with the warning about leaps" with scenarios {
+  points = [
+    (0, 0, 0),
+    (150, 0, 150),
+    (150, 2000, 180),
+    (150, 2000, 360),
+    (150, 0, 390),
+    (0, 0, 540),
+  ].map(((north, east, second)) => Point { north, east, meters: 2000, second })
+  with_tool(() => {
+    expect make_card_of(points).stderr
+      == leap_warning(2, points[1].time(), points[2].time()) + way_out_warning
   })
 }

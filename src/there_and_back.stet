@@ -1,0 +1,58 @@
+// Finds the way out of a round trip that comes home by the same path.
+import ./landmarks { Landmark }
+import ./profile { Profile }
+import ./track { Fix }
+
+// The far point has to be over this many meters from the start.
+const far_distance = 200.0
+
+// Each way has to stay this close to the other, along the ground and in height.
+const near_meters = 100.0
+const near_height_centimeters = 3000
+
+// Returns none unless the track is there and back. `whole` is the profile of all of its fixes.
+pub fn way_out(fixes: [Fix], whole: Profile, places: [Landmark]) -> Profile? {
+  if not whole.is_round_trip() { return none }
+  far = far_point(fixes)
+  if not (fixes[0].distance_to(fixes[far]) > far_distance) { return none }
+
+  out = Profile.of(fixes[..=far]) else panic("the way out is over 200 m")
+  home = Profile.of(fixes[far..]) else panic("the way home is over 100 m")
+  if not (stays_near(home, out) and stays_near(out, home)) { return none }
+
+  // The whole profile's points fall in other places, so it may just reach a landmark that neither
+  // way does.
+  labeled = landmarks.along(out, places)
+  passed = landmarks.along(home, places) + landmarks.along(whole, places)
+  keeps_landmarks =
+    passed.all(passing => labeled.any(label => label.landmark.is_same_as(passing.landmark)))
+  if keeps_landmarks { out } else { none }
+}
+
+// Returns the first of the fixes that are farthest from the start. It goes by whole millimeters, or
+// rounding errors would settle a tie.
+fn far_point(fixes: [Fix]) -> Size {
+  fixes.find_max_by(fix => (fixes[0].distance_to(fix) * 1000.0).round())
+    else panic("a track has a fix")
+}
+
+// Whether each point of `way` is near some point of `other`.
+fn stays_near(way: Profile, other: Profile) -> Bool {
+  for at in 0..way.heights.size {
+    if not is_near(way, at, other) { return false }
+  }
+
+  true
+}
+
+fn is_near(way: Profile, point: Size, other: Profile) -> Bool {
+  (position, height) = (way.positions[point], way.heights[point])
+  for at in 0..other.heights.size {
+    if (other.heights[at] - height).abs() <= near_height_centimeters
+        and position.distance_to(other.positions[at]) <= near_meters {
+      return true
+    }
+  }
+
+  false
+}

@@ -1,0 +1,90 @@
+import ./walks { Corner, fix_at, place }
+
+fn fixes_through(corners: [Corner]) -> List<Fix> {
+  corners.map(((north, east, meters)) => fix_at(F64(north), F64(east), meters, 0))
+}
+
+fn way_out_through(corners: [Corner], places: [Landmark] = []) -> Profile? {
+  fixes = fixes_through(corners)
+  way_out(fixes, Profile.of(fixes) else panic("the walk goes somewhere"), places)
+}
+
+fn is_there_and_back(corners: [Corner], places: [Landmark] = []) -> Bool {
+  way_out_through(corners, places) is not none
+}
+
+fn spring(name: Str, north: F64, east: F64) -> Landmark {
+  Landmark(:spring, name, place(north, east))
+}
+
+test "only a round trip is there and back" {
+  expect is_there_and_back([(0, 0, 0), (1000, 0, 0), (99, 0, 0)])
+
+  // This one covers all of the way out, and then sets out again.
+  expect not is_there_and_back([(0, 0, 0), (1000, 0, 0), (0, 0, 0), (101, 0, 0)])
+}
+
+test "the far point is over 200 m from the start" {
+  expect is_there_and_back([(0, 0, 0), (201, 0, 0), (0, 0, 0)])
+  expect not is_there_and_back([(0, 0, 0), (199, 0, 0), (0, 0, 0)])
+}
+
+test "of two far points, the first counts" {
+  east = each(-40, -30, -20, 20, 30, 40)
+  out = way_out_through([(0, 0, 0), (1000, east, 0), (1000, -east, 0), (0, 0, 0)])
+  expect out?.positions.last() == place(1000.0, F64(east))
+}
+
+// 1 km due north on the level, and home by way of a place that's so far east and up.
+fn home_by(east: Int, meters: Int) -> List<Corner> {
+  [(0, 0, 0), (1000, 0, 0), (700, east, meters), (300, east, meters), (0, 0, 0)]
+}
+
+test "each way stays within 100 m and 30 m of the other" {
+  (east, meters, is_same_path) =
+    each((99, 30, true), (99, -30, true), (101, 0, false), (0, 31, false), (0, -31, false))
+  expect is_there_and_back(home_by(east, meters)) == is_same_path
+  expect is_there_and_back(home_by(east, meters).reversed()) == is_same_path
+}
+
+test "a side trip on either way makes a loop" {
+  corners: List<Corner> = [
+    (0, 0, 0),
+    (500, 0, 0),
+    (500, 110, 0),
+    (500, 0, 0),
+    (1000, 0, 0),
+    (0, 0, 0),
+  ]
+  expect not is_there_and_back(corners)
+  expect not is_there_and_back(corners.reversed())
+}
+
+test "one place has to be near both along the ground and in height" {
+  // The way home has only the heights of the way out, but keeps 60 m above it for a while.
+  expect not is_there_and_back([(0, 0, 0), (1000, 0, 100), (400, 0, 100), (0, 0, 0)])
+}
+
+test "a path that curls toward home is missed" {
+  out: List<Corner> = [(0, 0, 0), (1000, 0, 0), (700, 300, 0)]
+  expect not is_there_and_back(out + out[..2].reversed())
+}
+
+test "only the way out may have a landmark to itself" {
+  expect is_there_and_back(home_by(80, 0), [spring("A", 500.0, -70.0), spring("B", 500.0, 900.0)])
+  expect not is_there_and_back(home_by(80, 0), [spring("A", 500.0, 150.0)])
+}
+
+test "a landmark that's given twice only has to be passed once" {
+  (near, beyond) = (spring("A", 500.0, 70.0), spring("A", 500.0, 150.0))
+  expect is_there_and_back(home_by(80, 0), [near, beyond])
+  expect is_there_and_back(home_by(80, 0), [beyond, near])
+  expect not is_there_and_back(home_by(80, 0), [near, spring("B", 500.0, 150.0)])
+}
+
+test "a landmark that the whole recording only just passes isn't lost" {
+  // Each way has a point every 9.62 m, and the whole has one every 9.85 m.
+  corners: List<Corner> = [(0, 0, 0), (202, 0, 0), (0, 0, 0)]
+  expect not is_there_and_back(corners, [spring("A", 0.0, 104.9)])
+  expect is_there_and_back(corners, [spring("A", 0.0, 104.7), spring("B", 0.0, 105.0)])
+}
