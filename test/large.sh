@@ -65,6 +65,26 @@ awk 'BEGIN {
 "$PROGRAM" stuck.gpx --out cards > summary 2> warnings
 grep -q 'it counts 999,999 leaps' warnings
 
+# A million fixes, 500 km out and back on the level, so both ways have all the points that a profile
+# can, and their heights rule out no pair.
+awk 'BEGIN {
+  print "<gpx><trk><trkseg>"
+  for (i = 0; i <= 1000000; i++) {
+    north = i < 500000 ? i : 1000000 - i
+    printf "<trkpt lat=\"%.6f\" lon=\"44\"><ele>2000</ele></trkpt>\n", 40 + north / 111195
+  }
+  print "</trkseg></trk></gpx>"
+}' > back.gpx
+
+"$PROGRAM" back.gpx --landmarks landmarks.csv --out cards > summary 2> warnings
+grep -q 'there and back' warnings
+grep -q '^  End at 500\.0 km' summary
+test "$(grep -c '(spring)' summary)" = 556
+
+"$PROGRAM" back.gpx --as-recorded --landmarks landmarks.csv --out cards > summary 2> warnings
+grep -q '^  Quicker to walk on from 500\.0 km' summary
+test "$(grep -c '(spring).* on$' summary)" = 1112
+
 # The longest legs and the steepest heights that GPX can describe.
 awk 'BEGIN {
   print "<gpx><trk><trkseg>"
