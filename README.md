@@ -1,13 +1,13 @@
 # Hiking profiles for guests
 
-`hike-cards` turns recorded walks into elevation profile cards, one SVG for each hike. It removes a receiver's glitches and wandering during rests, filters height jitter and splits the route into climbs and descents. A card is shaded by steepness, labels springs, bridges and passes with the times out and back, and marks where to turn around for a half day. The same facts are printed as text.
+`hike-cards` turns recorded walks into elevation profile cards, one SVG for each hike. It removes a receiver's glitches and wandering during rests, filters height jitter and splits the route into climbs and descents. A card is shaded by steepness, labels springs, bridges and passes with the times out and back, and marks where to turn around for a half day. A walk there and back shows only its way out, and a loop shows the quicker way home. The same facts are printed as text.
 
 ## Running it
 
     stet release -o out/hike-cards
     out/hike-cards examples/*.gpx --landmarks examples/landmarks.csv --out tmp/cards
 
-That saves chaukhi-pass.svg and river-loop.svg in tmp/cards. The examples are made up, so don't walk by them. Each has one stray point, which gets a warning.
+That saves chaukhi-pass.svg (one way), river-loop.svg (a loop) and waterfall.svg (there and back) in tmp/cards. The examples are made up, so don't walk by them. Each has one stray point, which gets a warning.
 
 | Option | Default | Meaning |
 |-|-|-|
@@ -16,6 +16,7 @@ That saves chaukhi-pass.svg and river-loop.svg in tmp/cards. The examples are ma
 | `--half-day TIME` | `4h` | The time to walk out and back, such as `3h30m` |
 | `--noise METERS` | `10` | The smallest climb or descent that counts |
 | `--exaggeration N` | `3` | How much every card stretches heights, from 1 to 20 |
+| `--as-recorded` | off | Shows all of a walk that's there and back, as a loop |
 
 **Tracks** are GPX files in UTF-8, with heights. Times are optional, and help to find rests and glitches.
 
@@ -28,6 +29,39 @@ In the list, `lat` and `lon` may have a decimal comma in place of the point, as 
 **Tight switchbacks** come out short, even with no rest: 2.0 km in legs of 25 m can show as about 1.3 km. Very tight ones may pass for rests, and lose some of their climb too.
 
 The exit code is 1 for a bad input file, in which case no card is changed, 2 for a bad command line, and 3 if the output couldn't be written.
+
+## Round trips
+
+A hike that ends within 100 m of its start is a *round trip*. It's either there and back, or a loop.
+
+### There and back
+
+Once strays and rests are removed, the *far point* is the point that's farthest from the start, straight along the ground (the first, if tied). It splits the way out from the way home. The trip is *there and back* if:
+
+- the far point is over 200 m from the start;
+- every place on either way is within both 100 m along the ground and 30 m in filtered height of some place on the other; and
+- the way home passes no landmark that the way out doesn't.
+
+It then gets the card and the text of a one-way hike that ends at the far point, and a warning that says "there and back". The warnings about strays, leaps and breaks still cover the whole recording, and the exit code doesn't change. `--as-recorded` turns this off for the run.
+
+The rule has limits:
+
+- A narrow loop can pass for there and back, and then its far side isn't shown, with any small climb on it. Use `--as-recorded` for that hike.
+- A path that curls toward home can be missed, since its far point isn't where you turned. It gets a loop's card, as does a walk with a side trip of over 100 m on just one way.
+- Places are judged at the profile's spacing, which is 10 m on a way of up to 200 km. So the tip of a sharp spur can be about 5 m further off than the rule allows.
+- A glitch that stays can make the walk a loop, or pass for its far point. It gets the warning about leaps.
+
+### Loops
+
+Every other round trip is a *loop*. "Out" is still the time from the start, and "back" is the time to retrace it. The time *on* is the time to walk on to the end and straight across the gap to the start, summed and then rounded up to 5 minutes.
+
+    B (bridge) at 5.0 km: 1 h 35 out, 1 h 45 back, 10 min on
+    Round trip: 1 h 45, or 1 h 55 in reverse
+    Quicker to walk on from 2.1 km
+
+Both "Round trip" times include the gap, walked in that direction. "Quicker to walk on" is the first point where, before rounding, walking on takes no longer than going back. The card labels it with an arrow. A loop that ends far below its start may have no such point, and then has no line or label.
+
+If the first "Round trip" time fits the half day, there's time for the whole round trip, and the half-day mark is at the finish, with that time. Otherwise the advice and the mark are as for a one-way hike.
 
 ## Glitches
 
