@@ -39,6 +39,22 @@ pub type Hike {
   // Nobody is caught out by the rounding.
   claim @has_time_to_retrace(@turnaround)
 
+  claim (@loop_times is not none) == @profile.is_round_trip()
+  claim if @loop_times is some(around) {
+    around.are_right_for(@profile.heights, @profile.step, @profile.gap_centimeters())
+  }
+
+  // Wherever a label stands, its rounded times never contradict "Quicker to walk on".
+  claim if @loop_times is some(around) {
+    every at, times in @times {
+      if around.says_walk_on(at) {
+        around.on[at] <= times.back
+      } else {
+        times.back <= around.on[at]
+      }
+    }
+  }
+
 pub fn Hike.new(
   take title: Text,
   take profile: Profile,
@@ -120,5 +136,6 @@ pub fn Hike.has_time_for_round_trip(self) -> Bool {
   // A round trip is only refused if it doesn't fit in the half day's whole steps of 5 minutes.
   claim result == @goes_around_in(@half_day / 5 * 5)
 
+  proof timing.out_and_on_add_up(@profile.heights, @profile.step, @profile.gap_centimeters(), 0)
   @loop_times is some(around) and around.round_trip() <= @half_day
 }

@@ -46,7 +46,9 @@ pub fn time_to_end(heights: [Height], step: Size) -> Size {
 }
 
 // Five minutes are 300,000 ms.
-pub spec fn is_rounded_up(minutes: Int, ms: Int) -> Bool { ms <= minutes * 60_000 < ms + 300_000 }
+pub spec fn is_rounded_up(minutes: Int, ms: Int) -> Bool {
+  minutes % 5 == 0 and ms <= minutes * 60_000 < ms + 300_000
+}
 
 fn signpost_minutes(ms: Size) -> Size {
   claim is_rounded_up(result, ms)
@@ -90,15 +92,63 @@ pub data LoopTimes { on: List<Size>, in_reverse: Size, quicker_from: Size? }
 
 pub fn LoopTimes.round_trip(self) -> Size { @on[0] }
 
+// The milliseconds to walk from a point to the end, and then `gap` centimeters to the start.
+pub spec fn time_on(heights: [Height], step: Size, gap: Size, from: Int) -> Int {
+  if from < 0 or from >= heights.size { return 0 }
+  if from == heights.size - 1 { return leg_time(gap, heights[0] - heights[from]) }
+  leg_time(step, heights[from + 1] - heights[from]) + time_on(heights, step, gap, from + 1)
+}
+
+pub spec fn LoopTimes.says_walk_on(self, point: Int) -> Bool {
+  @quicker_from is some(first) and first <= point
+}
+
+pub spec fn LoopTimes.are_right_for(self, heights: [Height], step: Size, gap: Size) -> Bool {
+  last = heights.size - 1
+  @on.size == heights.size
+    and last >= 0
+    and is_rounded_up(
+      @in_reverse,
+      leg_time(gap, heights[last] - heights[0]) + time_back(heights, step, last),
+    )
+    and (if @quicker_from is some(first) { first <= last })
+    and every at, minutes in @on {
+      is_rounded_up(minutes, time_on(heights, step, gap, at))
+        and @says_walk_on(at) == (time_on(heights, step, gap, at) <= time_back(heights, step, at))
+    }
+}
+
+// The time out to any point and the time on from it add up to the whole round trip.
+pub proof fn out_and_on_add_up(heights: [Height], step: Size, gap: Size, at: Int) {
+  require 0 <= at < heights.size
+  claim time_out(heights, step, at) + time_on(heights, step, gap, at)
+    == time_out(heights, step, heights.size - 1)
+      + leg_time(gap, heights[0] - heights[heights.size - 1])
+
+  if at < heights.size - 1 { out_and_on_add_up(heights, step, gap, at + 1) }
+}
+
 // The gap is one straight slope of `gap` centimeters, as the end may be far below or above the
 // start.
 pub fn loop_times(heights: [Height], step: Size, gap: Size) -> LoopTimes {
   require heights.size > 0
+  claim result.are_right_for(heights, step, gap)
 
+  proof out_and_on_add_up(heights, step, gap, 0)
   gap_rise = heights[0] - heights[heights.size - 1]
   var on_ms: Size = time_to_end(heights, step) + leg_time(gap, gap_rise)
   var back_ms: Size = 0, on = List<Size>(), quicker_from: Size? = none
   for at in 0..heights.size {
+    invariant on.size == at
+    invariant on_ms == time_on(heights, step, gap, max(at - 1, 0))
+    invariant back_ms == time_back(heights, step, at - 1)
+    invariant if quicker_from is some(first) { first < at and on_ms <= back_ms }
+    invariant every done, minutes in on {
+      is_rounded_up(minutes, time_on(heights, step, gap, done))
+        and (quicker_from is some(first) and first <= done)
+          == (time_on(heights, step, gap, done) <= time_back(heights, step, done))
+    }
+
     if at > 0 {
       on_ms -= leg_time(step, heights[at] - heights[at - 1])
       back_ms += leg_time(step, heights[at - 1] - heights[at])
