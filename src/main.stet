@@ -105,6 +105,20 @@ fn warn_breaks(file: cli.File, fixes: [Fix]) {
 
 // The profile of a clean track, or of just its way out if it's there and back.
 fn route_to_show(file: cli.File, fixes: [Fix], places: [Landmark], as_recorded: Bool) -> Profile {
+  // Nothing is cut off without a warning, and no landmark is ever lost.
+  claim if as_recorded { warn never called }
+  claim if succeeds {
+    Profile.of(fixes) is some(recorded)
+      and if warn called {
+        there_and_back.way_out(fixes, recorded, places) is some(way)
+          and identical(result, way)
+          and there_and_back.loses_no_landmark(result, recorded, places)
+      } else {
+        identical(result, recorded)
+          and (as_recorded or there_and_back.way_out(fixes, recorded, places) is none)
+      }
+  }
+
   whole =
     Profile.of(fixes) else fail Failure.bad_input("{file.text()}: the track never leaves its start")
   if as_recorded { return whole }

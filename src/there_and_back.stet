@@ -10,8 +10,39 @@ const far_distance = 200.0
 const near_meters = 100.0
 const near_height_centimeters = 3000
 
+// Some point of `other` is within both 100 m along the ground and 30 m in height of this one.
+spec fn has_match(way: Profile, point: Int, other: Profile) -> Bool {
+  0 <= point < way.heights.size and any at in 0..other.heights.size {
+    way.positions[point].distance_to(other.positions[at]) <= 100.0
+      and -3000 <= way.heights[point] - other.heights[at] <= 3000
+  }
+}
+
+spec fn follows(way: Profile, other: Profile) -> Bool {
+  every point in 0..way.heights.size { has_match(way, point, other) }
+}
+
+// Each landmark that `route` would have a label for has one on `shown`.
+pub spec fn loses_no_landmark(shown: Profile, route: Profile, places: [Landmark]) -> Bool {
+  every passing in landmarks.along(route, places) {
+    any label in landmarks.along(shown, places) { label.landmark.is_same_as(passing.landmark) }
+  }
+}
+
 // Returns none unless the track is there and back. `whole` is the profile of all of its fixes.
 pub fn way_out(fixes: [Fix], whole: Profile, places: [Landmark]) -> Profile? {
+  spec turn = far_point(fixes)
+  claim if result is not none { identical(result, Profile.of(fixes[..=turn])) }
+  claim (result is not none)
+    == (whole.is_round_trip()
+      and fixes[0].distance_to(fixes[turn]) > 200.0
+      and Profile.of(fixes[..=turn]) is some(shown)
+      and Profile.of(fixes[turn..]) is some(hidden)
+      and follows(hidden, shown)
+      and follows(shown, hidden)
+      and loses_no_landmark(shown, hidden, places)
+      and loses_no_landmark(shown, whole, places))
+
   if not whole.is_round_trip() { return none }
   far = far_point(fixes)
   if not (fixes[0].distance_to(fixes[far]) > far_distance) { return none }
@@ -38,6 +69,8 @@ fn far_point(fixes: [Fix]) -> Size {
 
 // Whether each point of `way` is near some point of `other`.
 fn stays_near(way: Profile, other: Profile) -> Bool {
+  claim result == follows(way, other)
+
   for at in 0..way.heights.size {
     if not is_near(way, at, other) { return false }
   }
@@ -46,6 +79,8 @@ fn stays_near(way: Profile, other: Profile) -> Bool {
 }
 
 fn is_near(way: Profile, point: Size, other: Profile) -> Bool {
+  claim result == has_match(way, point, other)
+
   (position, height) = (way.positions[point], way.heights[point])
   for at in 0..other.heights.size {
     if (other.heights[at] - height).abs() <= near_height_centimeters
