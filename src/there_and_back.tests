@@ -1,3 +1,4 @@
+import random
 import ./walks { Corner, fix_at, place }
 
 fn fixes_through(corners: [Corner]) -> List<Fix> {
@@ -87,4 +88,30 @@ test "a landmark that the whole recording only just passes isn't lost" {
   corners: List<Corner> = [(0, 0, 0), (202, 0, 0), (0, 0, 0)]
   expect not is_there_and_back(corners, [spring("A", 0.0, 104.9)])
   expect is_there_and_back(corners, [spring("A", 0.0, 104.7), spring("B", 0.0, 105.0)])
+}
+
+test "showing the way out loses no landmark, and no place that's far from it" (seed: u64) {
+  var rng = random.new(seed)
+  out = List.filled_by(2 + rng.below(4), at => (at * 300, rng.below(200), at * 20))
+  places = List.filled_by(4, at => spring("{at}", F64(rng.below(1200)), F64(rng.below(500) - 150)))
+  for drift in [0, 40, 100, 160] {
+    home = out[..out.size - 1].reversed()
+      .map(((north, east, meters)) => { (north, east + rng.below(2 * drift + 1) - drift, meters) })
+
+    found = way_out_through(out + home, places)
+    expect drift > 0 or found is not none
+    shown = found else continue
+
+    // These places lie between the profile's points too, so they get half of its spacing more.
+    fixes = fixes_through(out + home)
+    for at in 1..fixes.size {
+      for part in 0..=20 {
+        walked = fixes[at - 1].position.toward(fixes[at].position, F64(part) / 20.0)
+        expect shown.positions.any(position => position.distance_to(walked) <= 105.0)
+        for landmark in places.filter(near => near.position.distance_to(walked) <= 100.0) {
+          expect not landmarks.along(shown, [landmark]).is_empty()
+        }
+      }
+    }
+  }
 }
