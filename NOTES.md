@@ -48,9 +48,8 @@
 - Two tracks whose cards would have the same name are refused. A card from an earlier run is replaced.
 - Slopes above 50% are timed as a zigzag at 50%.
 - The turnaround's distance is rounded down to 0.1 km. If the whole hike fits in the half day, the mark is at its end.
-- A hike that ends within 100 m of its start is a round trip. One that's there and back is shown as its way out, with a warning, unless the run has `--as-recorded`. Every other is a loop.
 - Distances from the start that are the same to the millimeter are tied for the far point. The way out and the way home are each filtered as a hike of their own, and then compared. A landmark that's given twice is one landmark there too.
-- A loop has time for "the whole round trip" just when its first "Round trip" time, as shown, fits the half day. Otherwise its advice and its turnaround mark are those of a one-way hike, with no time on.
-- "Quicker to walk on" goes by the times before rounding, and its distance is rounded to the nearest 0.1 km. So a landmark just before that point can show the same distance.
+- A loop's turnaround mark has no time on.
+- The distance in "Quicker to walk on" is rounded to the nearest 0.1 km, so a landmark just before that point can show the same one. The card's label gives it too.
 - A landmark gets a label each time that it's passed, if the route has been 200 m away in between. One that's given twice, with the same kind and name within 100 m, is labeled once.
 - The exaggeration doesn't depend on the hikes, so cards from separate runs match unless `--exaggeration` differs. A steep hike is drawn narrower, and not flatter. All cards are equally wide, and as tall as they need to be.

@@ -110,16 +110,19 @@ The rest hold for the filtered heights, with the threshold and the half day that
 - Every climb gains at least the noise threshold, and every descent loses at least that. No rise that large is hidden in a descent or a level stretch, and no such fall in a climb or a level stretch.
 - A hike is only level at its start or end. The totals hold every climb and descent in full, and however many bumps there are, they add at most twice the threshold to each.
 - The estimated walk to the turnaround point and back fits in the half day, both before and after the times are rounded. By the rounded times, no further point does.
-- The advice only says that there's time for the whole hike if a guest who walks to its end is back at the start within the half day, by the estimate. That's by the same path or, on a round trip, straight across the gap of up to 100 m between its ends. The same goes for a label that invites a guest to the finish. The advice does say so whenever the rounded times, with the gap's, leave room. The time for the gap is only tested.
+- The advice says "the whole round trip" just when the hike is a loop whose rounded round trip fits the half day. Otherwise it says "the whole way and back" just when the rounded times to the end and back do. Either way, a guest who follows it is home within the half day, by the estimate. The half-day mark is the turnaround point, unless there's time for the round trip, and then it's the finish.
+- A loop's times on and its two round trips are the sums that "Loops" describes, rounded up to 5 minutes. Measuring the gap is only tested.
+- Before rounding, walking on takes no longer than going back at just the points from "Quicker to walk on" onward. The rounded times never say the opposite, at any point.
+- Only the way out is shown just when the rule for there and back holds, at the profiles' points, and the run isn't `--as-recorded`. A warning is then given, and every landmark that's found along the whole recording is also found along the way out. Finding the far point, placing a profile's points, finding landmarks, and passing the option and the landmarks to this rule are only tested.
 - Every file that a run saves is a card drawn with that run's exaggeration. A card has only one scale, whose exaggeration is the one that its legend is given. A point of the profile is placed as far up as it would be placed along at that many times its height. Writing those places into the SVG, and drawing the axes, are only tested.
 - The boxes that are laid out for labels never overlap. That each landmark gets one, and is drawn in it, is only tested.
 
 ## What's only tested
 
 - Reading GPX and CSV, removing rests, and filtering heights. Rests are tried on the flat, on slopes, on summits and in a gorge, midway and at either end. A short one with heavy jitter is sometimes missed, and one among tight switchbacks shortens them (see NOTES.md). The recordings in the tests are all synthetic.
-- That strays get their warning, and what the warnings about strays, leaps and breaks say. Drawn walks with a short glitch have to give the card of the same file without it.
+- That strays get their warning, and what the warnings about strays, leaps, breaks and there and back say. Drawn walks with a short glitch have to give the card of the same file without it.
 - That a landmark list is the same with decimal commas or empty rows as without, and that a plural never changes a kind.
 - The formula for the time that a slope takes, and finding the landmarks along a route.
-- That the SVG and the printed text show what was worked out, including the heading's totals, end heights and advice, the drawn angle of a slope and the shading.
+- That the SVG and the printed text show what was worked out, including the heading's totals, end heights and advice, a loop's lines and labels, the drawn angle of a slope and the shading.
 
-Whether text fits its label is only estimated, since the viewer picks the font. A million fixes take about a second and 150 MB.
+Whether text fits its label is only estimated, since the viewer picks the font. A million fixes take about a second and 150 MB. Comparing the two ways of a very long round trip can add a second.
