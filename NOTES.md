@@ -2,6 +2,7 @@
 
 ## Open questions
 - **How exact is "no place over 100 m from the way that's shown"?** It's judged at the profile's spacing, as the rule for there and back is. So the tip of a sharp spur, between two points, can be up to half a spacing further off. That's 5 m, on a way of up to 200 km.
+- **Should a landmark at the very edge of reach make a trip a loop?** One that's 100 to 105 m off the path can be passed by the whole recording's profile and by neither way's, as their points fall in other places. By the rule that's there and back, but rule 14 wins, so it's a loop and keeps the landmark.
 - **Should a small climb on the way home make a trip a loop?** By the rule it doesn't, if it stays within 100 m and 30 m of the way out. So a knoll of 25 m beside the path isn't on the card, though it's above the noise threshold. Rule 2 is taken to be about the way that's shown.
 - **Should the half-day mark at a loop's finish have its own icon?** The ticket gives it none, so it has the turnaround's arrow, with the name "Half-day finish". It isn't a turnaround mark: there may be no time to retrace from it.
 

@@ -49,6 +49,7 @@ The rule has limits:
 - A narrow loop can pass for there and back, and then its far side isn't shown, with any small climb on it. Use `--as-recorded` for that hike.
 - A path that curls toward home can be missed, since its far point isn't where you turned. It gets a loop's card, as does a walk with a side trip of over 100 m on just one way.
 - Places are judged at the profile's spacing, which is 10 m on a way of up to 200 km. So the tip of a sharp spur can be about 5 m further off than the rule allows.
+- A landmark at the very edge of reach, 100 to 105 m off the path, can be found along the whole recording and not along the way out. The walk is then a loop, so that the landmark isn't lost.
 - A glitch that stays can make the walk a loop, or pass for its far point. It gets the warning about leaps.
 
 ### Loops
@@ -113,7 +114,7 @@ The rest hold for the filtered heights, with the threshold and the half day that
 - The advice says "the whole round trip" just when the hike is a loop whose rounded round trip fits the half day. Otherwise it says "the whole way and back" just when the rounded times to the end and back do. Either way, a guest who follows it is home within the half day, by the estimate. The half-day mark is the turnaround point, unless there's time for the round trip, and then it's the finish.
 - A loop's times on and its two round trips are the sums that "Loops" describes, rounded up to 5 minutes. Measuring the gap is only tested.
 - Before rounding, walking on takes no longer than going back at just the points from "Quicker to walk on" onward. The rounded times never say the opposite, at any point.
-- Only the way out is shown just when the rule for there and back holds, at the profiles' points, and the run isn't `--as-recorded`. A warning is then given, and every landmark that's found along the whole recording is also found along the way out. Finding the far point, placing a profile's points, finding landmarks, and passing the option and the landmarks to this rule are only tested.
+- Only the way out is shown just when the rule for there and back holds, at the profiles' points, every landmark that's found along the whole recording is also found along the way out, and the run isn't `--as-recorded`. A warning is then given. Finding the far point, placing a profile's points, finding landmarks, and passing the option and the landmarks to this rule are only tested.
 - Every file that a run saves is a card drawn with that run's exaggeration. A card has only one scale, whose exaggeration is the one that its legend is given. A point of the profile is placed as far up as it would be placed along at that many times its height. Writing those places into the SVG, and drawing the axes, are only tested.
 - The boxes that are laid out for labels never overlap. That each landmark gets one, and is drawn in it, is only tested.
 

@@ -88,6 +88,15 @@ test "a landmark that the whole recording only just passes isn't lost" {
   corners: List<Corner> = [(0, 0, 0), (202, 0, 0), (0, 0, 0)]
   expect not is_there_and_back(corners, [spring("A", 0.0, 104.9)])
   expect is_there_and_back(corners, [spring("A", 0.0, 104.7), spring("B", 0.0, 105.0)])
+
+  out: List<Corner> = [(0, 160, 0), (300, 162, 20), (600, 17, 40)]
+  expect is_there_and_back(out + out[..2].reversed())
+  expect not is_there_and_back(out + out[..2].reversed(), [spring("A", 24.0, 265.0)])
+}
+
+fn names_along(fixes: [Fix], places: [Landmark]) -> Set<Text> {
+  route = Profile.of(fixes) else panic("the walk goes somewhere")
+  Set.of(landmarks.along(route, places).map(passing => passing.landmark.name))
 }
 
 test "showing the way out loses no landmark, and no place that's far from it" (seed: u64) {
@@ -99,11 +108,15 @@ test "showing the way out loses no landmark, and no place that's far from it" (s
       .map(((north, east, meters)) => { (north, east + rng.below(2 * drift + 1) - drift, meters) })
 
     found = way_out_through(out + home, places)
-    expect drift > 0 or found is not none
+    fixes = fixes_through(out + home)
+
+    // The very same way home only makes a loop if cutting it off would lose a landmark.
+    expect drift > 0
+      or (found is not none)
+        == names_along(fixes_through(out), places).has_all(names_along(fixes, places))
     shown = found else continue
 
     // These places lie between the profile's points too, so they get half of its spacing more.
-    fixes = fixes_through(out + home)
     for at in 1..fixes.size {
       for part in 0..=20 {
         walked = fixes[at - 1].position.toward(fixes[at].position, F64(part) / 20.0)
