@@ -1,10 +1,7 @@
 # Notes
 
 ## Open questions
-- **How exact is "no place over 100 m from the way that's shown"?** It's judged at the profile's spacing, as the rule for there and back is. So the tip of a sharp spur, between two points, can be up to half a spacing further off. That's 5 m, on a way of up to 200 km.
-- **Should a landmark at the very edge of reach make a trip a loop?** One that's 100 to 105 m off the path can be passed by the whole recording's profile and by neither way's, as their points fall in other places. By the rule that's there and back, but rule 14 wins, so it's a loop and keeps the landmark.
-- **Should a small climb on the way home make a trip a loop?** By the rule it doesn't, if it stays within 100 m and 30 m of the way out. So a knoll of 25 m beside the path isn't on the card, though it's above the noise threshold. Rule 2 is taken to be about the way that's shown.
-- **Should the half-day mark at a loop's finish have its own icon?** The ticket gives it none, so it has the turnaround's arrow, with the name "Half-day finish". It isn't a turnaround mark: there may be no time to retrace from it.
+- **May the turnaround move on to a landmark past the furthest point that fits the half day?** The ticket takes the nearest landmark within 500 m on either side. But the times to any landmark past that point add up to more than the half day, so rule 3 wins and it doesn't count, even if it's only 10 m on. The nearest one at or before that point is taken, and if there's none, the mark stays.
 
 ### Settled by the owner
 - **A half day** is 4 hours of walking, with no time set aside for rests, and **the noise threshold** is 10 m of the filtered heights, unless the options say otherwise.
@@ -19,6 +16,10 @@
 - **A stuck clock is judged once,** after points with no height are left out and before any strays are. A point with no time ends the row. A run that holds one point from each of two stuck rows isn't short either.
 - **A clock that flickers between two times isn't stuck.** So such a file can lose a round trip as strays, with the warning, and 40,000 leaps in it take over 5 seconds.
 - **A long pause isn't a break.** If the phone is off on the way to a summit and back, the card loses the summit with no warning.
+- **A spur's tip may be 5 m further off** than rule 14 says, on a way of up to 200 km, as places are judged at the profile's spacing.
+- **A landmark at the very edge of reach makes a trip a loop,** if it's found along the whole recording and not along the way out. That can happen 100 to 105 m off the path.
+- **A small knoll on the way home doesn't make a trip a loop,** if it stays within 100 m and 30 m of the way out. It isn't on the card, and rule 2 is about the way that's shown.
+- **"Half-day finish" has an icon of its own,** a flag, since the arrow suggests turning back.
 
 ## Rules that must always hold
 1. Ascent minus descent equals the difference between the end heights, in whole meters.
@@ -36,6 +37,8 @@
 13. A stuck clock never makes two or more of its points in a row go as one stray run.
 14. Showing only the way out never loses a landmark, or any place over 100 m from the way that's shown. The limit is that places are judged at the profile's spacing.
 15. A loop's labels never contradict "Quicker to walk on". Before that point, the time back is never longer than the time on, and from there, the time on is never longer than the time back.
+16. The printed advice, the card's heading and the turnaround mark all give the same place and times.
+17. The turnaround is never more than 500 m along the route from the furthest point that fits the half day, and only moves to a landmark that's labeled on the card.
 
 ## Other rules
 - A rest is 5 minutes, or 150 m of track, within about 30 m of one place, unless the track zigzags steadily up or down. With the track within 50 m of it, it becomes one point, at its middle and its median height, both going by the time that was spent. That height is never above or below all those on the way in and out.
@@ -48,7 +51,8 @@
 - A card's title is its track's name, or else the name in the GPX metadata, or else the file's name. Titles and names that are too long for the card end in an ellipsis.
 - Two tracks whose cards would have the same name are refused. A card from an earlier run is replaced.
 - Slopes above 50% are timed as a zigzag at 50%.
-- The turnaround's distance is rounded down to 0.1 km. If the whole hike fits in the half day, the mark is at its end.
+- Advice to turn around names the nearest landmark that's at most 500 m before the furthest point that fits, and over 500 m from the start. Of several at one point, it's the one that's printed first. In the heading, only the name is ever cut short.
+- The turnaround's distance is rounded down to 0.1 km, unless it's at a landmark. Then it's rounded to the nearest, as on the landmark's line, so it can be up to 50 m past the landmark. If the whole hike fits in the half day, the mark is at its end.
 - Distances from the start that are the same to the millimeter are tied for the far point. The way out and the way home are each filtered as a hike of their own, and then compared. A landmark that's given twice is one landmark there too.
 - A loop's turnaround mark has no time on.
 - The distance in "Quicker to walk on" is rounded to the nearest 0.1 km, so a landmark just before that point can show the same one. The card's label gives it too.
