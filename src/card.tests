@@ -217,6 +217,16 @@ test "where it's quicker to walk on is marked on the profile, with an icon of it
   expect Set.of(find(svg, "icon").filter_map(icon => icon.attributes.get("d"))).size == 5
 }
 
+test "the half-day finish has an icon of its own, and the turnaround's dashed line" {
+  places = Kind.all.map(kind => Landmark(kind, "", place(500.0)))
+  cards = [30, 240].map(half_day => draw(square_loop(1000, [0, 0, 0, 0], 50, half_day, places), 3))
+  expect cards.map(svg => find(svg, "name")[0].text) == ["Half-day turnaround ", "Half-day finish "]
+  expect cards.all(svg => find(svg, "turnaround").size == 1)
+
+  icons = cards.flat_map(svg => find(svg, "icon").filter_map(icon => icon.attributes.get("d")))
+  expect Set.of(icons).size == 6
+}
+
 // Sets out due north, and stops `gap` meters east of its start. The other corners and the end are
 // so many meters above 2000 m, and the start is as high as the middle corner.
 fn square_loop(

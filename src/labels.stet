@@ -17,6 +17,7 @@ table Icon   | color: Str | picture: Str {
   bridge     | "#7d5634"  | "M-5.5-3h11M-5 4C-4-1.5 4-1.5 5 4M-5-3v7M5-3v7"
   pass       | "#46603f"  | "M-6.5 3.5l3-7.5Q0 4 3.5-4l3 7.5z"
   turnaround | "#5b3a8c"  | "M-3-4H1.5a3.2 3.2 0 0 1 0 6.4H-4.5M-2 0l-2.6 2.4L-2 5"
+  finish     | "#5b3a8c"  | "M-3 5.5V-5h7.5l-2 2.75 2 2.75H-3"
   walk_on    | "#0f7570"  | "M-5.5 0h11M1.5-4l4 4-4 4"
 }
 
@@ -74,7 +75,8 @@ fn whole(pixels: F64) -> Int { pixels.round().to_int() else panic("a coordinate 
 
 fn half_day_label(hike: Hike) -> Label {
   (name, point, times) = half_day_mark(hike)
-  label_at(hike, :turnaround, name, times, point)
+  icon: Icon = if hike.has_time_for_round_trip() { :finish } else { :turnaround }
+  label_at(hike, icon, name, times, point)
 }
 
 // Returns the mark's name, its point and its times.
@@ -111,7 +113,7 @@ fn Label.width(self) -> Size {
 
 fn Label.pole(self, chart: Plot, spot: Spot) -> Html {
   (x, y) = (px(chart.x(@point)), px(chart.y(@point)))
-  cut: Html = if @icon == :turnaround {
+  cut: Html = if @icon is :turnaround | :finish {
     "<path class='turnaround' d='M{x} {y}V{px(chart.bottom)}'/>"
   } else {
     ""
