@@ -130,7 +130,7 @@ test "the numbers in a heading add up" (heights: List<u8>, spacing: u8, half_day
 
     // A guest who goes by the distance stops just short of the mark.
     tenths = (number_before(distance, " km") * 10.0).round()
-    expect tenths <= F64(hike.distance_to(hike.turnaround)) / 10_000.0 < tenths + 1.0
+    expect tenths <= F64(hike.distance_to(hike.turnaround())) / 10_000.0 < tenths + 1.0
   }
 }
 

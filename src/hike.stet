@@ -4,8 +4,13 @@ import ./profile { Profile }
 import ./sections { Section, Threshold, Totals }
 import ./timing { LoopTimes, Times }
 
-// `times` has an entry for each point of the profile, and `turnaround` is one of those points.
-// `half_day` is in minutes. Only a loop has `loop_times`.
+// The turnaround moves at most this many centimeters to a landmark, and never to one that's this
+// near the start.
+const max_turnaround_move = 50_000
+const start_zone = 50_000
+
+// `times` has an entry for each point of the profile, and `furthest_turn` is the last of those
+// points that leaves time to walk back. `half_day` is in minutes. Only a loop has `loop_times`.
 pub type Hike {
   pub readonly title: Text,
   pub readonly profile: Profile,
@@ -16,7 +21,7 @@ pub type Hike {
   pub readonly loop_times: LoopTimes?,
   pub readonly passings: List<Passing>,
   pub readonly half_day: Size,
-  pub readonly turnaround: Size,
+  pub readonly furthest_turn: Size,
 }
   claim sections.covers(@sections, @profile.heights.size - 1)
   claim @totals.ascent - @totals.descent
@@ -28,16 +33,16 @@ pub type Hike {
   }
   claim sections.is_level_only_at_ends(@sections)
   claim sections.counts_no_bumps(@totals, @sections, @profile.heights, @threshold)
-  claim @turnaround < @times.size and @times.size == @profile.heights.size
-  claim @times[@turnaround].out + @times[@turnaround].back <= @half_day
-  claim every at in @turnaround + 1..@times.size { @times[at].out + @times[at].back > @half_day }
+  claim @furthest_turn < @times.size and @times.size == @profile.heights.size
+  claim @times[@furthest_turn].out + @times[@furthest_turn].back <= @half_day
+  claim every at in @furthest_turn + 1..@times.size { @times[at].out + @times[at].back > @half_day }
   claim every at, times in @times {
     timing.is_rounded_up(times.out, timing.time_out(@profile.heights, @profile.step, at))
       and timing.is_rounded_up(times.back, timing.time_back(@profile.heights, @profile.step, at))
   }
 
   // Nobody is caught out by the rounding.
-  claim @has_time_to_retrace(@turnaround)
+  claim @has_time_to_retrace(@furthest_turn)
 
   claim (@loop_times is not none) == @profile.is_round_trip()
   claim if @loop_times is some(around) {
@@ -75,7 +80,7 @@ pub fn Hike.new(
     none
   }
 
-  turnaround = timing.turnaround(times, half_day)
+  furthest_turn = timing.turnaround(times, half_day)
   passings = landmarks.along(profile, places)
   Hike {
     title,
@@ -87,7 +92,7 @@ pub fn Hike.new(
     loop_times,
     passings,
     half_day,
-    turnaround,
+    furthest_turn,
   }
 }
 
@@ -139,3 +144,20 @@ pub fn Hike.has_time_for_round_trip(self) -> Bool {
   proof timing.out_and_on_add_up(@profile.heights, @profile.step, @profile.gap_centimeters(), 0)
   @loop_times is some(around) and around.round_trip() <= @half_day
 }
+
+// The landmark to turn around at, if the advice is to turn around and one is near enough. One past
+// the furthest turn never counts, however near it is, since a guest would be home late from it.
+pub fn Hike.turnaround_landmark(self) -> Passing? {
+  if @has_time_for_round_trip() or @furthest_turn == @profile.last() { return none }
+
+  furthest = @distance_to(@furthest_turn)
+  @passings
+    .filter(passing => {
+      distance = @distance_to(passing.point)
+      distance > start_zone and 0 <= furthest - distance <= max_turnaround_move
+    })
+    .max_by(passing => passing.point)
+}
+
+// The point where a guest is told to turn around.
+pub fn Hike.turnaround(self) -> Size { @turnaround_landmark()?.point else @furthest_turn }

@@ -83,7 +83,7 @@ fn half_day_label(hike: Hike) -> Label {
 fn half_day_mark(hike: Hike) -> (Str, Size, Text) {
   // Any other name invites a guest to walk to the end.
   claim if result.0 == "Half-day turnaround" {
-    result.1 == hike.turnaround and not hike.has_time_for_round_trip()
+    result.1 == hike.turnaround() and not hike.has_time_for_round_trip()
   } else {
     result.1 == hike.profile.last() and hike.has_time_for_round_trip()
   }
@@ -91,7 +91,8 @@ fn half_day_mark(hike: Hike) -> (Str, Size, Text) {
   if hike.loop_times is some(around) and hike.has_time_for_round_trip() {
     ("Half-day finish", hike.profile.last(), wording.duration(around.round_trip()))
   } else {
-    ("Half-day turnaround", hike.turnaround, wording.both_ways(hike.times[hike.turnaround]))
+    point = hike.turnaround()
+    ("Half-day turnaround", point, wording.both_ways(hike.times[point]))
   }
 }
 

@@ -599,10 +599,10 @@ fn saved_texts(class: Str) -> List<Text> {
 }
 
 // 5.5 km: steeply up to a pass, and gently down to a bridge that's 500 m from the finish.
-fn pass_loop() -> Text {
+fn pass_loop(pass_east: Int = 0, bridge_east: Int = 500) -> Text {
   gpx_through(
     [(0, 0, 2000), (1200, 0, 2300), (1200, 1550, 2200), (0, 1550, 2100), (0, 0, 2000)],
-    waypoint("P", "pass", 1200, 0) + waypoint("B", "bridge", 0, 500),
+    waypoint("P", "pass", 1200, pass_east) + waypoint("B", "bridge", 0, bridge_east),
   )
 }
 
@@ -807,5 +807,154 @@ test "a long glitch can pass for the far point, with the warning about leaps" wi
   with_tool(() => {
     expect make_card_of(points).stderr
       == leap_warning(2, points[1].time(), points[2].time()) + way_out_warning
+  })
+}
+
+// 4.4 km due north at 10%. In 2 hours, the furthest turn is at 3.2 km.
+fn long_climb(waypoints: Str) -> Text { gpx_through([(0, 0, 2000), (4405, 0, 2440)], waypoints) }
+
+fn long_climb_summary(landmark_lines: [Str], advice: Str) -> CommandResult {
+  stdout = """
+    Hike
+      4.4 km, from 2000 m to 2440 m, with 440 m of ascent and 0 m of descent
+      climb    +440 m  0.0 km to 4.4 km
+      {landmark_lines.join("\n  ")}
+      End at 4.4 km: 1 h 35 out, 1 h 10 back
+      {advice}
+
+    """
+  CommandResult { stdout }
+}
+
+test "the advice, the heading and the mark all move to a landmark" with scenarios {
+  advice = "Half day (2 h): turn around at Stone slab (bridge), 3.0 km, 1 h 05 out, 45 min back."
+  with_tool(() => {
+    expect make_card_from(long_climb(waypoint("Stone slab", "bridge", 2980, 10)), "--half-day 2h")
+      == long_climb_summary(["Stone slab (bridge) at 3.0 km: 1 h 05 out, 45 min back"], advice)
+    expect saved_texts("advice") == [advice]
+    expect saved_texts("name") == ["Half-day turnaround", "Stone slab"]
+    expect saved_texts("height") == ["2297 m", "2297 m"]
+    expect saved_texts("times") == ["1 h 05 out, 45 min back", "1 h 05 out, 45 min back"]
+  })
+}
+
+test "the turnaround moves to the nearest of the landmarks" with scenarios {
+  waypoints = waypoint("Birch spring", "spring", 2830, 10)
+    + waypoint("Log bridge", "bridge", 3110, -15)
+    + waypoint("Sheep saddle", "pass", 4190, 0)
+  expected = long_climb_summary(
+    [
+      "Birch spring (spring) at 2.8 km: 1 h 05 out, 45 min back",
+      "Log bridge (bridge) at 3.1 km: 1 h 10 out, 50 min back",
+      "Sheep saddle (pass) at 4.2 km: 1 h 30 out, 1 h 05 back",
+    ],
+    "Half day (2 h): turn around at Log bridge (bridge), 3.1 km, 1 h 10 out, 50 min back.",
+  )
+  with_tool(() => {
+    expect make_card_from(long_climb(waypoints), "--half-day 2h") == expected
+  })
+}
+
+test "a landmark that's too far back, or too near the start, doesn't count" with scenarios {
+  with_tool(() => {
+    expect make_card_from(long_climb(waypoint("Birch spring", "spring", 2620, 10)), "--half-day 2h")
+      == long_climb_summary(
+        ["Birch spring (spring) at 2.6 km: 1 h out, 40 min back"],
+        "Half day (2 h): turn around at 3.2 km, 1 h 10 out, 50 min back.",
+      )
+
+    village = long_climb(waypoint("Village spring", "spring", 220, 10))
+    expect make_card_from(village, "--half-day 20m") == long_climb_summary(
+      ["Village spring (spring) at 0.2 km: 5 min out, 5 min back"],
+      "Half day (20 min): turn around at 0.4 km, 10 min out, 10 min back.",
+    )
+  })
+}
+
+test "a landmark that would bring a guest home late doesn't count" with scenarios {
+  late = waypoint("Log bridge", "bridge", 3300, 0)
+  late_line = "Log bridge (bridge) at 3.3 km: 1 h 15 out, 50 min back"
+  earlier = waypoint("Birch spring", "spring", 2830, 0)
+  with_tool(() => {
+    expect make_card_from(long_climb(late), "--half-day 2h") == long_climb_summary(
+      [late_line],
+      "Half day (2 h): turn around at 3.2 km, 1 h 10 out, 50 min back.",
+    )
+    expect make_card_from(long_climb(late + earlier), "--half-day 2h") == long_climb_summary(
+      ["Birch spring (spring) at 2.8 km: 1 h 05 out, 45 min back", late_line],
+      "Half day (2 h): turn around at Birch spring (spring), 2.8 km, 1 h 05 out, 45 min back.",
+    )
+  })
+}
+
+test "with time for the whole way and back, the mark stays at the end" with scenarios {
+  with_tool(() => {
+    expect make_card_from(long_climb(waypoint("Sheep saddle", "pass", 4190, 0)))
+      == long_climb_summary(
+        ["Sheep saddle (pass) at 4.2 km: 1 h 30 out, 1 h 05 back"],
+        "Half day (4 h): there's time for the whole way and back.",
+      )
+    expect saved_texts("times")[0] == "1 h 35 out, 1 h 10 back"
+  })
+}
+
+test "a loop turns around at a landmark with no time on, unless it all fits" with scenarios {
+  recording = pass_loop(420, 520)
+  expected = """
+    Hike
+      5.5 km, from 2000 m to 2000 m, with 298 m of ascent and 298 m of descent
+      climb    +298 m  0.0 km to 1.2 km
+      descent  -298 m  1.2 km to 5.5 km
+      P (pass) at 1.6 km: 50 min out, 40 min back, 55 min on
+      B (bridge) at 5.0 km: 1 h 35 out, 1 h 45 back, 10 min on
+      Round trip: 1 h 45, or 1 h 55 in reverse
+      Quicker to walk on from 2.1 km
+      Half day (1 h 40): turn around at P (pass), 1.6 km, 50 min out, 40 min back.
+
+    """
+  with_tool(() => {
+    expect make_card_from(recording, "--half-day 1h40m") == CommandResult { stdout: expected }
+    expect saved_texts("times")[0] == "50 min out, 40 min back"
+    expect make_card_from(recording, "--half-day 1h45m").stdout.ends_with("whole round trip.\n")
+    expect saved_texts("times")[0] == "1 h 45"
+  })
+}
+
+test "of landmarks that are tied, the turnaround names the first" with scenarios {
+  recording = gpx_through([(0, 0, 2000), (3105, 0, 2310), (2661, 20, 2266), (0, 20, 2000)])
+  position = "{latitude(2175.0)},{longitude(5.0)}"
+  expected = """
+    Hike
+      3.1 km, from 2000 m to 2310 m, with 310 m of ascent and 0 m of descent
+      climb    +310 m  0.0 km to 3.1 km
+      მჟავე წყარო (spring) at 2.2 km: 50 min out, 35 min back
+      Log bridge (bridge) at 2.2 km: 50 min out, 35 min back
+      End at 3.1 km: 1 h 10 out, 50 min back
+      Half day (1 h 30): turn around at მჟავე წყარო (spring), 2.2 km, 50 min out, 35 min back.
+
+    """
+  rows = "spring,მჟავე წყარო,{position}\nbridge,Log bridge,{position}"
+  with_tool(() => {
+    write_file("l.csv", "kind,name,lat,lon\n{rows}")
+    expect make_card_from(recording, "--landmarks l.csv --half-day 1h30m")
+      == CommandResult { stdout: expected, stderr: way_out_warning }
+  })
+}
+
+test "the way to a landmark is measured along the route" with scenarios {
+  // The route doubles back, so the spring is 300 m from the mark as the crow flies.
+  corners = [(0, 0, 2000), (2200, 0, 2220), (2200, 300, 2250), (405, 300, 2430)]
+  recording = gpx_through(corners, waypoint("Birch spring", "spring", 1420, 0))
+  expected = """
+    Hike
+      4.3 km, from 2000 m to 2430 m, with 430 m of ascent and 0 m of descent
+      climb    +430 m  0.0 km to 4.3 km
+      Birch spring (spring) at 1.4 km: 35 min out, 25 min back
+      End at 4.3 km: 1 h 35 out, 1 h 05 back
+      Half day (2 h): turn around at 3.2 km, 1 h 10 out, 50 min back.
+
+    """
+  with_tool(() => {
+    expect make_card_from(recording, "--half-day 2h") == CommandResult { stdout: expected }
   })
 }

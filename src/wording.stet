@@ -31,9 +31,14 @@ pub fn quicker_from(hike: Hike, point: Size) -> Text {
   "Quicker to walk on from {kilometers(hike.distance_to(point))}"
 }
 
-// Rounded down, so that a guest who goes by the distance doesn't pass the mark.
-pub fn turnaround_distance(hike: Hike) -> Text {
-  kilometers(hike.distance_to(hike.turnaround) / 10_000 * 10_000)
+fn turnaround_place(hike: Hike) -> Text {
+  distance = hike.distance_to(hike.turnaround())
+  if hike.turnaround_landmark() is some(passing) {
+    return "{passing.landmark.name} ({passing.landmark.kind.name}), {kilometers(distance)}"
+  }
+
+  // Rounded down, so that a guest who goes by the distance doesn't pass the mark.
+  kilometers(distance / 10_000 * 10_000)
 }
 
 pub fn half_day_advice(hike: Hike) -> Text {
@@ -48,16 +53,16 @@ pub fn half_day_advice(hike: Hike) -> Text {
 
   opening = "Half day ({duration(hike.half_day)})"
   if hike.has_time_for_round_trip() { return "{opening}: there's time for the whole round trip." }
-  if hike.turnaround == hike.profile.last() {
+  if hike.furthest_turn == hike.profile.last() {
     return "{opening}: there's time for the whole way and back."
   }
 
-  if hike.turnaround == 0 { return "{opening}: there's no time to set out." }
-  times = hike.times[hike.turnaround]
+  if hike.furthest_turn == 0 { return "{opening}: there's no time to set out." }
+  times = hike.times[hike.turnaround()]
 
   // So this advice can't end as "the whole way and back." does.
   prove not duration(times.back).ends_with("d")
-  "{opening}: turn around at {turnaround_distance(hike)}, {both_ways(times)}."
+  "{opening}: turn around at {turnaround_place(hike)}, {both_ways(times)}."
 }
 
 expect [0, 55, 60, 125].map(minutes => duration(minutes)) == ["0 min", "55 min", "1 h", "2 h 05"]
