@@ -58,8 +58,14 @@ fn heading(hike: Hike) -> Html {
   """
     <text class="title" x="{x}" y="56">{lettering.shortened(hike.title, 28.0, width - 2.0 * margin)}</text>
     <text class="facts" x="{x}" y="86">{facts}</text>
-    <text class="advice" x="{x}" y="112">{wording.half_day_advice(hike)}</text>
+    <text class="advice" x="{x}" y="112">{fitted_advice(hike)}</text>
     """
+}
+
+// A landmark's name gets the room that the rest of the advice leaves.
+fn fitted_advice(hike: Hike) -> Text {
+  room = width - 2.0 * margin - lettering.width(wording.half_day_advice(hike, _ => ""), 16.0)
+  wording.half_day_advice(hike, name => lettering.shortened(name, 16.0, room))
 }
 
 fn legend(hike: Hike, exaggeration: Exaggeration, top: F64) -> Html {

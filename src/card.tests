@@ -134,6 +134,22 @@ test "the numbers in a heading add up" (heights: List<u8>, spacing: u8, half_day
   }
 }
 
+test "the advice fits the heading, with as much of a name as there's room for" (letters: u8) {
+  name = each("W", "i", "ხ", "<&").repeat(Int(letters) + 1)
+  hike = hike_of([2000, 2000], 9000, places: [Landmark(:bridge, name, place(7800.0))])
+  advice = heading_of(hike)[2]
+  after_opening = advice.strip_prefix("Half day (4 h): turn around at ")
+  shown = after_opening?.strip_suffix(" (bridge), 7.8 km, 2 h out, 2 h back.")
+    else panic("only the name is cut")
+
+  expect lettering.width(advice, 16.0) <= 1056.0
+  if shown != name {
+    expect shown.strip_suffix("…") is some(start) and name.starts_with(start)
+    expect lettering.width(advice.replace(shown, name), 16.0) > 1056.0
+    expect lettering.width("{advice}W", 16.0) > 1056.0
+  }
+}
+
 test "a title can't break the SVG" {
   svg = draw(hike_of([0, 0], 100, "</title> & <b>\u{1}"), 3)
   expect find(svg, "title")[0].text == "</title> & <b>\u{fffd}"

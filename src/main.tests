@@ -958,3 +958,14 @@ test "the way to a landmark is measured along the route" with scenarios {
     expect make_card_from(recording, "--half-day 2h") == CommandResult { stdout: expected }
   })
 }
+
+test "a long name is cut short in the heading, and printed in full" with scenarios {
+  name = "The old stone slab below the shepherds' summer huts, by the second ford"
+  rest = "(bridge), 3.0 km, 1 h 05 out, 45 min back."
+  with_tool(() => {
+    expect make_card_from(long_climb(waypoint(name, "bridge", 2980, 0)), "--half-day 2h").stdout
+      .ends_with("  Half day (2 h): turn around at {name} {rest}\n")
+    expect saved_texts("advice")
+      == ["Half day (2 h): turn around at The old stone slab below the shephe… {rest}"]
+  })
+}

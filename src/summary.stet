@@ -19,7 +19,7 @@ pub fn describe(hike: Hike) -> Text {
   }
 
   if hike.quicker_from() is some(point) { lines.push(wording.quicker_from(hike, point)) }
-  lines.push(wording.half_day_advice(hike))
+  lines.push(wording.half_day_advice(hike, name => name))
 
   var text = "{printf.replace_control_chars(hike.title)}\n"
   for line in lines { text.add("  {printf.replace_control_chars(line)}\n") }

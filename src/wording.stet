@@ -31,17 +31,19 @@ pub fn quicker_from(hike: Hike, point: Size) -> Text {
   "Quicker to walk on from {kilometers(hike.distance_to(point))}"
 }
 
-fn turnaround_place(hike: Hike) -> Text {
+fn turnaround_place(hike: Hike, fit_name: fn(Str) -> Text) -> Text {
   distance = hike.distance_to(hike.turnaround())
   if hike.turnaround_landmark() is some(passing) {
-    return "{passing.landmark.name} ({passing.landmark.kind.name}), {kilometers(distance)}"
+    landmark = passing.landmark
+    return "{fit_name(landmark.name)} ({landmark.kind.name}), {kilometers(distance)}"
   }
 
   // Rounded down, so that a guest who goes by the distance doesn't pass the mark.
   kilometers(distance / 10_000 * 10_000)
 }
 
-pub fn half_day_advice(hike: Hike) -> Text {
+// `fit_name` may shorten the name of the landmark to turn around at.
+pub fn half_day_advice(hike: Hike, fit_name: fn(Str) -> Text) -> Text {
   spec full = hike.full_times()
   claim result.ends_with("there's time for the whole round trip.") == hike.has_time_for_round_trip()
   claim result.ends_with("there's time for the whole way and back.")
@@ -62,7 +64,7 @@ pub fn half_day_advice(hike: Hike) -> Text {
 
   // So this advice can't end as "the whole way and back." does.
   prove not duration(times.back).ends_with("d")
-  "{opening}: turn around at {turnaround_place(hike)}, {both_ways(times)}."
+  "{opening}: turn around at {turnaround_place(hike, fit_name)}, {both_ways(times)}."
 }
 
 expect [0, 55, 60, 125].map(minutes => duration(minutes)) == ["0 min", "55 min", "1 h", "2 h 05"]
