@@ -1,6 +1,7 @@
 import ./drawn { find, ridge_points }
 import ./landmarks { Kind, Landmark }
 import ./profile { Profile }
+import ./summary
 import ./walks { fix_at, place, walk_north }
 
 fn hike_of(meters: [Int], spacing: Int, title: Str = "Test", places: [Landmark] = []) -> Hike {
@@ -315,5 +316,56 @@ test "a guest who follows a loop's card is home in time" (
     expect name == "Half-day turnaround " and out + back <= half_day
     expect advice.ends_with("time for the whole way and back.") == is_at_end
     expect is_at_end or out == 0 or advice.ends_with("{times}.")
+  }
+}
+
+// The half-day mark, or another label, as its place on the ridge and its height.
+fn place_of_label(svg: Str, at: Size) -> (F64, F64, Text) {
+  dot = find(svg, "dot")[at]
+  (dot.number("cx"), dot.number("cy"), find(svg, "height")[at].text)
+}
+
+test "the text, the heading and the mark name the nearest landmark that leaves time" (
+  rises: [u8; 4],
+  spots: [(Kind, u8); 4],
+  minutes: u8,
+) {
+  // A loop or a one-way hike, which takes longer than any of these half days.
+  (gap, half_day) = (each(50, 600), 10 + Int(minutes) % 80)
+  plain = square_loop(2000, rises, gap, half_day)
+
+  // The landmarks are up to 600 m either way from where the mark is without them.
+  mark = plain.turnaround()
+  places = List.filled_by(4, at => {
+    point = (mark + Int(spots[at].1) % 121 - 60).abs()
+    Landmark(spots[at].0, "Place {at}", plain.profile.positions[point])
+  })
+
+  hike = square_loop(2000, rises, gap, half_day, places)
+  (svg, printed) = (draw(hike, 3), summary.describe(hike).lines().map(line => "{line.trim()}"))
+  (advice, times) = (find(svg, "advice")[0].text, find(svg, "times")[0].text)
+  [out, back] = minutes_each_way(times) else panic("there are two times")
+  expect printed.last() == advice and out + back <= half_day
+
+  lines = printed.filter(line => line.starts_with("Place"))
+  away = hike.passings.map(passing => (passing.point - mark).abs() * hike.profile.step)
+  counted = List.filled_by(lines.size, at => at).filter(at => {
+    away[at] <= 50_000
+      and hike.distance_to(hike.passings[at].point) > 50_000
+      and minutes_each_way(lines[at].cut_text(": ").1 else "")[..2].sum() <= half_day
+  })
+
+  if counted.min_by(at => away[at]) is some(nearest) {
+    line = lines[nearest].replace(" at ", ", ").replace(": ", ", ")
+    expect advice.ends_with("turn around at {line.split_text(", ").list()[..4].join(", ")}.")
+    expect advice.ends_with(", {times}.")
+
+    name = "{hike.passings[nearest].landmark.name} "
+    label = find(svg, "name").find_where(drawn => drawn.text == name) else panic("it's labeled")
+    expect place_of_label(svg, 0) == place_of_label(svg, label)
+  } else {
+    without = draw(plain, 3)
+    expect advice == find(without, "advice")[0].text and times == find(without, "times")[0].text
+    expect place_of_label(svg, 0) == place_of_label(without, 0)
   }
 }

@@ -28,6 +28,9 @@ grep -q '^  900\.[0-9] km, ' summary
 test "$(grep -c '^  climb' summary)" = 100
 test "$(grep -c '^  descent' summary)" = 100
 test "$(grep -c 'class="sign"' cards/long.svg)" = 1001
+for file in summary cards/long.svg; do
+  grep -q 'turn around at Spring 7 (spring), 6\.3 km, 2 h out, 1 h 45 back\.' $file
+done
 
 # A million fixes, one a second, with a height of 0 for the first 100 of every 400, and a clock that
 # is either running or stopped.
