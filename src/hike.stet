@@ -145,9 +145,56 @@ pub fn Hike.has_time_for_round_trip(self) -> Bool {
   @loop_times is some(around) and around.round_trip() <= @half_day
 }
 
+// The centimeters along the route between a point and the furthest turn.
+spec fn Hike.way_from_furthest_turn(self, point: Int) -> Int {
+  (point - @furthest_turn).abs() * @profile.step
+}
+
+// A landmark here is near enough to the furthest turn, on either side, and not too near the start.
+// Its times on the card fit the half day.
+spec fn Hike.suits_turnaround(self, point: Int) -> Bool {
+  0 <= point < @times.size
+    and @way_from_furthest_turn(point) <= 50_000
+    and point * @profile.step > 50_000
+    and @times[point].out + @times[point].back <= @half_day
+}
+
+// No passing that suits is nearer than this one, and none that's as near is printed before it.
+spec fn Hike.is_best_turnaround(self, chosen: Int) -> Bool {
+  0 <= chosen < @passings.size
+    and @suits_turnaround(@passings[chosen].point)
+    and every at, other in @passings {
+      way = @way_from_furthest_turn(@passings[chosen].point)
+      other_way = @way_from_furthest_turn(other.point)
+      if @suits_turnaround(other.point) { way < other_way or (way == other_way and chosen <= at) }
+    }
+}
+
+// There's time to set out, but not for the whole way and back or the whole round trip.
+pub spec fn Hike.has_to_turn_around(self) -> Bool {
+  full = @times[@times.size - 1]
+  @furthest_turn > 0 and full.out + full.back > @half_day and not @has_time_for_round_trip()
+}
+
+// There's time to walk back from every point up to the furthest turn.
+proof fn nearer_turns_fit(hike: Hike) {
+  claim every at in 0..=hike.furthest_turn {
+    hike.times[at].out + hike.times[at].back <= hike.half_day
+  } by {
+    timing.further_takes_longer(hike.profile.heights, hike.profile.step, at, hike.furthest_turn)
+  }
+}
+
 // The landmark to turn around at, if the advice is to turn around and one is near enough. One past
 // the furthest turn never counts, however near it is, since a guest would be home late from it.
 pub fn Hike.turnaround_landmark(self) -> Passing? {
+  claim (result is not none)
+    == (@has_to_turn_around() and @passings.any(passing => @suits_turnaround(passing.point)))
+  claim if result is some(chosen) {
+    any at, passing in @passings { identical(passing, chosen) and @is_best_turnaround(at) }
+  }
+
+  proof nearer_turns_fit(self)
   if @has_time_for_round_trip() or @furthest_turn == @profile.last() { return none }
 
   furthest = @distance_to(@furthest_turn)
@@ -160,4 +207,13 @@ pub fn Hike.turnaround_landmark(self) -> Passing? {
 }
 
 // The point where a guest is told to turn around.
-pub fn Hike.turnaround(self) -> Size { @turnaround_landmark()?.point else @furthest_turn }
+pub fn Hike.turnaround(self) -> Size {
+  claim @way_from_furthest_turn(result) <= 50_000
+  claim result == @furthest_turn or @passings.any(passing => passing.point == result)
+
+  // Wherever it has moved, a guest who turns there is home in time, with or without the rounding.
+  claim result < @times.size and @times[result].out + @times[result].back <= @half_day
+  claim @has_time_to_retrace(result)
+
+  @turnaround_landmark()?.point else @furthest_turn
+}

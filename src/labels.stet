@@ -83,7 +83,9 @@ fn half_day_label(hike: Hike) -> Label {
 fn half_day_mark(hike: Hike) -> (Str, Size, Text) {
   // Any other name invites a guest to walk to the end.
   claim if result.0 == "Half-day turnaround" {
-    result.1 == hike.turnaround() and not hike.has_time_for_round_trip()
+    result.1 == hike.turnaround()
+      and result.2 == wording.both_ways(hike.times[result.1])
+      and not hike.has_time_for_round_trip()
   } else {
     result.1 == hike.profile.last() and hike.has_time_for_round_trip()
   }

@@ -35,6 +35,14 @@ pub spec fn time_back(heights: [Height], step: Size, from: Int) -> Int {
   leg_time(step, heights[from - 1] - heights[from]) + time_back(heights, step, from - 1)
 }
 
+pub proof fn further_takes_longer(heights: [Height], step: Size, near: Int, far: Int) {
+  require 0 <= near <= far < heights.size
+  claim time_out(heights, step, near) <= time_out(heights, step, far)
+  claim time_back(heights, step, near) <= time_back(heights, step, far)
+
+  if near < far { further_takes_longer(heights, step, near, far - 1) }
+}
+
 // The milliseconds to walk from the first point to the last, with no rounding.
 pub fn time_to_end(heights: [Height], step: Size) -> Size {
   claim result == time_out(heights, step, heights.size - 1)

@@ -53,6 +53,11 @@ pub fn half_day_advice(hike: Hike, fit_name: fn(Str) -> Text) -> Text {
   claim if result.ends_with("round trip.") { hike.goes_around_in(hike.half_day) }
   claim if result.ends_with("and back.") { hike.has_time_to_retrace(hike.profile.last()) }
 
+  // However its name is fitted, the place has the times that the turnaround mark has.
+  claim if hike.has_to_turn_around() {
+    result.ends_with(", {both_ways(hike.times[hike.turnaround()])}.")
+  }
+
   opening = "Half day ({duration(hike.half_day)})"
   if hike.has_time_for_round_trip() { return "{opening}: there's time for the whole round trip." }
   if hike.furthest_turn == hike.profile.last() {
