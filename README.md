@@ -1,6 +1,6 @@
 # Hiking profiles for guests
 
-`hike-cards` turns recorded walks into elevation profile cards, one SVG for each hike. It removes a receiver's glitches and wandering during rests, filters height jitter and splits the route into climbs and descents. A card is shaded by steepness, labels springs, bridges and passes with the times out and back, and marks where to turn around for a half day. A walk there and back shows only its way out, and a loop shows the quicker way home. The same facts are printed as text.
+`hike-cards` turns recorded walks into elevation profile cards, one SVG for each hike. It removes a receiver's glitches and wandering during rests, filters height jitter and splits the route into climbs and descents. A card is shaded by steepness, labels springs, bridges and passes with the times out and back, and marks where to turn around for a half day, at a landmark if one is near. A walk there and back shows only its way out, and a loop shows the quicker way home. The same facts are printed as text.
 
 ## Running it
 
@@ -29,6 +29,17 @@ In the list, `lat` and `lon` may have a decimal comma in place of the point, as 
 **Tight switchbacks** come out short, even with no rest: 2.0 km in legs of 25 m can show as about 1.3 km. Very tight ones may pass for rests, and lose some of their climb too.
 
 The exit code is 1 for a bad input file, in which case no card is changed, 2 for a bad command line, and 3 if the output couldn't be written.
+
+## Where to turn around
+
+The *furthest turn* is the last point whose times out and back fit in the half day. Where the advice is to turn around, it moves back from there to the nearest landmark within 500 m along the route, and names it. With `--half-day 3h30m`, the first example gets:
+
+    Half day (3 h 30): turn around at Stone slab (bridge), 5.4 km, 1 h 55 out, 1 h 30 back.
+
+- The name, kind, distance and times are those of the landmark's own line, without a loop's time on. The card's heading says the same, and ends a name that's too long in an ellipsis. The "Half-day turnaround" mark moves there too, and the landmark keeps its label.
+- A landmark past the furthest turn never counts, however near it is, since a guest would be home late from it. Nor does one in the route's first 500 m, or at exactly 500 m.
+- Of landmarks that are tied, the one that's printed first is taken. One that's passed twice is judged at each passing.
+- If none counts, the turnaround is the furthest turn, and the advice gives its distance, rounded down.
 
 ## Round trips
 
@@ -62,7 +73,7 @@ Every other round trip is a *loop*. "Out" is still the time from the start, and 
 
 Both "Round trip" times include the gap, walked in that direction. "Quicker to walk on" is the first point where, before rounding, walking on takes no longer than going back. The card labels it with an arrow. A loop that ends far below its start may have no such point, and then has no line or label.
 
-If the first "Round trip" time fits the half day, there's time for the whole round trip, and the half-day mark is at the finish, with that time. Otherwise the advice and the mark are as for a one-way hike.
+If the first "Round trip" time fits the half day, there's time for the whole round trip, and the half-day mark is a flag at the finish, with that time. Otherwise the advice and the mark are as for a one-way hike.
 
 ## Glitches
 
@@ -110,7 +121,9 @@ The rest hold for the filtered heights, with the threshold and the half day that
 - Ascent minus descent equals the difference between the end heights, in whole meters.
 - Every climb gains at least the noise threshold, and every descent loses at least that. No rise that large is hidden in a descent or a level stretch, and no such fall in a climb or a level stretch.
 - A hike is only level at its start or end. The totals hold every climb and descent in full, and however many bumps there are, they add at most twice the threshold to each.
-- The estimated walk to the turnaround point and back fits in the half day, both before and after the times are rounded. By the rounded times, no further point does.
+- The estimated walk to the turnaround point and back fits in the half day, both before and after the times are rounded. That holds for the furthest turn too, and by the rounded times, no point past it fits.
+- The turnaround is at the landmark that "Where to turn around" describes, just when the advice is to turn around and one counts. It's never over 500 m along the route from the furthest turn, and only moves to a landmark that was found along the route.
+- Advice to turn around ends in the turnaround point's times, however the name is shortened, and the turnaround mark is given the same ones. The name, kind and distance in the advice are only tested.
 - The advice says "the whole round trip" just when the hike is a loop whose rounded round trip fits the half day. Otherwise it says "the whole way and back" just when the rounded times to the end and back do. Either way, a guest who follows it is home within the half day, by the estimate. The half-day mark is the turnaround point, unless there's time for the round trip, and then it's the finish.
 - A loop's times on and its two round trips are the sums that "Loops" describes, rounded up to 5 minutes. Measuring the gap is only tested.
 - Before rounding, walking on takes no longer than going back at just the points from "Quicker to walk on" onward. The rounded times never say the opposite, at any point.
@@ -124,6 +137,6 @@ The rest hold for the filtered heights, with the threshold and the half day that
 - That strays get their warning, and what the warnings about strays, leaps, breaks and there and back say. Drawn walks with a short glitch have to give the card of the same file without it.
 - That a landmark list is the same with decimal commas or empty rows as without, and that a plural never changes a kind.
 - The formula for the time that a slope takes, and finding the landmarks along a route.
-- That the SVG and the printed text show what was worked out, including the heading's totals, end heights and advice, a loop's lines and labels, the drawn angle of a slope and the shading.
+- That the SVG and the printed text show what was worked out, including the heading's totals, end heights and advice, the cutting of a long name, the icons, a loop's lines and labels, the drawn angle of a slope and the shading.
 
-Whether text fits its label is only estimated, since the viewer picks the font. A million fixes take about a second and 150 MB. Comparing the two ways of a very long round trip can add a second.
+Whether text fits its label or the heading is only estimated, since the viewer picks the font. A million fixes take about a second and 150 MB. Comparing the two ways of a very long round trip can add a second.

@@ -208,6 +208,8 @@ pub fn Hike.turnaround_landmark(self) -> Passing? {
 
 // The point where a guest is told to turn around.
 pub fn Hike.turnaround(self) -> Size {
+  claim if @turnaround_landmark() is some(chosen) { result == chosen.point }
+  claim if @turnaround_landmark() is none { result == @furthest_turn }
   claim @way_from_furthest_turn(result) <= 50_000
   claim result == @furthest_turn or @passings.any(passing => passing.point == result)
 
