@@ -108,27 +108,30 @@ The rule has limits:
 
 ## What's proved
 
-- A move is a leap just when the rule above says so, given its length along the ground. Measuring that length is only tested.
+These rules are about the recording. They go by each move's length along the ground, and measuring that is only tested.
+
+- A move is a leap just when the rule under "Glitches" says so.
 - A recording with no leap loses no point as a stray. One with leaps loses only the runs that the two steps under "Glitches" describe, and never all of its points. The others go on to have their rests removed, unchanged and in order.
 - No run that's left out, by either step, holds two or more points of a stuck clock.
-- Wherever the first step applies, a run is left out. Which one, if the track leaps back more than once, is only tested. So is that the second step never misses a run.
+- Wherever the track leaps away and after a short run leaps back, a run is left out. It's only tested which run goes if the track leaps back more than once, and that a stray run at the very start or end always goes.
 - If any leap remains in the points that a card is made from, a warning is given.
-- The warning about breaks is given just when those points have a break, given the length of each move.
-- Where a cleaned track is nowhere steeper than 45°, the spike filter changes none of its heights. The smoothing that follows is only tested.
+- The warning about breaks is given just when those points have a break.
+- Where a cleaned track is nowhere steeper than 45°, the spike filter changes none of its heights.
 
-The rest hold for the filtered heights, with the threshold and the half day that were asked for. Times are by the formula for a slope, which is only tested.
+The rules below hold for the cleaned route and its filtered heights, with the threshold and the half day that were asked for. Cleaning the route, filtering its heights and the formula for the time that a slope takes are only tested. So smoothing can still hide a short climb, and jitter can lengthen a route.
 
 - Ascent minus descent equals the difference between the end heights, in whole meters.
 - Every climb gains at least the noise threshold, and every descent loses at least that. No rise that large is hidden in a descent or a level stretch, and no such fall in a climb or a level stretch.
-- A hike is only level at its start or end. The totals hold every climb and descent in full, and however many bumps there are, they add at most twice the threshold to each.
+- Only a hike's first or last stretch is ever called level. The totals hold every climb and descent in full. However many bumps there are, together they add at most twice the threshold to each total.
 - The estimated walk to the turnaround point and back fits in the half day, both before and after the times are rounded. That holds for the furthest turn too, and by the rounded times, no point past it fits.
-- The turnaround is at the landmark that "Where to turn around" describes, just when the advice is to turn around and one counts. It's never over 500 m along the route from the furthest turn, and only moves to a landmark that was found along the route.
-- Advice to turn around ends in the turnaround point's times, however the name is shortened, and the turnaround mark is given the same ones. The name, kind and distance in the advice are only tested.
-- The advice says "the whole round trip" just when the hike is a loop whose rounded round trip fits the half day. Otherwise it says "the whole way and back" just when the rounded times to the end and back do. Either way, a guest who follows it is home within the half day, by the estimate. The half-day mark is the turnaround point, unless there's time for the round trip, and then it's the finish.
+- The turnaround moves just as "Where to turn around" describes, given where the landmarks were found along the route, and never by over 500 m. Finding them is only tested. A landmark is found wherever the route comes within about 100 m of it, so it isn't proved that there's time to reach the landmark itself. On a switchback or across a river, there may not be (see REVIEWS.md).
+- The advice to turn around and the turnaround mark both give the turnaround point's times, even if the name is cut short. The name, kind and distance in the advice are only tested.
+- The advice says "the whole round trip" just when the hike is a loop whose rounded round trip fits the half day. Otherwise it says "the whole way and back" just when the rounded times to the end and back do. Either way, a guest who follows it is home within the half day, by the estimate.
+- The half-day mark is at the finish if there's time for the round trip, and otherwise at the turnaround point.
 - A loop's times on and its two round trips are the sums that "Loops" describes, rounded up to 5 minutes. Measuring the gap is only tested.
-- Before rounding, walking on takes no longer than going back at just the points from "Quicker to walk on" onward. The rounded times never say the opposite, at any point.
-- Only the way out is shown just when the rule for there and back holds, at the profiles' points, every landmark that's found along the whole recording is also found along the way out, and the run isn't `--as-recorded`. A warning is then given. Finding the far point, placing a profile's points, finding landmarks, and passing the option and the landmarks to this rule are only tested.
-- Every file that a run saves is a card drawn with that run's exaggeration. A card has only one scale, whose exaggeration is the one that its legend is given. A point of the profile is placed as far up as it would be placed along at that many times its height. Writing those places into the SVG, and drawing the axes, are only tested.
+- From "Quicker to walk on" onward, walking on takes no longer than going back, and before that point it takes longer. Rounding can make the two times equal, but never reverses them.
+- A card stops at the far point, with a warning, just when the walk is there and back, that loses no landmark, and the run isn't `--as-recorded`. The two ways are compared about every 10 m. Finding the far point, and passing the option and the landmarks to this rule, are only tested. The far point may not be where you turned, so a card can stop short of the top or include a little of the way home (see REVIEWS.md).
+- Every card that a run saves stretches its heights by that run's exaggeration, which is the one that its legend is given. Writing the profile and the legend into the SVG, and drawing the axes, are only tested.
 - The boxes that are laid out for labels never overlap. That each landmark gets one, and is drawn in it, is only tested.
 
 ## What's only tested
