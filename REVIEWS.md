@@ -44,3 +44,55 @@ These follow the rules as they're written, but could mislead a guest. No warning
 - **May smoothing hide a short climb of three times the threshold?** (0, 0, 2340), (0, 440, 2120), (0, 500, 2150), (0, 800, 2000) climbs 30 m on its way down, and gets "0 m of ascent". Rule 2 names no such limit.
 - **May jitter lengthen a walk?** With a point each second, each up to 5 m off east and north, a steady 9.0 km at 20% shows as 11.0 km. The advice says 5.2 km instead of 4.6 km, and a guest who measures 5.2 km needs 4 h 35. A real receiver may drift more smoothly than this.
 - **Should a glitch that isn't a leap get a warning?** README.md names this gap. Three heights in a row that are 45 m out, with a point every 20 m, add a 33 m climb to a flat walk. Without times, one point that's 240 m off adds 0.5 km.
+
+## 2027-01-08, second review, at 7b4708d
+
+Tried on the built program, where the review above didn't look:
+
+- Rests beside a top, a ravine or an end, and not on it. Rests spent strolling, 600 that last an hour with scattered points, and a phone left on for three days (0.2 s).
+- Height jitter in sparse recordings, a figure of eight, and going back for something forgotten.
+- Times from year 1 to 9999 and in other zones, a BOM, UTF-16, GPX extensions and routes, and bad heights. Odd file names and output folders, repeated and malformed options, and a card that can't be saved. None panicked.
+- Pictures of the shading, the axes and the strip of climbs, including a 12 m hike and `--exaggeration 20`.
+- 50 hikes with a list of 20,000 landmarks (12 s).
+
+Places and tracks are as above. A *stop* is 10 minutes at exactly one place and height, with a point every 10 s. None of these bugs gets a warning.
+
+### Bugs
+
+**1. A rest near the start can make a round trip pass for a one-way hike, with the turnaround on the way home.**
+
+- Input: (0, 0, 2000), a stop at (0, 40, 2000), (0, 5000, 2300), (0, -70, 2000). So the host waits at the gate, and ends the recording 70 m from where she began it.
+- Right answer: a card of the 5.0 km way out, with "time for the whole way and back", as it gives without the stop. README.md says that a hike that ends within 100 m of its start is a round trip.
+- What it did: it made a one-way hike of 10.0 km. A guest who's halfway home from a walk of 2 h 40 is told to turn and go back over the top, which makes it 4 h.
+
+      End at 10.0 km: 2 h 40 out, 2 h 40 back
+      Half day (4 h): turn around at 7.5 km, 2 h 05 out, 1 h 55 back.
+
+- A loop fares the same. After that stop, take (0, 3000, 2200), (2000, 3000, 2200), (2000, -500, 2000), (0, -70, 2000). It loses "Round trip: 2 h 45" and "Quicker to walk on", and says to turn around at 7.5 km. Both happen with a point every 1, 2, 5, 10 or 20 m.
+
+**2. A rest beside a short climb hides the climb.**
+
+- Input: a viewpoint, with a rest at its foot on the way home: (0, 0, 2000), (0, 950, 2000), (0, 1000, 2025), a stop at (0, 950, 2000), (0, 0, 2000).
+- Right answer: a climb of about 22 m, as it gives without the stop. That's twice the threshold after smoothing, and rule 2 in NOTES.md says that a real climb is never hidden, except in very tight switchbacks.
+- What it did: "1.0 km, from 2000 m to 2000 m, with 0 m of ascent and 0 m of descent".
+- At the start, (0, 0, 2000), a stop at (0, 50, 2025), (0, 1000, 2025) gives "from 2025 m to 2025 m, with 0 m of ascent", and 22 m without the stop. Both happen with a point every 1, 2, 5, 10 or 20 m.
+- Lunch just below a summit lowers it. (0, 0, 2000), (0, 1000, 2400), a stop at (0, 950, 2380), (0, 0, 2000) ends at 2380 m, and at 2400 m without the stop.
+- NOTES.md does say that a rest takes in the track within 50 m. But rule 2 must always hold, and names no such limit.
+
+**3. Strolling around one place during a rest counts as hiking.**
+
+- Input: on the flat, (0, 0), (0, 1000), then six times around a church by (30, 1000), (30, 1030), (0, 1030), (0, 1000), and on to (0, 7500).
+- Right answer: 7.5 km, with "time for the whole way and back". The stroll is 12 minutes and 720 m within 22 m of one place, so it's a rest by both tests in NOTES.md. Rule 5 says that it adds nothing, and the limit that the owner settled is for rests of under 10 minutes.
+- What it did: 8.1 km, and "turn around at 7.9 km". Fifteen laps, which take half an hour, add 1.6 km. Ten laps of a circle add 1.0 km if its radius is 16 m, and nothing if it's 14 m.
+
+### For the owner to decide
+
+No warning names any of these either.
+
+- **Should a second `--landmarks` be refused, or added to the first?** `--landmarks springs.csv --landmarks bridges.csv` reads only the last, so the cards lose their springs. Many commands do that, but README.md says that any landmarks left out are named in a warning.
+- **Should a long rest with poor reception get a warning?** Take an hour's rest on a flat 2.0 km, with a point every 30 s, heights up to 8 m out, and normal errors of 20 m east and north. That strays past the 30 m of a rest, and the median of 40 such walks was 5.4 km, with up to 55 m of ascent. With errors of 15 m the worst was 3.1 km, and with 10 m all were right.
+- **May height jitter add up to climbs?** A flat 10 km, with a point every 50 m and heights up to 7 m out, got 47 m of ascent. With heights up to 10 m out it got 182 m, or 70 m with a point every 10 m.
+- **Should an impossible cliff get a warning, if the track has no times?** The review above names this gap, but it can be far larger. Without times, and with 0 for its first five heights, (0, 0, 2000), (0, 4000, 2400) gets 2400 m of ascent and "turn around at 0.0 km, 2 h 20 out".
+- **Should a climb take in the flat on both sides?** 5 km of flat, 300 m up in 1 km, and 3 km of flat are one climb, "0.0 km to 9.0 km", which sounds gentle. NOTES.md says that a hike's ends may be level, but also that a dip at an end belongs to the climb.
+- **May a short, steep pitch be shaded two grades too gently?** (0, 0, 2000), (0, 1050, 2000), (0, 1150, 2029), (0, 2000, 2029) has 100 m at 29%, which is shaded "8–15%". If it comes 50 m sooner, it's "15–25%".
+- **Should a route that passes its own start say so?** If the host goes back from 1.5 km for something forgotten, and then walks 4 km and home, the "way out" is 7.0 km. In a figure of eight, the bridge at the guesthouse is labeled "1 h 20 back, 1 h 20 on" at the crossing.
