@@ -969,3 +969,43 @@ test "a long name is cut short in the heading, and printed in full" with scenari
       == ["Half day (2 h): turn around at The old stone slab below the shephe… {rest}"]
   })
 }
+
+test "the advice doesn't name a spring from a bend below it" with scenarios {
+  corners = [(0, 0, 2000), (2600, 0, 2260), (2640, 500, 2310), (2680, 0, 2360), (4000, 0, 2500)]
+  recording = gpx_through(corners, waypoint("Upper spring", "spring", 2680, 0))
+  expected = """
+    Hike
+      4.9 km, from 2000 m to 2500 m, with 500 m of ascent and 0 m of descent
+      climb    +500 m  0.0 km to 4.9 km
+      Upper spring (spring) at 2.6 km: 1 h out, 40 min back
+      Upper spring (spring) at 3.6 km: 1 h 20 out, 55 min back
+      End at 4.9 km: 1 h 50 out, 1 h 15 back
+      Half day (1 h 45): turn around at 2.8 km, 1 h out, 45 min back.
+
+    """
+  with_tool(() => {
+    expect make_card_from(recording, "--half-day 1h45m") == CommandResult { stdout: expected }
+  })
+}
+
+test "the advice names a bridge between two banks, and no spring on the far one" with scenarios {
+  recording = gpx_through(
+    [(0, 0, 2000), (9000, 0, 2000), (9000, 80, 2000), (7500, 80, 2000), (7500, 1000, 2000)],
+    waypoint("Far spring", "spring", 7900, 80) + waypoint("Old bridge", "bridge", 7700, 45),
+  )
+  expected = """
+    Hike
+      11.5 km, from 2000 m to 2000 m, with 0 m of ascent and 0 m of descent
+      level       0 m  0.0 km to 11.5 km
+      Old bridge (bridge) at 7.7 km: 2 h out, 2 h back
+      Far spring (spring) at 7.9 km: 2 h out, 2 h back
+      Far spring (spring) at 10.2 km: 2 h 35 out, 2 h 35 back
+      Old bridge (bridge) at 10.4 km: 2 h 40 out, 2 h 40 back
+      End at 11.5 km: 2 h 55 out, 2 h 55 back
+      Half day (4 h): turn around at Old bridge (bridge), 7.7 km, 2 h out, 2 h back.
+
+    """
+  with_tool(() => {
+    expect make_card_from(recording) == CommandResult { stdout: expected }
+  })
+}
