@@ -150,10 +150,26 @@ spec fn Hike.way_from_furthest_turn(self, point: Int) -> Int {
   (point - @furthest_turn).abs() * @profile.step
 }
 
-// A landmark here is near enough to the furthest turn, on either side, and not too near the start.
-// Its times on the card fit the half day.
-spec fn Hike.suits_turnaround(self, point: Int) -> Bool {
-  0 <= point < @times.size
+// The meters along the ground between the route at a passing and its landmark.
+fn Hike.meters_off(self, passing: Passing) -> F64 {
+  passing.landmark.position.distance_to(@profile.positions[passing.point])
+}
+
+// This passing isn't over 20 m farther from its landmark than another is.
+spec fn Hike.is_among_nearest(self, passing: Passing) -> Bool {
+  every other in @passings {
+    if other.landmark.is_same_as(passing.landmark) {
+      @meters_off(passing) - @meters_off(other) <= 20.0
+    }
+  }
+}
+
+// The route comes little nearer to the landmark than here. It's near enough to the furthest turn,
+// on either side, and not too near the start. Its times on the card fit the half day.
+spec fn Hike.suits_turnaround(self, passing: Passing) -> Bool {
+  point = passing.point
+  point < @times.size
+    and @is_among_nearest(passing)
     and @way_from_furthest_turn(point) <= 50_000
     and point * @profile.step > 50_000
     and @times[point].out + @times[point].back <= @half_day
@@ -162,11 +178,11 @@ spec fn Hike.suits_turnaround(self, point: Int) -> Bool {
 // No passing that suits is nearer than this one, and none that's as near is printed before it.
 spec fn Hike.is_best_turnaround(self, chosen: Int) -> Bool {
   0 <= chosen < @passings.size
-    and @suits_turnaround(@passings[chosen].point)
+    and @suits_turnaround(@passings[chosen])
     and every at, other in @passings {
       way = @way_from_furthest_turn(@passings[chosen].point)
       other_way = @way_from_furthest_turn(other.point)
-      if @suits_turnaround(other.point) { way < other_way or (way == other_way and chosen <= at) }
+      if @suits_turnaround(other) { way < other_way or (way == other_way and chosen <= at) }
     }
 }
 
@@ -189,10 +205,13 @@ proof fn nearer_turns_fit(hike: Hike) {
 // the furthest turn never counts, however near it is, since a guest would be home late from it.
 pub fn Hike.turnaround_landmark(self) -> Passing? {
   claim (result is not none)
-    == (@has_to_turn_around() and @passings.any(passing => @suits_turnaround(passing.point)))
+    == (@has_to_turn_around() and @passings.any(passing => @suits_turnaround(passing)))
   claim if result is some(chosen) {
     any at, passing in @passings { identical(passing, chosen) and @is_best_turnaround(at) }
   }
+
+  // A guest who's sent to a landmark is as near to it as the route gets, to within 20 m.
+  claim if result is some(chosen) { @is_among_nearest(chosen) }
 
   proof nearer_turns_fit(self)
   if @has_time_for_round_trip() or @furthest_turn == @profile.last() { return none }
