@@ -1,7 +1,7 @@
 # Notes
 
 ## Open questions
-- **May the turnaround move on to a landmark past the furthest point that fits the half day?** The ticket takes the nearest landmark within 500 m on either side. But the times to any landmark past that point add up to more than the half day, so rule 3 wins and it doesn't count, even if it's only 10 m on. The nearest one at or before that point is taken, and if there's none, the mark stays.
+None.
 
 ### Settled by the owner
 - **A half day** is 4 hours of walking, with no time set aside for rests, and **the noise threshold** is 10 m of the filtered heights, unless the options say otherwise.
@@ -20,6 +20,8 @@
 - **A landmark at the very edge of reach makes a trip a loop,** if it's found along the whole recording and not along the way out. That can happen 100 to 105 m off the path.
 - **A small knoll on the way home doesn't make a trip a loop,** if it stays within 100 m and 30 m of the way out. It isn't on the card, and rule 2 is about the way that's shown.
 - **"Half-day finish" has an icon of its own,** a flag, since the arrow suggests turning back.
+- **The turnaround never moves past the furthest point that fits the half day,** even to a landmark that's only 10 m on.
+- **A landmark's distance is rounded to the nearest 0.1 km,** in the advice too.
 
 ## Rules that must always hold
 1. Ascent minus descent equals the difference between the end heights, in whole meters.
@@ -39,6 +41,7 @@
 15. A loop's labels never contradict "Quicker to walk on". Before that point, the time back is never longer than the time on, and from there, the time on is never longer than the time back.
 16. The printed advice, the card's heading and the turnaround mark all give the same place and times.
 17. The turnaround is never more than 500 m along the route from the furthest point that fits the half day, and only moves to a landmark that's labeled on the card.
+18. The advice never names a landmark at a passing that's over 20 m farther from it than another.
 
 ## Other rules
 - A rest is 5 minutes, or 150 m of track, within about 30 m of one place, unless the track zigzags steadily up or down. With the track within 50 m of it, it becomes one point, at its middle and its median height, both going by the time that was spent. That height is never above or below all those on the way in and out.

@@ -38,8 +38,11 @@ The *furthest turn* is the last point whose times out and back fit in the half d
 
 - The name, kind, distance and times are those of the landmark's own line, without a loop's time on. The card's heading says the same, and ends a name that's too long in an ellipsis. The "Half-day turnaround" mark moves there too, and the landmark keeps its label.
 - A landmark past the furthest turn never counts, however near it is, since a guest would be home late from it. Nor does one in the route's first 500 m, or at exactly 500 m.
-- Of landmarks that are tied, the one that's printed first is taken. One that's passed twice is judged at each passing.
+- Of landmarks that are tied, the one that's printed first is taken.
+- One that's passed twice is judged at each passing. A passing counts only if it's at most 20 m farther from the landmark, along the ground, than the nearest passing on the card. The others keep their lines and labels.
 - If none counts, the turnaround is the furthest turn, and the advice gives its distance, rounded down.
+
+The limit is that a landmark beside the path may still be out of reach. The times are to where the route passes it, which can be 100 m away, and across a river or below a cliff.
 
 ## Round trips
 
@@ -124,7 +127,7 @@ The rules below hold for the cleaned route and its filtered heights, with the th
 - Every climb gains at least the noise threshold, and every descent loses at least that. No rise that large is hidden in a descent or a level stretch, and no such fall in a climb or a level stretch.
 - Only a hike's first or last stretch is ever called level. The totals hold every climb and descent in full. However many bumps there are, together they add at most twice the threshold to each total.
 - The estimated walk to the turnaround point and back fits in the half day, both before and after the times are rounded. That holds for the furthest turn too, and by the rounded times, no point past it fits.
-- The turnaround moves just as "Where to turn around" describes, given where the landmarks were found along the route, and never by over 500 m. Finding them is only tested. A landmark is found wherever the route comes within about 100 m of it, so it isn't proved that there's time to reach the landmark itself. On a switchback or across a river, there may not be (see REVIEWS.md).
+- The turnaround moves just as "Where to turn around" describes, given where the landmarks were found along the route, and never by over 500 m. Finding them is only tested. It never moves to a passing that's over 20 m farther from its landmark than another is. Measuring that is only tested, and it isn't proved that there's time to leave the path for the landmark itself.
 - The advice to turn around and the turnaround mark both give the turnaround point's times, even if the name is cut short. The name, kind and distance in the advice are only tested.
 - The advice says "the whole round trip" just when the hike is a loop whose rounded round trip fits the half day. Otherwise it says "the whole way and back" just when the rounded times to the end and back do. Either way, a guest who follows it is home within the half day, by the estimate.
 - The half-day mark is at the finish if there's time for the round trip, and otherwise at the turnaround point.

@@ -29,6 +29,14 @@ pub fn Position.distance_to(self, other: Position) -> F64 {
   ((@x - other.x).powi(2) + (@y - other.y).powi(2) + (@z - other.z).powi(2)).sqrt()
 }
 
+// The distance to the nearest spot on the straight way between two positions.
+pub fn Position.distance_to_leg(self, from: Position, to: Position) -> F64 {
+  leg = from.distance_to(to).powi(2)
+  if leg == 0.0 { return @distance_to(from) }
+  share = (leg + @distance_to(from).powi(2) - @distance_to(to).powi(2)) / (2.0 * leg)
+  @distance_to(from.toward(to, share.clamp(0.0, 1.0)))
+}
+
 // Returns the position that's `share` of the way to `other`.
 pub fn Position.toward(self, other: Position, share: F64) -> Position {
   Position {

@@ -9,6 +9,10 @@ import ./timing { LoopTimes, Times }
 const max_turnaround_move = 50_000
 const start_zone = 50_000
 
+// A passing counts for the turnaround if it's at most this many meters farther from its landmark
+// than the nearest one is.
+const max_extra_distance = 20.0
+
 // `times` has an entry for each point of the profile, and `furthest_turn` is the last of those
 // points that leaves time to walk back. `half_day` is in minutes. Only a loop has `loop_times`.
 pub type Hike {
@@ -152,7 +156,7 @@ spec fn Hike.way_from_furthest_turn(self, point: Int) -> Int {
 
 // The meters along the ground between the route at a passing and its landmark.
 fn Hike.meters_off(self, passing: Passing) -> F64 {
-  passing.landmark.position.distance_to(@profile.positions[passing.point])
+  @profile.distance_around(passing.point, passing.landmark.position)
 }
 
 // This passing isn't over 20 m farther from its landmark than another is.
@@ -201,6 +205,16 @@ proof fn nearer_turns_fit(hike: Hike) {
   }
 }
 
+// If the route comes much nearer to the landmark at another passing, a guest would walk on to that.
+fn Hike.reaches_landmark(self, passing: Passing) -> Bool {
+  claim result == @is_among_nearest(passing)
+
+  @passings.all(other => {
+    not other.landmark.is_same_as(passing.landmark)
+      or @meters_off(passing) - @meters_off(other) <= max_extra_distance
+  })
+}
+
 // The landmark to turn around at, if the advice is to turn around and one is near enough. One past
 // the furthest turn never counts, however near it is, since a guest would be home late from it.
 pub fn Hike.turnaround_landmark(self) -> Passing? {
@@ -213,16 +227,20 @@ pub fn Hike.turnaround_landmark(self) -> Passing? {
   // A guest who's sent to a landmark is as near to it as the route gets, to within 20 m.
   claim if result is some(chosen) { @is_among_nearest(chosen) }
 
-  proof nearer_turns_fit(self)
   if @has_time_for_round_trip() or @furthest_turn == @profile.last() { return none }
 
-  furthest = @distance_to(@furthest_turn)
-  @passings
-    .filter(passing => {
-      distance = @distance_to(passing.point)
-      distance > start_zone and 0 <= furthest - distance <= max_turnaround_move
-    })
-    .max_by(passing => passing.point)
+  best = try @passings.find_max_by(passing => (@can_turn_at(passing), passing.point))
+  if @can_turn_at(@passings[best]) { @passings[best] } else { none }
+}
+
+fn Hike.can_turn_at(self, passing: Passing) -> Bool {
+  claim result == @suits_turnaround(passing)
+
+  proof nearer_turns_fit(self)
+  distance = @distance_to(passing.point)
+  distance > start_zone
+    and 0 <= @distance_to(@furthest_turn) - distance <= max_turnaround_move
+    and @reaches_landmark(passing)
 }
 
 // The point where a guest is told to turn around.

@@ -39,3 +39,16 @@ test "a landmark that's passed twice is judged at each passing" {
   expect [40, 50, 60, 70].map(half_day => flat_hike(norths, [1200], half_day).turnaround())
     == [120, 120, 180, 233]
 }
+
+test "a passing counts if it's at most 20 m farther from its landmark than the nearest" {
+  // 1.5 km north, and back a little further east. The spring is at a point, or between two.
+  (apart, east, counts) =
+    each((19.0, 19.0, true), (21.0, 21.0, false), (80.0, 49.5, true), (80.0, 50.5, false))
+  positions = List.filled_by(271, at => {
+    place(F64(10 * min(at, 300 - at)), if at > 150 { apart } else { 0.0 })
+  })
+
+  route = Profile { step: 1000, heights: positions.map(_ => 200_000), positions }
+  hike = Hike("Flat", route, [Landmark(:spring, "", place(each(1200.0, 1204.0), east))], 10, 40)
+  expect hike.passings.size == 2 and hike.turnaround() == if counts { 120 } else { 133 }
+}

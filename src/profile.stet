@@ -42,6 +42,13 @@ pub fn Profile.last(self) -> Size { @heights.size - 1 }
 // In centimeters.
 pub fn Profile.length(self) -> Size { @last() * @step }
 
+// The meters from a place to the route's nearest spot on either side of a point.
+pub fn Profile.distance_around(self, point: Size, place: Position) -> F64 {
+  (before, after) = (@positions[max(point - 1, 0)], @positions[min(point + 1, @last())])
+  here = @positions[point]
+  min(place.distance_to_leg(here, before), place.distance_to_leg(here, after))
+}
+
 // The meters in a straight line from the end to the start.
 fn Profile.gap(self) -> F64 { @positions[0].distance_to(@positions[@last()]) }
 
