@@ -4,8 +4,8 @@ import random
 import server/scenarios { CommandResult, check_all_or_nothing, read_file, run_command, write_file }
 import ./drawn { find, ridge_points }
 import ./walks {
-  Point, draw_offset, draw_walk, gpx_north, gpx_of, gpx_through, latitude, longitude, steady_climb,
-  waypoint,
+  Point, Walk, draw_offset, draw_walk, gpx_north, gpx_of, gpx_through, latitude, longitude,
+  steady_climb, waypoint,
 }
 
 // 8 km: up 400 m, a bump of 6 m, up 200 m more, and then down 300 m. Filtering takes 3 m off the
@@ -1007,5 +1007,43 @@ test "the advice names a bridge between two banks, and no spring on the far one"
     """
   with_tool(() => {
     expect make_card_from(recording) == CommandResult { stdout: expected }
+  })
+}
+
+// The first 60 m of a walk, with a wait at the gate.
+fn past_the_gate() -> Walk {
+  Walk((0, 0, 2000)).through([(20, 0, 2000), (40, 0, 2000)]).standing().through([(60, 0, 2001)])
+}
+
+test "a wait near the start leaves a walk there and back" with scenarios {
+  walk = past_the_gate().through([(5024, 0, 2300), (-90, 0, 2000)])
+  expected = """
+    Hike
+      5.0 km, from 2000 m to 2300 m, with 300 m of ascent and 0 m of descent
+      climb    +300 m  0.0 km to 5.0 km
+      End at 5.0 km: 1 h 35 out, 1 h 10 back
+      Half day (4 h): there's time for the whole way and back.
+
+    """
+  with_tool(() => {
+    expect make_card_from(walk.gpx()) == CommandResult { stdout: expected, stderr: way_out_warning }
+  })
+}
+
+test "a wait near the start leaves a loop a loop" with scenarios {
+  corners = [(3000, 0, 2200), (3000, 2000, 2070), (-500, 2000, 2000), (-90, 0, 2000)]
+  walk = past_the_gate().through(corners)
+  expected = """
+    Hike
+      10.5 km, from 2000 m to 2000 m, with 199 m of ascent and 199 m of descent
+      climb    +199 m  0.0 km to 3.0 km
+      descent  -199 m  3.0 km to 10.5 km
+      Round trip: 2 h 45, or 2 h 50 in reverse
+      Quicker to walk on from 5.1 km
+      Half day (4 h): there's time for the whole round trip.
+
+    """
+  with_tool(() => {
+    expect make_card_from(walk.gpx()) == CommandResult { stdout: expected }
   })
 }

@@ -119,3 +119,77 @@ pub fn waypoint(name: Str, kind: Str, north: Int, east: Int) -> Text {
   position = "lat='{latitude(F64(north))}' lon='{longitude(F64(east))}'"
   "<wpt {position}><name>{name}</name><type>{kind}</type></wpt>"
 }
+
+// How far a receiver is from where the host rests, in meters north, east and up.
+pub type Drift = (F64, F64, F64)
+
+data Sample { north: F64, east: F64, meters: F64, second: F64 }
+
+// A recording that's made a stretch at a time, at 1 m/s, with a point every `spacing` meters or
+// less.
+pub type Walk { spacing: Int, here: Corner, second: F64 = 0.0, samples: List<Sample> = [] }
+
+pub fn Walk.new(start: Corner, spacing: Int = 340) -> Walk {
+  Walk { spacing, here: start }.resting([(0.0, 0.0, 0.0)], 0)
+}
+
+pub fn Walk.through(take self, corners: [Corner]) -> Walk {
+  for to in corners {
+    from = @here
+    length = F64((to.0 - from.0).pow(2) + (to.1 - from.1).pow(2)).sqrt()
+    legs = whole((length / F64(@spacing)).ceil())
+    for leg in 1..=legs {
+      share = F64(leg) / F64(legs)
+      @samples.push(Sample {
+        north: between(from.0, to.0, share),
+        east: between(from.1, to.1, share),
+        meters: between(from.2, to.2, share),
+        second: @second + length * share,
+      })
+    }
+
+    @here = to
+    @second += length
+  }
+
+  self
+}
+
+// Records a point for each drift, `interval` seconds apart.
+pub fn Walk.resting(take self, drifts: [Drift], interval: Int) -> Walk {
+  for (north, east, up) in drifts {
+    @second += F64(interval)
+    @samples.push(Sample {
+      north: F64(@here.0) + north,
+      east: F64(@here.1) + east,
+      meters: F64(@here.2) + up,
+      second: @second,
+    })
+  }
+
+  self
+}
+
+// Ten minutes at exactly one place.
+pub fn Walk.standing(take self) -> Walk { @resting(List.filled(10, (0.0, 0.0, 0.0)), 60) }
+
+pub fn Walk.fixes(self) -> List<Fix> {
+  @samples.map(sample => Fix {
+    position: place(sample.north, sample.east),
+    height: Height(whole(sample.meters * 100.0)),
+    time: Moment.from_seconds(whole(sample.second)),
+  })
+}
+
+pub fn Walk.gpx(self) -> Text {
+  var points = ""
+  for sample in @samples {
+    time = Moment.from_seconds(whole(sample.second))
+    points.add("<trkpt lat='{latitude(sample.north)}' lon='{longitude(sample.east)}'>")
+    points.add("<ele>{sample.meters}</ele><time>{time}</time></trkpt>\n")
+  }
+
+  "<gpx><trk><name>Hike</name><trkseg>\n{points}</trkseg></trk></gpx>\n"
+}
+
+fn whole(number: F64) -> Int { number.round().to_int() else panic("a walk is finite") }
