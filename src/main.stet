@@ -105,6 +105,9 @@ fn warn_breaks(file: cli.File, fixes: [Fix]) {
 
 // The profile of a clean track, or of just its way out if it's there and back.
 fn route_to_show(file: cli.File, fixes: [Fix], places: [Landmark], as_recorded: Bool) -> Profile {
+  // A round trip is shown as one, unless it's cut to its way out.
+  claim if succeeds and track.is_round_trip(fixes) { result.is_round_trip() or warn called }
+
   // Nothing is cut off without a warning, and no landmark is ever lost.
   claim if as_recorded { warn never called }
   claim if succeeds {

@@ -15,15 +15,14 @@ const spike_window = 5
 // Heights are averaged over this many centimeters before and after each point.
 const smoothing_reach = 5000
 
-// A route that ends this many meters from its start, or fewer, is a round trip.
-const round_trip_gap = 100.0
-
 // The points are `step` centimeters apart along the route.
 pub data Profile { step: Size, heights: List<Height>, positions: List<Position> }
   where step > 0 and heights.size >= 2 and positions.size == heights.size
 
 // Returns none if the track goes nowhere.
 pub fn Profile.of(fixes: [Fix]) -> Profile? {
+  claim if result is some(route) { route.is_round_trip() == track.is_round_trip(fixes) }
+
   length = track.length(fixes)
   if length < point_spacing { return none }
 
@@ -57,7 +56,7 @@ pub fn Profile.gap_centimeters(self) -> Size { nearest((@gap() * 100.0).ceil()) 
 pub fn Profile.is_round_trip(self) -> Bool {
   claim result == (@positions[0].distance_to(@positions[@positions.size - 1]) <= 100.0)
 
-  @gap() <= round_trip_gap
+  @gap() <= track.round_trip_gap
 }
 
 pub fn Profile.lowest(self) -> Height { lowest_of(@heights) }
@@ -75,6 +74,7 @@ spec fn is_sheer(from: Fix, to: Fix) -> Bool {
 fn without_spikes(fixes: [Fix]) -> List<Fix> {
   // Ground that's nowhere steeper than 45° keeps all its heights, however its fixes are spaced.
   claim result.size == fixes.size
+  claim every at, fix in result { identical(fix.position, fixes[at].position) }
   claim if (every at in 1..fixes.size { not is_sheer(fixes[at - 1], fixes[at]) }) {
     every at, fix in result { fix.height == fixes[at].height }
   }
@@ -121,6 +121,9 @@ fn clearance(fixes: [Fix], at: Size) -> F64 {
 
 // Returns the track's two ends, and between them a point every `spacing` meters.
 fn spread_evenly(fixes: [Fix], legs: Int, spacing: F64) -> List<Fix> {
+  claim result.size >= 2 and identical(result[0], fixes[0])
+  claim identical(result[result.size - 1], fixes[fixes.size - 1])
+
   var points: List<Fix> = [fixes[0]], walked = 0.0
   for at in 1..fixes.size {
     (from, to) = (fixes[at - 1], fixes[at])

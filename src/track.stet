@@ -18,6 +18,9 @@ const climbing_speed = 100.0 / 3600.0  // meters per second
 // A rest takes in the fixes before and after it, until they're this far from its middle.
 const leaving_radius = 50.0
 
+// A route that ends this many meters from its start, or fewer, is a round trip.
+pub const round_trip_gap = 100.0
+
 // One recorded point.
 pub data Fix { position: Position, height: Height, time: Moment? = none }
 
@@ -35,7 +38,18 @@ pub fn median_height(fixes: [Fix]) -> Height {
   fixes.map(fix => fix.height).sorted()[fixes.size / 2]
 }
 
-pub fn clean(fixes: [Fix]) -> List<Fix> { without_rests(thinned(fixes)) }
+pub fn is_round_trip(fixes: [Fix]) -> Bool {
+  claim result == (fixes.size > 0 and fixes[0].distance_to(fixes[fixes.size - 1]) <= 100.0)
+
+  fixes.last() is some(end) and fixes[0].distance_to(end) <= round_trip_gap
+}
+
+pub fn clean(fixes: [Fix]) -> List<Fix> {
+  // A rest never makes a round trip one way.
+  claim if is_round_trip(fixes) { is_round_trip(result) }
+
+  without_rests(thinned(fixes))
+}
 
 // A fix that's kept. `recorded` has it and the ones after it that were too close to keep.
 data Spot { fix: Fix, recorded: [Fix] }
