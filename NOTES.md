@@ -42,9 +42,11 @@ None.
 16. The printed advice, the card's heading and the turnaround mark all give the same place and times.
 17. The turnaround is never more than 500 m along the route from the furthest point that fits the half day, and only moves to a landmark that's labeled on the card.
 18. The advice never names a landmark at a passing that's over 20 m farther from it than another.
+19. A rest never makes a round trip one way.
 
 ## Other rules
 - A rest is 5 minutes, or 150 m of track, within about 30 m of one place, unless the track zigzags steadily up or down. With the track within 50 m of it, it becomes one point, at its middle and its median height, both going by the time that was spent. That height is never above or below all those on the way in and out.
+- A rest that takes in an end moves it to the rest's middle. If that would make a round trip one way, both ends keep their recorded positions. If it brings the ends within 100 m, the hike is a round trip.
 - A move of over 50 m that takes no time, or goes back in time, is a leap. A move to or from a point with no time never is.
 - A run isn't short if any of its times is over 2 minutes from its first, either way, so a clock that's set back costs no real walking. Nor is a run that begins or ends with a point that has no time.
 - The leap warning gives the times of the points before and after the first leap, in UTC. A time with no zone is taken to be UTC.

@@ -46,7 +46,7 @@ The limit is that a landmark beside the path may still be out of reach. The time
 
 ## Round trips
 
-A hike that ends within 100 m of its start is a *round trip*. It's either there and back, or a loop.
+A recording whose first and last points, strays aside, are within 100 m is a *round trip*, wherever it rests. It's either there and back, or a loop.
 
 ### There and back
 
@@ -119,6 +119,7 @@ These rules are about the recording. They go by each move's length along the gro
 - Wherever the track leaps away and after a short run leaps back, a run is left out. It's only tested which run goes if the track leaps back more than once, and that a stray run at the very start or end always goes.
 - If any leap remains in the points that a card is made from, a warning is given.
 - The warning about breaks is given just when those points have a break.
+- If the first and last of those points are within 100 m, any card that they get is of a loop or of a walk there and back, wherever it rests.
 - Where a cleaned track is nowhere steeper than 45°, the spike filter changes none of its heights.
 
 The rules below hold for the cleaned route and its filtered heights, with the threshold and the half day that were asked for. Cleaning the route, filtering its heights and the formula for the time that a slope takes are only tested. So smoothing can still hide a short climb, and jitter can lengthen a route.

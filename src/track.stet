@@ -48,7 +48,14 @@ pub fn clean(fixes: [Fix]) -> List<Fix> {
   // A rest never makes a round trip one way.
   claim if is_round_trip(fixes) { is_round_trip(result) }
 
-  without_rests(thinned(fixes))
+  kept = without_rests(thinned(fixes))
+  if is_round_trip(kept) or not is_round_trip(fixes) { return kept }
+
+  // A rest has taken in an end and moved it, so the ends go back to where they were recorded.
+  last = kept.size - 1
+  start = Fix { ..kept[0], position: fixes[0].position }
+  end = Fix { ..kept[last], position: fixes[fixes.size - 1].position }
+  [start] + kept[1..last] + [end]
 }
 
 // A fix that's kept. `recorded` has it and the ones after it that were too close to keep.

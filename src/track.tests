@@ -1,7 +1,7 @@
 import random
 import ./profile { Profile }
 import ./sections { Trend }
-import ./walks { fix_at, place, walk_north }
+import ./walks { Walk, draw_drifts, fix_at, place, walk_north }
 
 // The slope on each side of a rest, in percent, and whether the walk turns back there.
 table Ground    | before: Int | after: Int | turns_back: Bool {
@@ -255,4 +255,17 @@ test "a rest on top of a knoll doesn't hide it" {
 test "tracks with no fixes, or one, are left alone" {
   expect clean([]).is_empty()
   expect clean(walk_north([2000], 10)).size == 1
+}
+
+test "rests beside both ends of a round trip leave its ends where they were" (seed: u64) {
+  var rng = random.new(seed)
+  fixes = Walk((0, 0, 2000), 1 + rng.below(20))
+    .through([(30, 0, 2000)])
+    .resting(draw_drifts(edit rng, 60, 15.0), 10)
+    .through([(300, 0, 2000), (0, 300, 2000), (-300, 0, 2000), (-125, 0, 2000)])
+    .resting(draw_drifts(edit rng, 60, 15.0), 10)
+    .through([(-95, 0, 2000)])
+    .fixes()
+  route = Profile.of(clean(fixes)) else panic("the walk goes somewhere")
+  expect route.positions.first() == place(0.0) and route.positions.last() == place(-95.0)
 }

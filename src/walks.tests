@@ -1,4 +1,5 @@
 // Makes up recordings for tests, on a map whose origin is in the Caucasus.
+import math { tau }
 import random { Rng }
 import ./geo { Position }
 import ./sections { Height }
@@ -193,3 +194,11 @@ pub fn Walk.gpx(self) -> Text {
 }
 
 fn whole(number: F64) -> Int { number.round().to_int() else panic("a walk is finite") }
+
+// Each is within `radius` along the ground, and `up` in height.
+pub fn draw_drifts(edit rng: Rng, count: Int, radius: F64, up: F64 = 0.0) -> List<Drift> {
+  List.filled_by(count, _ => {
+    (angle, distance) = (tau * rng.float(), radius * rng.float().sqrt())
+    (distance * angle.cos(), distance * angle.sin(), up * (2.0 * rng.float() - 1.0))
+  })
+}
