@@ -1047,3 +1047,44 @@ test "a wait near the start leaves a loop a loop" with scenarios {
     expect make_card_from(walk.gpx()) == CommandResult { stdout: expected }
   })
 }
+
+// What's printed for a kilometer with one short climb.
+fn short_climb_summary(from: Int, to: Int) -> Text {
+  """
+    Hike
+      1.0 km, from {from} m to {to} m, with {to - from} m of ascent and 0 m of descent
+      climb     +{to - from} m  0.0 km to 1.0 km
+      End at 1.0 km: 20 min out, 20 min back
+      Half day (4 h): there's time for the whole way and back.
+
+    """
+}
+
+test "standing at the foot of a viewpoint doesn't hide it" with scenarios {
+  up = [(900, 0, 2000), (960, 0, 2000), (980, 0, 2011), (1002, 0, 2022)]
+  walk = Walk((0, 0, 2000)).through(up + [up[2], up[1]]).standing().through([up[0], (0, 0, 2000)])
+  with_tool(() => {
+    expect make_card_from(walk.gpx())
+      == CommandResult { stdout: short_climb_summary(2000, 2018), stderr: way_out_warning }
+  })
+}
+
+test "standing above a short climb at the start doesn't hide it" with scenarios {
+  walk = Walk((0, 0, 2000))
+    .through([(20, 0, 2010), (40, 0, 2020)])
+    .standing()
+    .through([(60, 0, 2020), (1004, 0, 2020)])
+  with_tool(() => {
+    expect make_card_from(walk.gpx()) == CommandResult { stdout: short_climb_summary(2004, 2020) }
+  })
+}
+
+test "lunch below a summit takes nothing off it" with scenarios {
+  walk = Walk((0, 0, 2000), 20)
+    .through([(1000, 0, 2400), (950, 0, 2380)])
+    .standing()
+    .through([(0, 0, 2000)])
+  with_tool(() => {
+    expect make_card_from(walk.gpx()).stdout.contains("from 2000 m to 2400 m")
+  })
+}
