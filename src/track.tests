@@ -1,7 +1,7 @@
 import random
 import ./profile { Profile }
 import ./sections { Trend }
-import ./walks { Walk, draw_drifts, fix_at, place, walk_north }
+import ./walks { Corner, Drift, Walk, draw_drifts, fix_at, place, walk_north }
 
 // The slope on each side of a rest, in percent, and whether the walk turns back there.
 table Ground    | before: Int | after: Int | turns_back: Bool {
@@ -268,4 +268,67 @@ test "rests beside both ends of a round trip leave its ends where they were" (se
     .fixes()
   route = Profile.of(clean(fixes)) else panic("the walk goes somewhere")
   expect route.positions.first() == place(0.0) and route.positions.last() == place(-95.0)
+}
+
+// A route for each way that a short slope can lead to a top, a bottom or an end. Each comes with
+// the index of that corner.
+fn routes_with_slope(run: Int, rise: Int) -> List<(List<Corner>, Size)> {
+  start = (0, 0, 2000)
+  foot = (200, 0, 2000)
+  end = (500, 0, 2000)
+  ahead = (200 + run, 0, 2000 + rise)
+  aside = (200, run, 2000 + rise)
+  below = (200 - 4 * run, 0, 2000 - 4 * rise)
+  [
+    ([start, foot, ahead, foot, start], 2),
+    ([start, foot, aside, foot, start], 2),
+    ([start, foot, aside, foot, end], 2),
+    ([start, foot, ahead, (200 + 2 * run, 0, 2000), end], 2),
+    ([below, foot, ahead, foot, below], 2),
+    ([start, foot, ahead], 2),
+    ([ahead, foot, start], 0),
+  ]
+}
+
+// The heights of both ends, the top and the bottom.
+fn key_heights(walk: Walk) -> List<Height> {
+  route = Profile.of(clean(walk.fixes())) else panic("the walk goes somewhere")
+  [route.heights[0], route.heights[route.last()], route.highest(), route.lowest()]
+}
+
+// The receiver stays put, scatters within 5 m, or flips from 5 m on one side to 5 m on the other.
+fn draw_stop(edit rng: random.Rng, count: Int) -> List<Drift> {
+  if rng.below(4) == 0 {
+    return List.filled_by(count, at => (0.0, [5.0, -5.0][at % 2], 0.0))
+  }
+
+  radius = [0.0, 2.0, 5.0][rng.below(3)]
+  draw_drifts(edit rng, count, radius, 1.0)
+}
+
+test "a rest within 5 m of one spot moves no end, top or bottom by over 5 m" (seed: u64) {
+  var rng = random.new(seed)
+
+  // The slope is 20 to 60 m long, and up to 40% either way.
+  quarter = 5 + rng.below(11)
+  rise = 4 * (1 + rng.below(quarter * 2 / 5)) * [-1, 1][rng.below(2)]
+  (spacing, interval) = ([1, 2, 5, 10, 20, 100][rng.below(6)], [2, 10, 60][rng.below(3)])
+  for (corners, top) in routes_with_slope(4 * quarter, rise) {
+    // The rest is at a quarter of the leg to that corner, or of the one from it.
+    (leg, share) = ((top + rng.below(2)).clamp(1, corners.size - 1), rng.below(5))
+    (from, to) = (corners[leg - 1], corners[leg])
+    spot = (
+      from.0 + (to.0 - from.0) * share / 4,
+      from.1 + (to.1 - from.1) * share / 4,
+      from.2 + (to.2 - from.2) * share / 4,
+    )
+
+    arrived = Walk(corners[0], spacing).through(corners[1..leg] + [spot])
+    count = (240 + rng.below(1000)) / interval
+    drifts = draw_stop(edit rng, count)
+    without = key_heights(arrived.through(corners[leg..]))
+    for at, height in key_heights(arrived.resting(drifts, interval).through(corners[leg..])) {
+      expect (height - without[at]).abs() <= 500
+    }
+  }
 }
