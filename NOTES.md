@@ -12,7 +12,7 @@ None.
 - **"Back" from a glitch asks for no walking pace,** only for no leap. If the last two points are 900 m and 300 m off the path, 30 seconds apart, the second stays, with only the warning about the first.
 - **The nearest landing wins** if the track leaps back more than once. The run that's left out is the one that ends nearest to the last point kept, going by the least time on foot, or else the shortest.
 - **A short, noisy rest may be missed.** One of under 10 minutes that wanders 20 m each way, with heights 15 m out, is missed about one time in 20, and adds up to about 200 m and a false bump. Without times, a rest is missed until it has wandered 150 m.
-- **Very tight switchbacks may pass for rests.** If they're 4 m apart, with 5 m of jitter, they can lose half their length and, at an end of the hike, much of their climb. A rest among ones that are 10 m apart takes 400 m off the length, though not off the climb.
+- **Very tight switchbacks may pass for rests.** If they're 4 m apart, with 5 m of jitter, they can lose half their length and, at an end of the hike, much of their climb. A rest that wanders among ones that are 10 m apart takes 400 m off the length, though not off the climb.
 - **A stuck clock is judged once,** after points with no height are left out and before any strays are. A point with no time ends the row. A run that holds one point from each of two stuck rows isn't short either.
 - **A clock that flickers between two times isn't stuck.** So such a file can lose a round trip as strays, with the warning, and 40,000 leaps in it take over 5 seconds.
 - **A long pause isn't a break.** If the phone is off on the way to a summit and back, the card loses the summit with no warning.
@@ -25,10 +25,10 @@ None.
 
 ## Rules that must always hold
 1. Ascent minus descent equals the difference between the end heights, in whole meters.
-2. A bump below the noise threshold never counts as a climb, and a real climb is never hidden. The limit is that very tight switchbacks may pass for rests.
+2. A bump below the noise threshold never counts as a climb, and a real climb is never hidden. The limits are that very tight switchbacks may pass for rests, and those under "Rests" in README.md.
 3. A guest who follows the half-day advice, or turns at a turnaround mark, is home within the half day, by the times on the card.
 4. All cards share one vertical exaggeration, so the same slope looks the same on each.
-5. Wandering about during a rest doesn't make a hike longer or hillier. The limit is that a short, noisy rest may be missed.
+5. Wandering about during a rest doesn't make a hike longer or hillier. The limits are that a short, noisy rest may be missed, and that a turn or two beside a stop may pass for walking.
 6. Every landmark on the way gets a label with both times, and no label covers another.
 7. A short glitch never makes a hike longer, higher or slower than the same recording without those points. The limits are that a scattered point at an end may stay, and that a glitch stays if it holds two or more points of a stuck clock.
 8. A recording with no leap loses no point as a stray.
@@ -43,9 +43,10 @@ None.
 17. The turnaround is never more than 500 m along the route from the furthest point that fits the half day, and only moves to a landmark that's labeled on the card.
 18. The advice never names a landmark at a passing that's over 20 m farther from it than another.
 19. A rest never makes a round trip one way.
+20. Standing still never hides a climb. The limits are under "Rests" in README.md.
 
 ## Other rules
-- A rest is 5 minutes, or 150 m of track, within about 30 m of one place, unless the track zigzags steadily up or down. With the track within 50 m of it, it becomes one point, at its middle and its median height, both going by the time that was spent. That height is never above or below all those on the way in and out.
+- A rest's middle and its median height both go by the time that was spent. That height is never above or below all those on the way in and out.
 - A rest that takes in an end moves it to the rest's middle. If that would make a round trip one way, both ends keep their recorded positions. If it brings the ends within 100 m, the hike is a round trip.
 - A move of over 50 m that takes no time, or goes back in time, is a leap. A move to or from a point with no time never is.
 - A run isn't short if any of its times is over 2 minutes from its first, either way, so a clock that's set back costs no real walking. Nor is a run that begins or ends with a point that has no time.

@@ -112,8 +112,8 @@ fn has_jump(fixes: [Fix], centimeters: F64) -> Bool {
   false
 }
 
-// The meters from a fix to the nearer of its neighbors. A rest has none within about 50 m, so on a
-// slope it's well above or below them, however close together they are.
+// The meters from a fix to the nearer of its neighbors. A rest may have none within about 50 m, so
+// on a slope it's well above or below them, however close together they are.
 fn clearance(fixes: [Fix], at: Size) -> F64 {
   [at - 1, at + 1].filter_map(other => fixes.get(other)?.distance_to(fixes[at])).min()
     else panic("a route has two fixes")

@@ -1,4 +1,6 @@
 // Takes the jitter and the rests out of a recorded track. Distances are in meters.
+part stops
+
 import ./geo { Position }
 import ./sections { Height }
 
@@ -15,7 +17,7 @@ const rest_wandering = 150.0
 const climbing_slope = 0.08
 const climbing_speed = 100.0 / 3600.0  // meters per second
 
-// A rest takes in the fixes before and after it, until they're this far from its middle.
+// A rest that wanders takes in the fixes around it, until they're this far from its middle.
 const leaving_radius = 50.0
 
 // A route that ends this many meters from its start, or fewer, is a round trip.
@@ -82,6 +84,11 @@ fn Spot.is_outside(self, middle: Position, radius: F64) -> Bool {
 // Returns the index of the first spot from `from` on that's outside the circle, or else the size.
 fn first_outside(spots: [Spot], from: Size, middle: Position, radius: F64) -> Size {
   from + (spots[from..].find_where(spot => spot.is_outside(middle, radius)) else spots.size - from)
+}
+
+// Returns the index from which all the spots before `to` are inside the circle.
+fn first_inside(spots: [Spot], to: Size, middle: Position, radius: F64) -> Size {
+  spots[..to].find_last_where(spot => spot.is_outside(middle, radius)).map(last => last + 1) else 0
 }
 
 fn duration_of(stay: [Spot]) -> Duration? {
@@ -161,31 +168,41 @@ fn way_through(fixes: [Fix], place: Position) -> List<Fix> {
   fixes[..=arrival] + fixes[departure..]
 }
 
-// Replaces each rest with one fix.
+// `fixes` stand for the spots from `first` up to `end`.
+data Rest { first: Size, end: Size, fixes: List<Fix> }
+
 fn without_rests(spots: [Spot]) -> List<Fix> {
   var kept = List<Fix>(), at: Size = 0
 
   // A rest never takes in an earlier one, or a chain of them could swallow a whole slope.
   var settled: Size = 0
   while at < spots.size {
-    stay_end = first_outside(spots, at + 1, spots[at].fix.position, rest_radius)
-    if not is_rest(spots[at..stay_end]) {
+    ahead = spots[settled..]
+    if rest_at(ahead, at - settled) is some(rest) {
+      kept.append(fixes_of(ahead[..rest.first]))
+      kept.extend(rest.fixes)
+      settled += rest.end
+      at = settled
+    } else {
       at += 1
-      continue
     }
-
-    // The stay's circle is around whichever fix came first, so the rest may have begun before it
-    // and may go on after it.
-    middle = geo.center(spots[at..stay_end].map(spot => (spot.fix.position, 1)))
-    approach = spots[settled..at].find_last_where(spot => spot.is_outside(middle, leaving_radius))
-    rest_start = settled + (if approach is some(last) { last + 1 } else { 0 })
-    rest_end = first_outside(spots, stay_end, middle, leaving_radius)
-    kept.append(fixes_of(spots[settled..rest_start]))
-    kept.push(resting_place(spots[rest_start..rest_end]))
-    settled = rest_end
-    at = rest_end
   }
 
   kept.append(fixes_of(spots[settled..]))
   kept
+}
+
+fn rest_at(spots: [Spot], at: Size) -> Rest? {
+  end = first_outside(spots, at + 1, spots[at].fix.position, rest_radius)
+  if not is_rest(spots[at..end]) { return none }
+  rest_at_stop(spots, at, end) else wandering_rest(spots, at, end)
+}
+
+// A rest is found from whichever spot came first, so it may have begun before `from`, and may go on
+// after `to`.
+fn wandering_rest(spots: [Spot], from: Size, to: Size) -> Rest {
+  middle = geo.center(spots[from..to].map(spot => (spot.fix.position, 1)))
+  first = first_inside(spots, from, middle, leaving_radius)
+  end = first_outside(spots, to, middle, leaving_radius)
+  Rest { first, end, fixes: [resting_place(spots[first..end])] }
 }

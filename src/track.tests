@@ -98,7 +98,7 @@ test "a rest is found if the receiver wanders at first, and then settles" {
   expect rested.trends == [:level] and rested.length <= 985
 }
 
-test "five minutes in one place become one fix, whenever the receiver wanders" (seed: u64) {
+test "five minutes in one place are removed, whenever the receiver wanders" (seed: u64) {
   var rng = random.new(seed), north = 0.0, east = 0.0
   (interval, wanders_from, wanders_for) = (1 + rng.below(60), rng.below(300), rng.below(300))
   var fixes = List<Fix>(), second = 0
@@ -117,7 +117,12 @@ test "five minutes in one place become one fix, whenever the receiver wanders" (
     fixes.push(fix_at(F64(meter), 0.0, 2000, second + meter))
   }
 
-  expect clean(fixes).count(fix => fix.position.distance_to(place(0.0)) <= 20.0) <= 1
+  // If more than one fix is left there, it's a stop and the walking around it. That stop is under
+  // 15 m off the path.
+  cleaned = clean(fixes)
+  if cleaned.count(fix => fix.position.distance_to(place(0.0)) <= 20.0) > 1 {
+    expect length(cleaned) <= cleaned[0].distance_to(cleaned[cleaned.size - 1]) + 30.0
+  }
 }
 
 test "a steady walk is left as it is" {
@@ -331,4 +336,50 @@ test "a rest within 5 m of one spot moves no end, top or bottom by over 5 m" (se
       expect (height - without[at]).abs() <= 500
     }
   }
+}
+
+test "stops at a viewpoint's foot both ways, and on its top, don't hide it" {
+  foot = (200, 0, 2000)
+  top = (240, 0, 2020)
+  arrived = Walk((0, 0, 2000), each(1, 5, 20)).through([foot])
+  without = key_heights(arrived.through([top, foot, (0, 0, 2000)]))
+  rested = arrived.standing().through([top]).standing().through([foot]).standing()
+  for at, height in key_heights(rested.through([(0, 0, 2000)])) {
+    expect (height - without[at]).abs() <= 500
+  }
+}
+
+test "a stop among switchbacks leaves their top" {
+  // Legs of 40 m, 12 m apart, that climb at 15%.
+  corners = List.filled_by(9, at => (at * 12, at % 2 * 40, 2000 + at * 6))
+  bend = each(4..9)
+  walk = Walk((-200, 0, 2000), each(1, 5, 20)).through(corners[..bend])
+  expect (key_heights(walk.standing().through(corners[bend..]))[1] - 204_800).abs() <= 100
+}
+
+test "a stop that flips from side to side leaves the slope beside it" {
+  foot = (200, 0, 2000)
+  bottom = (200, 56, 1980)
+  end = (500, 0, 2000)
+
+  // The first is split between two spots, and the second has a spot that takes in the bottom.
+  walks: List<(Int, List<Corner>, Int, List<Corner>)> = [
+    (10, [foot, bottom, (200, 14, 1995)], 4, [foot, end]),
+    (2, [foot, (200, 42, 1985)], 20, [bottom, foot, end]),
+  ]
+  for (spacing, before, count, after) in walks {
+    arrived = Walk((0, 0, 2000), spacing).through(before)
+    drifts = List.filled_by(count, at => (0.0, [5.0, -5.0][at % 2], 0.0))
+    without = key_heights(arrived.through(after))
+    expect (key_heights(arrived.resting(drifts, 60).through(after))[3] - without[3]).abs() <= 100
+  }
+}
+
+test "wandering around a stop is removed, even if no fix is nearer to it than the last" {
+  walk = Walk((-200, 0, 2000), 40)
+    .through([(0, 0, 2000)])
+    .resting(List.filled(6, (0.0, 0.0, 0.0)), 40)
+    .resting([(0.0, 11.0, 0.0), (-11.0, 11.0, 0.0), (-12.0, -12.0, 0.0)], 40)
+    .through([(200, 0, 2000)])
+  expect length(clean(walk.fixes())).round() == 400.0
 }
