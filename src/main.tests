@@ -1088,3 +1088,20 @@ test "lunch below a summit takes nothing off it" with scenarios {
     expect make_card_from(walk.gpx()).stdout.contains("from 2000 m to 2400 m")
   })
 }
+
+test "a way out that curls back to its top ends there" with scenarios {
+  // The way home passes the farthest place 2 m further out, or 2 m nearer.
+  home = [(each(3002, 3000, 2998), 0, 2300), (0, 0, 2000)]
+  walk = Walk((0, 0, 2000)).through([(3000, 0, 2300), (2940, 70, 2328)]).through(home)
+  expected = """
+    Hike
+      3.1 km, from 2000 m to 2328 m, with 328 m of ascent and 0 m of descent
+      climb    +328 m  0.0 km to 3.1 km
+      End at 3.1 km: 1 h 10 out, 50 min back
+      Half day (4 h): there's time for the whole way and back.
+
+    """
+  with_tool(() => {
+    expect make_card_from(walk.gpx()) == CommandResult { stdout: expected, stderr: way_out_warning }
+  })
+}
