@@ -1,5 +1,5 @@
 import random
-import ./walks { Corner, fix_at, place }
+import ./walks { Corner, Walk, fix_at, place }
 
 fn fixes_through(corners: [Corner]) -> List<Fix> {
   corners.map(((north, east, meters)) => fix_at(F64(north), F64(east), meters, 0))
@@ -126,5 +126,38 @@ test "showing the way out loses no landmark, and no place that's far from it" (s
         }
       }
     }
+  }
+}
+
+// The meters from the end of the way that's shown to the last of these corners. The way home goes
+// back through them, up to 3 m north or south and east or west, with its points in other places.
+fn miss_of_turn(edit rng: random.Rng, out: [Corner]) -> F64? {
+  (north, east) = (rng.below(7) - 3, rng.below(7) - 3)
+  home = out[..out.size - 1].reversed().map(corner => (corner.0 + north, corner.1 + east, corner.2))
+  spacing = [1, 3, 7, 10, 20][rng.below(5)]
+  recorded = Walk(out[0], 1).through(out + home).fixes().chunks(spacing).map(part => part[0])
+  fixes = track.clean(recorded)
+  shown = try way_out(fixes, try Profile.of(fixes), [])
+  turn = out[out.size - 1]
+  shown.positions[shown.last()].distance_to(place(F64(turn.0), F64(turn.1)))
+}
+
+test "the way out ends where the walk turned, however the path gets there" (seed: u64) {
+  var rng = random.new(seed)
+  (far, rise, side) = (300 + rng.below(50), rng.below(20), 40 + rng.below(50))
+  (back, apart) = (10 + rng.below(70), 15 + rng.below(10))
+
+  // It runs straight, bends on, curls back, curls into a hook, or zigzags.
+  endings: List<List<Corner>> = [
+    [],
+    [(far + back, side, rise)],
+    [(far - back, side, rise)],
+    [(far - 30, 80, rise), (far - 110, 80, 2 * rise), (far - 90, 35, 3 * rise)],
+    List.filled_by(5, at => (far + (at + 1) * apart, (at + 1) % 2 * (side + 20), (at + 1) * 12)),
+  ]
+
+  // The points that are kept can be 20 m apart, and each way can be 4 m off.
+  for ending in endings {
+    expect miss_of_turn(edit rng, [(0, 0, 0), (far, 0, 0)] + ending) is some(miss) and miss <= 15.0
   }
 }
