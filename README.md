@@ -50,18 +50,21 @@ A recording whose first and last points, strays aside, are within 100 m is a *ro
 
 ### There and back
 
-Once strays and rests are removed, the *far point* is the point that's farthest from the start, straight along the ground (the first, if tied). It splits the way out from the way home. The trip is *there and back* if:
+Once strays and rests are removed, the *far point* is the point that's farthest from the start, straight along the ground (the first, if tied). The walk turns there, unless its path curls back toward home, so that it passes the far point twice, to within 25 m. It then turns at the tip of the curl, which is the place in between where the 200 m before and the 200 m after match best.
+
+The turn splits the way out from the way home. The trip is *there and back* if:
 
 - the far point is over 200 m from the start;
 - every place on either way is within both 100 m along the ground and 30 m in filtered height of some place on the other; and
 - the way home passes no landmark that the way out doesn't.
 
-It then gets the card and the text of a one-way hike that ends at the far point, and a warning that says "there and back". The warnings about strays, leaps and breaks still cover the whole recording, and the exit code doesn't change. `--as-recorded` turns this off for the run.
+It then gets the card and the text of a one-way hike that ends at the turn, and a warning that says "there and back". The warnings about strays, leaps and breaks still cover the whole recording, and the exit code doesn't change. `--as-recorded` turns this off for the run.
 
 The rule has limits:
 
 - A narrow loop can pass for there and back, and then its far side isn't shown, with any small climb on it. Use `--as-recorded` for that hike.
-- A path that curls toward home can be missed, since its far point isn't where you turned. It gets a loop's card, as does a walk with a side trip of over 100 m on just one way.
+- A curl of any length counts, but only if its tip is over 15 m from the far point, and from the path that leads there, adding any difference in height to that. Otherwise the way out ends at the far point, so it can lack the curl or hold it both ways. A side trip from the far point passes for a curl.
+- A walk with a side trip of over 100 m on just one way gets a loop's card.
 - Places are judged at the profile's spacing, which is 10 m on a way of up to 200 km. So the tip of a sharp spur can be about 5 m further off than the rule allows.
 - A landmark at the very edge of reach, 100 to 105 m off the path, can be found along the whole recording and not along the way out. The walk is then a loop, so that the landmark isn't lost.
 - A glitch that stays can make the walk a loop, or pass for its far point. It gets the warning about leaps.
@@ -150,7 +153,7 @@ The rules below hold for the cleaned route and its filtered heights, with the th
 - The half-day mark is at the finish if there's time for the round trip, and otherwise at the turnaround point.
 - A loop's times on and its two round trips are the sums that "Loops" describes, rounded up to 5 minutes. Measuring the gap is only tested.
 - From "Quicker to walk on" onward, walking on takes no longer than going back, and before that point it takes longer. Rounding can make the two times equal, but never reverses them.
-- A card stops at the far point, with a warning, just when the walk is there and back, that loses no landmark, and the run isn't `--as-recorded`. The two ways are compared about every 10 m. Finding the far point, and passing the option and the landmarks to this rule, are only tested. The far point may not be where you turned, so a card can stop short of the top or include a little of the way home (see REVIEWS.md).
+- A card stops at the turn, with a warning, just when the walk is there and back, that loses no landmark, and the run isn't `--as-recorded`. The two ways are compared about every 10 m. Finding the far point and the turn, and passing the option and the landmarks to this rule, are only tested.
 - Every card that a run saves stretches its heights by that run's exaggeration, which is the one that its legend is given. Writing the profile and the legend into the SVG, and drawing the axes, are only tested.
 - The boxes that are laid out for labels never overlap. That each landmark gets one, and is drawn in it, is only tested.
 

@@ -1,4 +1,5 @@
 // Finds the way out of a round trip that comes home by the same path.
+import ./curls
 import ./landmarks { Landmark }
 import ./profile { Profile }
 import ./track { Fix }
@@ -31,11 +32,11 @@ pub spec fn loses_no_landmark(shown: Profile, route: Profile, places: [Landmark]
 
 // Returns none unless the track is there and back. `whole` is the profile of all of its fixes.
 pub fn way_out(fixes: [Fix], whole: Profile, places: [Landmark]) -> Profile? {
-  spec turn = far_point(fixes)
+  spec turn = turning_point(fixes, whole)
   claim if result is not none { identical(result, Profile.of(fixes[..=turn])) }
   claim (result is not none)
     == (whole.is_round_trip()
-      and fixes[0].distance_to(fixes[turn]) > 200.0
+      and fixes[0].distance_to(fixes[far_point(fixes)]) > 200.0
       and Profile.of(fixes[..=turn]) is some(shown)
       and Profile.of(fixes[turn..]) is some(hidden)
       and follows(hidden, shown)
@@ -44,11 +45,11 @@ pub fn way_out(fixes: [Fix], whole: Profile, places: [Landmark]) -> Profile? {
       and loses_no_landmark(shown, whole, places))
 
   if not whole.is_round_trip() { return none }
-  far = far_point(fixes)
-  if not (fixes[0].distance_to(fixes[far]) > far_distance) { return none }
+  if not (fixes[0].distance_to(fixes[far_point(fixes)]) > far_distance) { return none }
 
-  out = Profile.of(fixes[..=far]) else panic("the way out is over 200 m")
-  home = Profile.of(fixes[far..]) else panic("the way home is over 100 m")
+  split = turning_point(fixes, whole)
+  out = Profile.of(fixes[..=split]) else panic("the way out passes the far point")
+  home = Profile.of(fixes[split..]) else panic("the way home passes the far point")
   if not (stays_near(home, out) and stays_near(out, home)) { return none }
 
   // The whole profile's points fall in other places, so it may just reach a landmark that neither
@@ -58,6 +59,12 @@ pub fn way_out(fixes: [Fix], whole: Profile, places: [Landmark]) -> Profile? {
   keeps_landmarks =
     passed.all(passing => labeled.any(label => label.landmark.is_same_as(passing.landmark)))
   if keeps_landmarks { out } else { none }
+}
+
+// The fix that ends the way out and begins the way home.
+fn turning_point(fixes: [Fix], whole: Profile) -> Size {
+  far = far_point(fixes)
+  curls.tip(fixes, whole, far) else far
 }
 
 // Returns the first of the fixes that are farthest from the start. It goes by whole millimeters, or

@@ -66,9 +66,15 @@ test "one place has to be near both along the ground and in height" {
   expect not is_there_and_back([(0, 0, 0), (1000, 0, 100), (400, 0, 100), (0, 0, 0)])
 }
 
-test "a path that curls toward home is missed" {
+test "a long curl toward home is followed to its end" {
   out: List<Corner> = [(0, 0, 0), (1000, 0, 0), (700, 300, 0)]
-  expect not is_there_and_back(out + out[..2].reversed())
+  expect way_out_through(out + out[..2].reversed())?.positions.last() == place(700.0, 300.0)
+}
+
+test "going back up to the far point is no curl, but climbing above the way out is" {
+  (meters, north) = each((92, 1000.0), (128, 920.0))
+  corners: List<Corner> = [(0, 0, 0), (1000, 0, 100), (920, 0, meters), (1000, 0, 100), (0, 0, 0)]
+  expect way_out_through(corners)?.positions.last() == place(north)
 }
 
 test "only the way out may have a landmark to itself" {
@@ -138,8 +144,11 @@ fn miss_of_turn(edit rng: random.Rng, out: [Corner]) -> F64? {
   recorded = Walk(out[0], 1).through(out + home).fixes().chunks(spacing).map(part => part[0])
   fixes = track.clean(recorded)
   shown = try way_out(fixes, try Profile.of(fixes), [])
-  turn = out[out.size - 1]
-  shown.positions[shown.last()].distance_to(place(F64(turn.0), F64(turn.1)))
+
+  // Tight switchbacks can pass for a rest at their top, which then stands for the turn.
+  top = out[out.size - 1]
+  turn = fixes.first_where(fix => fix.time is none)?.position else place(F64(top.0), F64(top.1))
+  shown.positions[shown.last()].distance_to(turn)
 }
 
 test "the way out ends where the walk turned, however the path gets there" (seed: u64) {
