@@ -1105,3 +1105,14 @@ test "a way out that curls back to its top ends there" with scenarios {
     expect make_card_from(walk.gpx()) == CommandResult { stdout: expected, stderr: way_out_warning }
   })
 }
+
+test "six laps of a church add nothing to a hike" with scenarios {
+  lap = [(1000, 30, 2000), (1030, 30, 2000), (1030, 0, 2000), (1000, 0, 2000)]
+  walk = Walk((0, 0, 2000))
+    .through([(1000, 0, 2000)])
+    .through(List.filled_by(24, at => lap[at % 4]))
+    .through([(7470, 0, 2000)])
+  with_tool(() => {
+    expect make_card_from(walk.gpx()) == CommandResult { stdout: level_summary("7.5", "1 h 55") }
+  })
+}
