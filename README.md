@@ -83,7 +83,7 @@ If the first "Round trip" time fits the half day, there's time for the whole rou
 
 ## Rests
 
-A *rest* is 5 minutes, or 150 m of track, within about 30 m of one place, unless the track zigzags steadily up or down.
+A *rest* is 5 minutes, or 150 m of track, within about 30 m of one place, unless the track zigzags steadily up or down. Ten minutes or more on level ground within 25 m of one place are a rest too, even if they're a *stroll* around it that never crosses it. Ground is level there if, jitter aside, it rises or falls by less than about 10 m.
 
 - A rest that's spent within 5 m of one spot is a *stop*. It becomes one point, and leaves the walking around it. So on an otherwise clean recording, the ends, tops and bottoms stay within 5 m of their heights without it.
 - Any other rest *wanders*. It takes in the track within 50 m of its middle, and all of that becomes one point, at its median height.
@@ -93,7 +93,8 @@ A stop is part of a rest that wanders if there's a second stop within 25 m, or t
 The rule has limits:
 
 - A rest that wanders hides any climb within 50 m of it. So does a stop that passes for one, because the path beside it twists so much.
-- Wandering that turns back only once or twice beside a stop can pass for walking, if its heights are uneven. That can add about 100 m.
+- Wandering that turns back only once or twice beside a stop can pass for walking, if its heights are uneven. That can add 100 m or so, or a lap or two of a stroll.
+- A stroll is found by its times, so it may count as walking in a track without them, or if it lasts under 10 minutes. So may one whose heights drift or jitter so much that it doesn't look level.
 - Very slow walking can pass for a rest that wanders, as can a path that's folded tightly around its top. It can then lose that top, with or without a stop, and not always by the same amount.
 - Points under 10 m apart are thinned out, and a stop can change which are kept. On slopes of over 50%, that can move a sharp top by more than 5 m.
 
@@ -159,7 +160,7 @@ The rules below hold for the cleaned route and its filtered heights, with the th
 
 ## What's only tested
 
-- Reading GPX and CSV, removing rests, and filtering heights. Rests are tried on the flat, on slopes, on summits and in a gorge, midway and at either end. Drawn walks with a stop beside a top, a bottom or an end are compared with the same walks without it. A short rest with heavy jitter is sometimes missed, and one that wanders among tight switchbacks shortens them (see NOTES.md). The recordings in the tests are all synthetic.
+- Reading GPX and CSV, removing rests, and filtering heights. Rests are tried on the flat, on slopes, on summits and in a gorge, midway and at either end. Drawn walks with a stop beside a top, a bottom or an end are compared with the same walks without it, and strolls are drawn at many sizes and paces. A short rest with heavy jitter is sometimes missed, and one that wanders among tight switchbacks shortens them (see NOTES.md). The recordings in the tests are all synthetic.
 - That strays get their warning, and what the warnings about strays, leaps, breaks and there and back say. Drawn walks with a short glitch have to give the card of the same file without it.
 - That a landmark list is the same with decimal commas or empty rows as without, and that a plural never changes a kind.
 - The formula for the time that a slope takes, and finding the landmarks along a route.

@@ -14,8 +14,8 @@ const close_radius = 25.0
 // A top or a bottom stands out from the track by more than this many centimeters.
 const least_top = 100
 
-// The spots from `first` up to `end` are at `place`, and so is the host at `time`.
-data Stop { first: Size, end: Size, place: Fix, time: Moment }
+// The spots from `first` up to `end` are at `place`, and `time` is halfway through the stop.
+data Stop { first: Size, end: Size, place: Fix, time: Moment, duration: Duration }
 
 // The rest around the longest stop in the stay from `from` up to `to`, if it has one.
 fn rest_at_stop(spots: [Spot], from: Size, to: Size) -> Rest? {
@@ -51,7 +51,7 @@ fn longest_stop(spots: [Spot], from: Size, to: Size) -> Stop? {
   place = resting_place(nearby)
   first = first_inside(spots, middle + 1, place.position, stop_radius)
   end = first_outside(spots, middle + 1, place.position, stop_radius)
-  Stop { first, end, place, time: halfway }
+  Stop { first, end, place, time: halfway, duration: spent }
 }
 
 fn Fix.is_recorded_by(self, moment: Moment) -> Bool { @time is some(time) and time <= moment }

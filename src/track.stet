@@ -1,5 +1,5 @@
 // Takes the jitter and the rests out of a recorded track. Distances are in meters.
-part stops
+part stops, strolls
 
 import ./geo { Position }
 import ./sections { Height }
@@ -171,15 +171,25 @@ fn way_through(fixes: [Fix], place: Position) -> List<Fix> {
 // `fixes` stand for the spots from `first` up to `end`.
 data Rest { first: Size, end: Size, fixes: List<Fix> }
 
+// Strolls go first, or a pause in one would cut it into pieces that are too short to count.
 fn without_rests(spots: [Spot]) -> List<Fix> {
+  replace_each(spots, stroll_at, between => replace_each(between, rest_at, fixes_of))
+}
+
+// Replaces each rest that `find_at` finds, and passes the track between them through `keep`.
+fn replace_each(
+  spots: [Spot],
+  find_at: fn([Spot], Size) -> Rest?,
+  keep: fn([Spot]) -> List<Fix>,
+) -> List<Fix> {
   var kept = List<Fix>(), at: Size = 0
 
   // A rest never takes in an earlier one, or a chain of them could swallow a whole slope.
   var settled: Size = 0
   while at < spots.size {
     ahead = spots[settled..]
-    if rest_at(ahead, at - settled) is some(rest) {
-      kept.append(fixes_of(ahead[..rest.first]))
+    if find_at(ahead, at - settled) is some(rest) {
+      kept.append(keep(ahead[..rest.first]))
       kept.extend(rest.fixes)
       settled += rest.end
       at = settled
@@ -188,7 +198,7 @@ fn without_rests(spots: [Spot]) -> List<Fix> {
     }
   }
 
-  kept.append(fixes_of(spots[settled..]))
+  kept.append(keep(spots[settled..]))
   kept
 }
 

@@ -88,6 +88,26 @@ test "$(grep -c '(spring)' summary)" = 556
 grep -q '^  Quicker to walk on from 500\.0 km' summary
 test "$(grep -c '(spring).* on$' summary)" = 1112
 
+# A million fixes that lap a church, and then a walk of 1 km. A stuck clock makes it no rest.
+for tick in 0 1; do
+  awk -v tick=$tick 'BEGIN {
+    print "<gpx><trk><trkseg>"
+    for (i = 0; i < 1000000; i++) {
+      t = i * tick
+      north = i < 999000 ? 20 * sin(i / 20) : i - 999000
+      east = i < 999000 ? 20 * cos(i / 20) : 0
+      printf "<trkpt lat=\"%.6f\" lon=\"%.6f\"><ele>2000</ele>", 42 + north / 111195, 44 + east / 82000
+      printf "<time>2026-07-%02dT%02d:%02d:%02dZ</time></trkpt>\n", 1 + t / 86400, t / 3600 % 24, t / 60 % 60, t % 60
+    }
+    print "</trkseg></trk></gpx>"
+  }' > laps.gpx
+
+  "$PROGRAM" laps.gpx --out cards > summary$tick
+done
+
+grep -q '^  9[0-9][0-9]\.[0-9] km, ' summary0
+grep -q '^  1\.0 km, ' summary1
+
 # The longest legs and the steepest heights that GPX can describe.
 awk 'BEGIN {
   print "<gpx><trk><trkseg>"
