@@ -22,6 +22,7 @@ None.
 - **"Half-day finish" has an icon of its own,** a flag, since the arrow suggests turning back.
 - **The turnaround never moves past the furthest point that fits the half day,** even to a landmark that's only 10 m on.
 - **A landmark's distance is rounded to the nearest 0.1 km,** in the advice too.
+- **The other questions in REVIEWS.md** change nothing. README.md gives each under "Other limits".
 
 ## Rules that must always hold
 1. Ascent minus descent equals the difference between the end heights, in whole meters.

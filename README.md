@@ -129,6 +129,34 @@ The rule has limits:
 - A gap of 500 m or less gets no warning, however long it lasted. So a summit is lost without one if the phone was off all the way there and back.
 - A drawn route gets the warning if its points are over 500 m apart, even where the way really is straight.
 
+## Other limits
+
+None of these gets a warning, so look over each card before you hand it out.
+
+**What's recorded**
+
+- A drive counts as walking if its points are 50 m apart or less, since no move is then a leap. Stop the recording before you get in a car.
+- A file that holds one loop twice, even with the same times, gives a loop that's twice as long.
+- A route that passes its own start is shown as it was walked. Going back for something forgotten makes the way out longer, and at the crossing of a figure of eight, the times back and on are still those along the route.
+
+**Jitter and errors**
+
+- Jitter along the ground can lengthen a walk. With a point each second, each up to 5 m off, 9 km can show as 11 km. The turnaround's distance is then too long as well, so a guest who measures it out can be late.
+- Jitter in height can add up to climbs, most of all where points are far apart. A flat 10 km, with a point every 50 m and heights up to 10 m out, can get 180 m of ascent.
+- A glitch that isn't a leap stays. Three heights in a row that are 45 m out can add a climb of over 30 m.
+- In a track without times, even an impossible cliff stays. If its first heights are 0, the card climbs from sea level, and the times and the advice are wrong too.
+
+**Climbs and shading**
+
+- Smoothing can hide a short climb, even one of three times the threshold, such as 30 m in 60 m partway down a steep descent.
+- A climb or a descent takes in the flat on both sides. So 300 m up in 1 km, between long level stretches, is one long climb, and only the profile shows where it's steep.
+- Shading goes by the mean slope of each band, so a short, steep pitch can be shaded two grades too gently.
+
+**Landmarks**
+
+- Any word of a waypoint's name can give it a kind. "Dry gully, floods in spring" and "Spring Creek bridge" are springs, and "Dogs, do not pass" is a pass, which the advice may name.
+- If `--landmarks` is given twice, only the last list is read, and no warning names those in the first.
+
 ## What's proved
 
 These rules are about the recording. They go by each move's length along the ground, and measuring that is only tested.
