@@ -1,7 +1,7 @@
 # Notes
 
 ## Open questions
-None.
+- **Which matters more beside a stop, a small top or a little length?** The ticket asks both that standing still hides no climb, and that rests that wander are removed as well as before. But a turn or two with uneven heights beside a stop look just like the path to a viewpoint. They're kept as walking, so a few in a hundred such rests add 40 to 120 m.
 
 ### Settled by the owner
 - **A half day** is 4 hours of walking, with no time set aside for rests, and **the noise threshold** is 10 m of the filtered heights, unless the options say otherwise.
@@ -26,10 +26,10 @@ None.
 
 ## Rules that must always hold
 1. Ascent minus descent equals the difference between the end heights, in whole meters.
-2. A bump below the noise threshold never counts as a climb, and a real climb is never hidden. The limits are that very tight switchbacks may pass for rests, and those under "Rests" in README.md.
+2. A bump below the noise threshold never counts as a climb, and a real climb is never hidden. The limits are that very tight switchbacks may pass for rests, that smoothing may hide a short climb, and those under "Rests" in README.md.
 3. A guest who follows the half-day advice, or turns at a turnaround mark, is home within the half day, by the times on the card.
 4. All cards share one vertical exaggeration, so the same slope looks the same on each.
-5. Wandering about during a rest doesn't make a hike longer or hillier. The limits are that a short, noisy rest may be missed, and that a turn or two beside a stop may pass for walking.
+5. Wandering about during a rest doesn't make a hike longer or hillier. The limits are that a short, noisy rest may be missed, as may a long one with poor reception, and those under "Rests" in README.md.
 6. Every landmark on the way gets a label with both times, and no label covers another.
 7. A short glitch never makes a hike longer, higher or slower than the same recording without those points. The limits are that a scattered point at an end may stay, and that a glitch stays if it holds two or more points of a stuck clock.
 8. A recording with no leap loses no point as a stray.

@@ -143,6 +143,7 @@ None of these gets a warning, so look over each card before you hand it out.
 
 - Jitter along the ground can lengthen a walk. With a point each second, each up to 5 m off, 9 km can show as 11 km. The turnaround's distance is then too long as well, so a guest who measures it out can be late.
 - Jitter in height can add up to climbs, most of all where points are far apart. A flat 10 km, with a point every 50 m and heights up to 10 m out, can get 180 m of ascent.
+- A long rest with poor reception can stray too far to be found. An hour with errors of about 20 m each way can add kilometers, and false climbs.
 - A glitch that isn't a leap stays. Three heights in a row that are 45 m out can add a climb of over 30 m.
 - In a track without times, even an impossible cliff stays. If its first heights are 0, the card climbs from sea level, and the times and the advice are wrong too.
 
