@@ -22,8 +22,9 @@ fn rest_at_stop(spots: [Spot], from: Size, to: Size) -> Rest? {
   stop = try longest_stop(spots, from, to)
   if not wanders_around(spots, stop) { return still_rest(spots, stop) }
 
+  // The stop may have no spot of its own, but the one before its end always has some of its fixes.
   here = stop.place.position
-  first = first_inside(spots, stop.first, here, rest_radius)
+  first = first_inside(spots, stop.end - 1, here, rest_radius)
   wandering_rest(spots, first, first_outside(spots, stop.end, here, rest_radius))
 }
 
