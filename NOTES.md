@@ -1,9 +1,7 @@
 # Notes
 
-## Open questions
-- **Which matters more beside a stop, a small top or a little length?** The ticket asks both that standing still hides no climb, and that rests that wander are removed as well as before. But a turn or two with uneven heights beside a stop look just like the path to a viewpoint. They're kept as walking, so a few in a hundred such rests add 40 to 120 m.
-
-### Settled by the owner
+## Settled by the owner
+- **Beside a stop, a small top matters more than a little length.** A turn or two with uneven heights there look just like the path to a viewpoint, and are kept as walking.
 - **A half day** is 4 hours of walking, with no time set aside for rests, and **the noise threshold** is 10 m of the filtered heights, unless the options say otherwise.
 - **A hike's ends may be level.** A first or last stretch that rises or falls less than the threshold is called level, and only its net change goes in the totals.
 - **The exaggeration is fixed,** and isn't fitted to the hikes.
