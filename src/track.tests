@@ -420,3 +420,29 @@ test "ten minutes of climbing within 25 m of one place are still walking" {
   fixes = Walk((0, 0, 2000), 20).through(each(zigzag, spiral)).fixes()
   expect clean(fixes) == fixes
 }
+
+// A flat kilometer, with a rest halfway. The host sits for 3 to 10 minutes, and then wanders within
+// 20 m for 2 to 5 more, while the heights are up to 5 m out.
+fn sit_and_wander(seed: u64) -> List<Fix> {
+  var rng = random.new(seed)
+  interval = [5, 10, 30, 60][rng.below(4)]
+  (sits, wanders) = (180 + rng.below(421), 120 + rng.below(181))
+  Walk((0, 0, 2000), [2, 10, 30][rng.below(3)])
+    .through([(500, 0, 2000)])
+    .resting(draw_drifts(edit rng, sits.ceil_div(interval), 2.0, 1.0), interval)
+    .resting(draw_drifts(edit rng, wanders.ceil_div(interval), 20.0, 5.0), interval)
+    .through([(1000, 0, 2000)])
+    .fixes()
+}
+
+// These are today's results. They're the price of keeping a small top beside a stop, and README.md
+// quotes them.
+test "27 of 300 rests that sit and then wander add length, and none adds a climb" {
+  rested = List.filled_by(300, seed => outline(sit_and_wander(u64(seed))))
+  expect rested.all(walk => walk.trends == [:level] and (walk.ascent, walk.descent) == (0, 0))
+
+  // The others are right to the meter.
+  added = rested.map(walk => walk.length - 1000).filter(meters => meters.abs() > 1)
+  expect added.size == 27
+  expect added.min() == 33 and added.max() == 160 and added.sum() == 1981
+}
