@@ -10,6 +10,7 @@ import ./gpx
 import ./hike { Hike }
 import ./landmarks { Landmark }
 import ./profile { Profile }
+import ./rests
 import ./scale { Exaggeration }
 import ./sections { Threshold }
 import ./strays
@@ -131,15 +132,15 @@ fn route_to_show(file: cli.File, fixes: [Fix], places: [Landmark], as_recorded: 
 }
 
 fn load_hike(file: cli.File, listed: [Landmark], options: Options) -> Hike {
-  claim before track.clean(walked) { warn_leaps(fixes: walked) called }
-  claim before track.clean(walked) { warn_breaks(fixes: walked) called }
-  claim before track.clean(walked) {
+  claim before rests.clean(walked) { warn_leaps(fixes: walked) called }
+  claim before rests.clean(walked) { warn_breaks(fixes: walked) called }
+  claim before rests.clean(walked) {
     last gpx.read returned parsed and identical(walked, strays.without_strays(parsed.fixes)[..])
   }
 
   // The hike is made from what's left of those points, and from nothing else.
   claim before route_to_show(_, used, _, _) {
-    last track.clean returned cleaned and identical(used, cleaned[..])
+    last rests.clean returned cleaned and identical(used, cleaned[..])
   }
 
   claim if succeeds {
@@ -175,7 +176,7 @@ fn load_hike(file: cli.File, listed: [Landmark], options: Options) -> Hike {
   warn_leaps(file, fixes)
   warn_breaks(file, fixes)
   places = recording.landmarks + listed
-  route = route_to_show(file, track.clean(fixes), places, options.as_recorded)
+  route = route_to_show(file, rests.clean(fixes), places, options.as_recorded)
   title = recording.title else stem(file)
   minutes = options.half_day.seconds() / 60
   walk = Hike(title, route, places, options.noise, minutes)

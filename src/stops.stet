@@ -1,5 +1,5 @@
 // Tells a stop, which leaves the walking around it, from a rest that wanders.
-part of track
+part of rests
 
 // A stop is spent within 5 m of one place. These allow for some error in finding that place.
 const stop_radius = 7.0
@@ -34,7 +34,7 @@ fn still_rest(spots: [Spot], stop: Stop) -> Rest {
     .filter_map(spot => spot.recorded.max_by(fix => fix.distance_to(stop.place)))
     .filter(fix => fix.distance_to(stop.place) > min_spacing)
     .filter(fix => (fix.height - stop.place.height).abs() > least_top)
-  before = beyond.count(fix => fix.is_recorded_by(stop.time))
+  before = beyond.count(fix => is_recorded_by(fix, stop.time))
   fixes = beyond[..before] + [stop.place] + beyond[before..]
   Rest { first: stop.first, end: stop.end, fixes }
 }
@@ -42,8 +42,8 @@ fn still_rest(spots: [Spot], stop: Stop) -> Rest {
 fn longest_stop(spots: [Spot], from: Size, to: Size) -> Stop? {
   (began, spent) = try longest_halt(spots[from..to])
   halfway = began + spent / 2
-  middle = from + (try spots[from..to].find_last_where(spot => spot.fix.is_recorded_by(halfway)))
-  inside = (try spots[middle].recorded.last_where(fix => fix.is_recorded_by(halfway))).position
+  middle = from + (try spots[from..to].find_last_where(spot => is_recorded_by(spot.fix, halfway)))
+  inside = (try spots[middle].recorded.last_where(fix => is_recorded_by(fix, halfway))).position
   arrival = min(first_inside(spots, middle + 1, inside, stop_width), middle)
   nearby = spots[arrival..first_outside(spots, middle + 1, inside, stop_width)]
   if not stands_still(nearby, halfway, spent / 4) { return none }
@@ -55,7 +55,7 @@ fn longest_stop(spots: [Spot], from: Size, to: Size) -> Stop? {
   Stop { first, end, place, time: halfway, duration: spent }
 }
 
-fn Fix.is_recorded_by(self, moment: Moment) -> Bool { @time is some(time) and time <= moment }
+fn is_recorded_by(fix: Fix, moment: Moment) -> Bool { fix.time is some(time) and time <= moment }
 
 // When the track stays longest beside one spot, and for how long, if that's enough for a stop.
 fn longest_halt(stay: [Spot]) -> (Moment, Duration)? {

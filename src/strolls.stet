@@ -1,5 +1,5 @@
 // Finds the rests that are spent walking around a place, and so stay near none of their own fixes.
-part of track
+part of rests
 
 // A stroll is this long on level ground, within 25 m of one place. So no two of its fixes are over
 // 50 m apart, and the extra meter allows for rounding.

@@ -1,4 +1,5 @@
 import random
+import ./rests
 import ./walks { Corner, Walk, fix_at, place }
 
 fn fixes_through(corners: [Corner]) -> List<Fix> {
@@ -142,7 +143,7 @@ fn miss_of_turn(edit rng: random.Rng, out: [Corner]) -> F64? {
   home = out[..out.size - 1].reversed().map(corner => (corner.0 + north, corner.1 + east, corner.2))
   spacing = [1, 3, 7, 10, 20][rng.below(5)]
   recorded = Walk(out[0], 1).through(out + home).fixes().chunks(spacing).map(part => part[0])
-  fixes = track.clean(recorded)
+  fixes = rests.clean(recorded)
   shown = try way_out(fixes, try Profile.of(fixes), [])
 
   // Tight switchbacks can pass for a rest at their top, which then stands for the turn.
