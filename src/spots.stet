@@ -35,12 +35,12 @@ fn first_inside(spots: [Spot], to: Size, middle: Position, radius: F64) -> Size 
   spots[..to].find_last_where(spot => spot.is_outside(middle, radius)).map(last => last + 1) else 0
 }
 
-fn duration_of(stay: [Spot]) -> Duration? {
-  (try (try stay.last()).recorded.last()?.time) - (try stay[0].fix.time)
+fn duration_of(stretch: [Spot]) -> Duration? {
+  (try (try stretch.last()).recorded.last()?.time) - (try stretch[0].fix.time)
 }
 
 // The fix that stands for a rest, at its middle and its median height. Each recorded fix counts for
-// the time that was spent there, or the way to a summit would outweigh the stay on top.
+// the time that was spent there, or the way to a summit would outweigh the time on top.
 fn resting_place(rest: [Spot]) -> Fix {
   fixes = rest.flat_map(spot => copy spot.recorded)
   weighted = List.filled_by(fixes.size, at => (fixes[at], weight_of(fixes, at)))

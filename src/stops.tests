@@ -3,7 +3,7 @@ import ./profile { Profile }
 import ./walks { Corner, Drift, Walk, draw_drifts, fix_at }
 
 // The receiver stands still, and records a fix every `interval` seconds.
-fn walk_with_still_rest(rest_at: Int, ground: Ground, seconds: Int, interval: Int) -> List<Fix> {
+fn walk_with_stop(rest_at: Int, ground: Ground, seconds: Int, interval: Int) -> List<Fix> {
   var fixes = List<Fix>()
   for meter in 0..rest_at by 5 { fixes.push(ground.fix(meter, rest_at, meter)) }
   for second in 0..seconds by interval {
@@ -14,10 +14,10 @@ fn walk_with_still_rest(rest_at: Int, ground: Ground, seconds: Int, interval: In
   fixes
 }
 
-test "a still rest adds nothing, and takes next to nothing off a summit or an end" {
+test "a stop adds nothing, and takes next to nothing off a summit or an end" {
   (ground, rest_at, seconds) = (each(Ground.all), each(0, 500, 1000), each(330, 1800))
   walked = true_outline(rest_at, ground)
-  rested = outline(walk_with_still_rest(rest_at, ground, seconds, each(1, 30, seconds)))
+  rested = outline(walk_with_stop(rest_at, ground, seconds, each(1, 30, seconds)))
   expect rested.trends == walked.trends
   expect 0 <= walked.length - rested.length <= 20
   expect 0 <= walked.ascent - rested.ascent <= 3
@@ -26,13 +26,13 @@ test "a still rest adds nothing, and takes next to nothing off a summit or an en
 
 test "one bad height never sets a rest's, even if the recording is paused on it" {
   (rest_at, interval) = (each(0, 500, 1000), each(30, 1800))
-  var fixes = walk_with_still_rest(rest_at, :flat, 1800, interval)
+  var fixes = walk_with_stop(rest_at, :flat, 1800, interval)
   fixes[rest_at / 5 + each(0, 1)].height += each(-4000, 4000)
   expect outline(fixes).trends == [:level]
 }
 
 test "a height that drifts for as long as a rest lasts makes no climb" {
-  var fixes = walk_with_still_rest(500, :flat, 1800, 30)
+  var fixes = walk_with_stop(500, :flat, 1800, 30)
   (east, meters) = (each(0.0, 12.0), each(1970, 2030))
   for at in 102..158 {
     fixes[at] = fix_at(500.0, if at % 9 == 0 { east } else { 0.0 }, meters, at * 30 - 2500)

@@ -15,34 +15,36 @@ const level_spread = 800
 // Beside a stop, a stroll's heights are within this many centimeters, so that it hides no top.
 const flat_range = 600
 
-fn stroll_at(spots: [Spot], at: Size) -> Rest? {
-  end = at + (try size_of_stroll(spots[at..]))
-  fixes = fixes_of(spots[at..end])
+// Jitter alone sets five heights about this many times `jitter` apart. A fifth may have only two
+// fixes, so the medians of the fifths can be nearly as far apart on level ground.
+const spread_per_jitter = 3
+
+// How many of these spots it takes to make a stroll, if they begin with one.
+fn size_of_stroll(spots: [Spot]) -> Size? {
+  size = try size_to_fill_time(spots)
+  fixes = fixes_of(spots[..size])
   if not is_level(fixes) { return none }
 
   // The first fix may be outside the stroll, even if it stands for some that are inside.
   inside = fixes[1..]
   if inside.any(one => inside.any(other => one.distance_to(other) > stroll_width)) { return none }
-
-  if is_walk_to_stop(spots, at, end) { none } else { wandering_rest(spots, at, end) }
+  size
 }
 
-// A stop fills the time too, but has to leave the walking around it.
-fn is_walk_to_stop(spots: [Spot], from: Size, to: Size) -> Bool {
-  stop = longest_stop(spots, from, to) else return false
-  if wanders_around(spots, stop) { return false }
-
-  before = fixes_of(spots[min(from + 1, stop.first)..stop.first])
-  walked = before + [stop.place] + fixes_of(spots[min(stop.end, to)..to])
+// Whether what looks like a stroll is just the way to a stop and on from it, since a stop fills the
+// time too.
+fn is_way_past_stop(spots: [Spot], from: Size, to: Size, still: Standstill) -> Bool {
+  before = fixes_of(spots[min(from + 1, still.first)..still.first])
+  walked = before + [still.place] + fixes_of(spots[min(still.end, to)..to])
   heights = walked.map(fix => fix.height).sorted()
   is_flat = heights[heights.size - 1] - heights[0] <= flat_range
 
   // On the flat, that walking takes the lesser part of the time, and at most goes across and back.
-  not is_flat or (stop.duration >= stroll_duration / 2 and length(walked) <= 2.0 * stroll_width)
+  not is_flat or (still.duration >= stroll_duration / 2 and length(walked) <= 2.0 * stroll_width)
 }
 
 // How many of these spots it takes to fill a stroll's time, unless the track goes away first.
-fn size_of_stroll(spots: [Spot]) -> Size? {
+fn size_to_fill_time(spots: [Spot]) -> Size? {
   (began, entry) = (try spots[0].fix.time, try spots[0].recorded.last())
   for at, spot in spots.first_items(most_stroll_spots + 1) {
     if spot.is_outside(entry.position, stroll_width) { return none }
@@ -61,7 +63,7 @@ fn is_level(fixes: [Fix]) -> Bool {
     })
     .sorted()
 
-  medians[4] - medians[0] < level_spread + 3 * jitter(fixes)
+  medians[4] - medians[0] < level_spread + spread_per_jitter * jitter(fixes)
 }
 
 // The centimeters by which a typical height is off the mean of its neighbors. With only a few
