@@ -1,11 +1,10 @@
 import ./drawn { find, ridge_points }
 import ./landmarks { Kind, Landmark }
-import ./profile { Profile }
 import ./summary
-import ./walks { fix_at, place, walk_north }
+import ./walks { on_the_flat, place, route_of, route_through, walk_north }
 
 fn hike_of(meters: [Int], spacing: Int, title: Str = "Test", places: [Landmark] = []) -> Hike {
-  route = Profile.of(walk_north(meters, spacing)) else panic("the walk goes somewhere")
+  route = route_of(walk_north(meters, spacing))
   Hike(title, route, places, 10, 240)
 }
 
@@ -43,7 +42,7 @@ test "a distance mark is below the ground at that distance" {
 }
 
 test "the legend names the threshold that was used" {
-  route = Profile.of(walk_north([2000, 2040], 900)) else panic("the walk goes somewhere")
+  route = route_of(walk_north([2000, 2040], 900))
   expect find(draw(Hike("Test", route, [], 25, 240), 3), "note")[0].text.contains("under 25 m")
 }
 
@@ -73,15 +72,9 @@ test "the heading has the totals, the end heights and the times" {
     == "1.9 km · 0 m up, 190 m down · from 50 m to -140 m · 30 min out, 45 min back"
 }
 
-// A flat route through these corners, in meters north and east.
-fn flat_hike(corners: [(Int, Int)], half_day: Size) -> Hike {
-  route = Profile.of(corners.map(((north, east)) => fix_at(F64(north), F64(east), 2000, 0)))
-  Hike("Flat", route else panic("the walk goes somewhere"), [], 10, half_day)
-}
-
-// The heading's advice, and the name on the half-day mark.
+// The heading's advice and the name on the half-day mark, for a flat route through these corners.
 fn advice_of(corners: [(Int, Int)], half_day: Size) -> Text {
-  hike = flat_hike(corners, half_day)
+  hike = Hike("Flat", route_through(on_the_flat(corners)), [], 10, half_day)
   "{heading_of(hike)[2]} [{find(draw(hike, 3), "name")[0].text.trim()}]"
 }
 
@@ -118,7 +111,7 @@ fn minutes_in(time: Str) -> Int {
 
 test "the numbers in a heading add up" (heights: List<u8>, spacing: u8, half_day: u8) {
   meters = [2000] + heights.first_items(8).map(height => 1900 + Int(height)) + [2003]
-  route = Profile.of(walk_north(meters, Int(spacing) * 5 + 101)) else panic("it goes somewhere")
+  route = route_of(walk_north(meters, Int(spacing) * 5 + 101))
   hike = Hike("Test", route, [], 10, half_day)
   [_, facts, advice] = heading_of(hike) else panic("there are three lines")
   [_, totals, ends, _] = facts.split_text(" · ").list() else panic("there are four facts")
@@ -253,15 +246,15 @@ fn square_loop(
   half_day: Size,
   places: [Landmark] = [],
 ) -> Hike {
-  corners = [
-    (0, 0, rises[1]),
-    (side, 0, rises[0]),
-    (side, side, rises[1]),
-    (0, side, rises[2]),
-    (0, gap, rises[3]),
-  ]
-  fixes = corners.map(((north, east, rise)) => fix_at(F64(north), F64(east), 2000 + Int(rise), 0))
-  Hike("Loop", Profile.of(fixes) else panic("the walk goes somewhere"), places, 10, half_day)
+  meters = rises.map(rise => 2000 + Int(rise))
+  route = route_through([
+    (0, 0, meters[1]),
+    (side, 0, meters[0]),
+    (side, side, meters[1]),
+    (0, side, meters[2]),
+    (0, gap, meters[3]),
+  ])
+  Hike("Loop", route, places, 10, half_day)
 }
 
 // The minutes in each of a list of times, such as "1 h 05 out, 45 min back".

@@ -39,6 +39,7 @@ test "a recording has its track's name and the points of every segment" {
 test "a track with no name takes the file's" {
   expect read("<gpx><metadata><name>A</name></metadata><trk><name> </name></trk></gpx>").title
     == "A"
+  expect read("<gpx><name>A</name><trk/></gpx>").title == "A"
   expect read("<gpx/>").title is none
 }
 
@@ -105,7 +106,8 @@ test "a recording is the same however its XML is spelled" {
   expect read(spelled) == read(plain)
 }
 
-test "a time needs no zone" {
+test "a time may have a fraction of a second, and needs no zone" {
+  expect read(sample.replace(":00+", ":00.000+")) == read(sample)
   expect read(sample.replace("+04:00", "")).fixes[0].time == time.parse("2026-07-01T10:00:00Z")
 }
 

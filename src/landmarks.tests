@@ -1,10 +1,5 @@
 import random
-import ./walks { fix_at, place }
-
-fn route_through(corners: [(F64, F64)]) -> Profile {
-  Profile.of(corners.map(((north, east)) => fix_at(north, east, 2000, 0)))
-    else panic("the route goes somewhere")
-}
+import ./walks { on_the_flat, place, route_through }
 
 // The meters from the start, to the nearest 50, at which the route passes the landmarks.
 fn passed_at(route: Profile, landmarks: [Landmark]) -> List<Int> {
@@ -14,26 +9,26 @@ fn passed_at(route: Profile, landmarks: [Landmark]) -> List<Int> {
 fn spring(north: F64, east: F64) -> Landmark { Landmark(:spring, "", place(north, east)) }
 
 test "landmarks beside the route are found in order, and distant ones aren't" {
-  route = route_through([(0.0, 0.0), (2000.0, 0.0)])
+  route = route_through(on_the_flat([(0, 0), (2000, 0)]))
   springs = [spring(1500.0, 95.0), spring(900.0, 120.0), spring(-20.0, 0.0), spring(2000.0, 0.0)]
   expect passed_at(route, springs) == [0, 1500, 2000]
 }
 
 test "a route that comes back passes a landmark twice, but a switchback doesn't" {
-  there_and_back = route_through([(0.0, 0.0), (1000.0, 0.0), (0.0, 0.0)])
+  there_and_back = route_through(on_the_flat([(0, 0), (1000, 0), (0, 0)]))
   expect passed_at(there_and_back, [spring(300.0, 10.0)]) == [300, 1700]
-  switchback = route_through([(0.0, 0.0), (450.0, 0.0), (450.0, 50.0), (0.0, 50.0)])
+  switchback = route_through(on_the_flat([(0, 0), (450, 0), (450, 50), (0, 50)]))
   expect passed_at(switchback, [spring(300.0, 60.0)]) == [650]
 }
 
 test "a landmark that's given twice is passed once" {
-  route = route_through([(0.0, 0.0), (2000.0, 0.0)])
+  route = route_through(on_the_flat([(0, 0), (2000, 0)]))
   bridge = Landmark(:bridge, "", place(500.0))
   expect passed_at(route, [spring(500.0, 0.0), spring(510.0, 5.0), bridge]) == [500, 500]
 }
 
 test "a landmark is only left out for a twin that has a label" {
-  route = route_through([(0.0, 0.0), (2000.0, 0.0)])
+  route = route_through(on_the_flat([(0, 0), (2000, 0)]))
   expect passed_at(route, [spring(500.0, 150.0), spring(500.0, 60.0)]) == [500]
   expect passed_at(route, [500.0, 575.0, 650.0].map(north => spring(north, 0.0))) == [500, 650]
 }
@@ -42,7 +37,7 @@ test "every landmark on the way has a label near it, and none has two" (seed: u6
   var rng = random.new(seed)
   spots = List.filled_by(12, _ => (Kind.all[rng.below(2)], rng.below(600), rng.below(200)))
   given = spots.map(((kind, north, east)) => Landmark(kind, "", place(F64(north), F64(east))))
-  labels = along(route_through([(0.0, 0.0), (600.0, 0.0)]), given).map(found => found.landmark)
+  labels = along(route_through(on_the_flat([(0, 0), (600, 0)])), given).map(found => found.landmark)
 
   for at, landmark in given {
     nearby = labels.count(label => {

@@ -5,7 +5,7 @@ import server/scenarios { CommandResult, check_all_or_nothing, read_file, run_co
 import ./drawn { find, ridge_points }
 import ./walks {
   Point, Walk, draw_offset, draw_walk, gpx_north, gpx_of, gpx_through, latitude, longitude,
-  steady_climb, waypoint,
+  on_the_flat, points_north, steady_climb, waypoint,
 }
 
 // 8 km: up 400 m, a bump of 6 m, up 200 m more, and then down 300 m. Filtering takes 3 m off the
@@ -63,10 +63,10 @@ test "the threshold and the half day can be changed" with scenarios {
 }
 
 test "a loop fits in a half day if walking on is quick enough" with scenarios {
-  corners = [(42.6, 44.6), (42.63, 44.6), (42.63, 44.64), (42.6, 44.64), (42.6, 44.6)]
-  points = corners.map(((north, east)) => "<trkpt lat='{north}' lon='{east}'><ele>9</ele></trkpt>")
+  corners = [(0, 0), (3336, 0), (3336, 3274), (0, 3274), (0, 0)]
+  points = corners.map(((north, east)) => Point(north, east, 9))
   with_tool(() => {
-    write_file("loop.gpx", "<gpx><trk><trkseg>{points.join("")}</trkseg></trk></gpx>")
+    write_file("loop.gpx", gpx_of(points, has_times: false))
     expect make_cards("loop.gpx").stdout.contains("there's time for the whole round trip")
     expect make_cards("loop.gpx --half-day 3h").stdout.contains("at 6.0 km, 1 h 30 out")
   })
@@ -74,11 +74,7 @@ test "a loop fits in a half day if walking on is quick enough" with scenarios {
 
 // Due north on the flat, and then back to a place that's 90 m east of the start.
 fn open_loop(length: Int, end_meters: Int) -> List<Point> {
-  [
-    Point { north: 0, meters: 2000, second: 0 },
-    Point { north: length / 2, meters: 2000, second: 7200 },
-    Point { north: 0, east: 90, meters: end_meters, second: 14_400 },
-  ]
+  [Point(0, 0, 2000, 0), Point(length / 2, 0, 2000, 7200), Point(0, 90, end_meters, 14_400)]
 }
 
 test "a round trip has to leave time to get from its end to the start" with scenarios {
@@ -254,19 +250,19 @@ fn leap_warning(count: Int, from: Str, to: Str) -> Text {
 test "heights of 0 are left out, at the start or midway" with scenarios {
   with_tool(() => {
     var unlocked = steady_climb(), midway = steady_climb()
-    for at in 0..4 { unlocked[at].meters = 0 }
+    for at in 0..4 { unlocked[at].meters = 0.0 }
     expect make_card_of(unlocked)
       == CommandResult { stdout: climb_summary("1.1", 2012, 25, 20), stderr: stray_warning(4) }
 
-    for at in 18..23 { midway[at].meters = 0 }
+    for at in 18..23 { midway[at].meters = 0.0 }
     expect make_card_of(midway)
       == CommandResult { stdout: climb_summary(), stderr: stray_warning(5) }
   })
 }
 
 test "far-off points at either end are left out" with scenarios {
-  before = [Point { north: 0, east: 5000, meters: 1500, second: -30 }]
-  after = [1200, 1230].map(north => Point { north, east: 2000, meters: 2400, second: north + 30 })
+  before = [Point(0, 5000, 1500, -30)]
+  after = [1200, 1230].map(north => Point(north, 2000, 2400, north + 30))
   with_tool(() => {
     expect make_card_of(before + steady_climb())
       == CommandResult { stdout: climb_summary(), stderr: stray_warning(1) }
@@ -280,7 +276,7 @@ test "points off the path are left out, alone, together or scattered" with scena
   with_tool(() => {
     for (first, offsets) in cases {
       var points = steady_climb()
-      for at, east in offsets { points[first + at].east = east }
+      for at, east in offsets { points[first + at].east = F64(east) }
       expect make_card_of(points)
         == CommandResult { stdout: climb_summary(), stderr: stray_warning(offsets.size) }
     }
@@ -289,7 +285,7 @@ test "points off the path are left out, alone, together or scattered" with scena
 
 test "a detour at walking pace is kept, with no warning" with scenarios {
   climb = steady_climb()
-  detour = [Point { ..climb[20], east: 300, second: 900 }]
+  detour = [Point { ..climb[20], east: 300.0, second: 900 }]
   onward = climb[20..].map(point => Point { ..point, second: point.second + 600 })
   with_tool(() => {
     expect make_card_of(climb[..21] + detour + onward)
@@ -299,7 +295,7 @@ test "a detour at walking pace is kept, with no warning" with scenarios {
 
 test "a leap that never comes back is kept, with a warning" with scenarios {
   climb = steady_climb()
-  shifted = climb[20..].map(point => Point { ..point, east: 380, second: point.second + 30 })
+  shifted = climb[20..].map(point => Point { ..point, east: 380.0, second: point.second + 30 })
   with_tool(() => {
     expect make_card_of(climb[..21] + shifted) == CommandResult {
       stdout: climb_summary("1.6", out: 35, back: 25),
@@ -310,9 +306,9 @@ test "a leap that never comes back is kept, with a warning" with scenarios {
 
 test "a file gets one warning for all its strays, and one for all its leaps" with scenarios {
   var points = steady_climb()
-  points[0].meters = 0
-  points[10].east = 400
-  for at in 20..30 { points[at].east = 2000 }
+  points[0].meters = 0.0
+  points[10].east = 400.0
+  for at in 20..30 { points[at].east = 2000.0 }
   with_tool(() => {
     outcome = make_card_of(points)
     expect outcome.exit_code == 0
@@ -385,7 +381,7 @@ test "a glitch that lasts longer is never counted without a warning" (seed: u64)
       outcome = make_card_of(recorded)
 
       // Once in a long while, a drawn walk stays in one place.
-      stays = recorded.all(point => point.north.abs() <= 100 and point.east.abs() <= 100)
+      stays = recorded.all(point => point.north.abs() <= 100.0 and point.east.abs() <= 100.0)
       expect (outcome.exit_code, outcome.stderr) == (0, warning + warning_if_cut(outcome))
         or (stays and outcome == all_rest_after(warning))
     }
@@ -399,7 +395,7 @@ fn all_rest_after(warning: Str) -> CommandResult {
 
 test "a recording that's all one rest is refused, even if its height leaps" with scenarios {
   points = List.filled_by(24, at => {
-    Point { north: at % 2 * 20, meters: if at < 12 { 2000 } else { 1880 }, second: at * 30 }
+    Point(at % 2 * 20, 0, if at < 12 { 2000 } else { 1880 }, at * 30)
   })
 
   warning = leap_warning(1, points[11].time(), points[12].time())
@@ -439,7 +435,7 @@ fn break_warning(count: Int, longest: Str, file: Str = "a.gpx") -> Text {
 test "a walk with the phone off over a ridge gets a warning" with scenarios {
   points = List.filled_by(20, at => {
     (meters_lost, seconds_lost) = if at < 10 { (0, 0) } else { (1900, 4900) }
-    Point { north: at * 100 + meters_lost, meters: 2000, second: at * 100 + seconds_lost }
+    Point(at * 100 + meters_lost, 0, 2000, at * 100 + seconds_lost)
   })
 
   with_tool(() => {
@@ -449,27 +445,24 @@ test "a walk with the phone off over a ridge gets a warning" with scenarios {
 }
 
 test "a break needs no times, and may lie between segments or tracks" with scenarios {
-  points = [0.0, 100.0, 200.0, 300.0, 810.0, 910.0, 1010.0, 1110.0].map(north => {
-    "<trkpt lat='{latitude(north)}' lon='44.6'><ele>2000</ele></trkpt>"
-  })
-
+  points = [0, 100, 200, 300, 810, 910, 1010, 1110].map(north => Point(north, 0, 2000))
+  recording = gpx_of(points, has_times: false)
+  lines = recording.lines()
   seam = each("", "</trkseg><trkseg>", "</trkseg></trk><trk><trkseg>")
-  joined = points[..4].join("") + seam + points[4..].join("")
   with_tool(() => {
-    write_file("a.gpx", "<gpx><trk><name>Hike</name><trkseg>{joined}</trkseg></trk></gpx>")
-    expect make_cards("a.gpx")
+    expect make_card_from(lines[..5].join("") + seam + lines[5..].join(""))
       == CommandResult { stdout: level_summary("1.1", "20 min"), stderr: break_warning(1, "0.5") }
   })
 }
 
 test "one warning counts a file's breaks, and gives the longest" (seed: u64) with scenarios {
-  var rng = random.new(seed), points: List<Point> = [Point { north: 0, meters: 2000, second: 0 }]
+  var rng = random.new(seed), points: List<Point> = [Point(0, 0, 2000, 0)], north = 0
 
   // Each is an odd number of meters, so it's never a tie with the limit or in the rounding.
   moves = List.filled_by(1 + rng.below(8), _ => [499, 501, 101 + 2 * rng.below(1500)][rng.below(3)])
   for move in moves {
-    north = points[points.size - 1].north + move
-    points.push(Point { north, meters: 2000 + rng.below(50), second: north })
+    north += move
+    points.push(Point(north, 0, 2000 + rng.below(50), north))
   }
 
   long = moves.filter(move => move > 500)
@@ -483,7 +476,7 @@ test "one warning counts a file's breaks, and gives the longest" (seed: u64) wit
 test "a break is judged once the strays are left out" with scenarios {
   // The moves to the stray and back are leaps, and the one that's left in their place isn't.
   points = [(0, 0, 0), (255, 2000, 60), (510, 0, 120)].map(((north, east, second)) => {
-    Point { north, east, meters: 2000, second }
+    Point(north, east, 2000, second)
   })
 
   with_tool(() => {
@@ -495,7 +488,7 @@ test "a break is judged before the rests are removed" with scenarios {
   // The rest becomes one point at 0 m, which is 20 m from where the walk sets out.
   (sets_out, arrives, warning) = each((20, 510, ""), (-20, 490, break_warning(1, "0.5")))
   points = [(0, 0), (0, 1800), (sets_out, 1820), (arrives, 2400)].map(((north, second)) => {
-    Point { north, meters: 2000, second }
+    Point(north, 0, 2000, second)
   })
 
   with_tool(() => { expect make_card_of(points).stderr == warning })
@@ -503,7 +496,7 @@ test "a break is judged before the rests are removed" with scenarios {
 
 // 1.2 km on the level, with these waypoints.
 fn level_walk(waypoints: Str = "") -> Text {
-  gpx_north(List.filled(13, 2000), 100, "<name>Hike</name>{waypoints}")
+  gpx_of(points_north(List.filled(13, 2000), 100), waypoints, has_times: false)
 }
 
 // What's printed for `level_walk`, given a line for each of its landmarks.
@@ -554,11 +547,8 @@ test "a number with two commas is refused, on a line that counts empty rows" wit
 test "a round trip with a stuck clock gets its card" with scenarios {
   points = List.filled_by(31, at => {
     angle = tau * F64(at) / 30.0
-    [north, east] = [1.0 - angle.cos(), angle.sin()].map(share => {
-      (share * 500.0).round().to_int() else panic("it's on the circle")
-    }) else panic("there are two")
-
-    Point { north, east, meters: 2000, second: at / 30 }
+    (north, east) = (500.0 * (1.0 - angle.cos()), 500.0 * angle.sin())
+    Point { north: north.round(), east: east.round(), meters: 2000.0, second: at / 30 }
   })
 
   with_tool(() => {
@@ -571,8 +561,8 @@ test "a round trip with a stuck clock gets its card" with scenarios {
 
 // 1.2 km on the level. Halfway, there are so many points to the east, all with one time.
 fn walk_with_frozen_glitch(count: Int, east: Int) -> List<Point> {
-  walk = List.filled_by(31, at => Point { north: at * 40, meters: 2000, second: at * 30 })
-  glitch = List.filled(count, Point { north: 620, east, meters: 2000, second: 465 })
+  walk = List.filled_by(31, at => Point(at * 40, 0, 2000, at * 30))
+  glitch = List.filled(count, Point(620, east, 2000, 465))
   walk[..16] + glitch + walk[16..]
 }
 
@@ -721,7 +711,7 @@ test "as recorded, a walk that's there and back is a loop" with scenarios {
 
 test "a detour of 150 m on the way home makes a loop" with scenarios {
   corners = [(0, 0), (1760, 0), (1200, 0), (1000, 150), (800, 0), (0, 0)]
-  recording = gpx_through(corners.map(((north, east)) => (north, east, 2000)))
+  recording = gpx_through(on_the_flat(corners))
   with_tool(() => {
     expect make_card_from(recording)
       == CommandResult { stdout: level_loop_summary("3.6", "55 min", "1.8") }
@@ -772,7 +762,7 @@ test "a knoll of 60 m on the way home makes a loop" with scenarios {
 test "strays, leaps and breaks on the way home still get their warnings" with scenarios {
   // The stray would be the far point, if it stayed.
   home = [(1170, 5000, 1230), (1140, 0, 1260), (840, 0, 1290), (0, 0, 2400)].map(
-    ((north, east, second)) => Point { north, east, meters: 2000 + north / 10, second }
+    ((north, east, second)) => Point(north, east, 2000 + north / 10, second)
   )
   warnings =
     stray_warning(1) + leap_warning(1, home[1].time(), home[2].time()) + break_warning(1, "0.8")
@@ -783,9 +773,9 @@ test "strays, leaps and breaks on the way home still get their warnings" with sc
 }
 
 test "wandering during a rest doesn't move the far point" with scenarios {
-  out = List.filled_by(32, at => Point { north: at * 40, meters: 2000, second: at * 30 })
+  out = List.filled_by(32, at => Point(at * 40, 0, 2000, at * 30))
   rest = List.filled_by(60, at => {
-    Point { north: [1255, 1240, 1225, 1240][at % 4], meters: 2000, second: 960 + at * 30 }
+    Point([1255, 1240, 1225, 1240][at % 4], 0, 2000, 960 + at * 30)
   })
 
   home = out.reversed().map(point => Point { ..point, second: 3690 - point.second })
@@ -803,7 +793,7 @@ test "a long glitch can pass for the far point, with the warning about leaps" wi
     (150, 2000, 360),
     (150, 0, 390),
     (0, 0, 540),
-  ].map(((north, east, second)) => Point { north, east, meters: 2000, second })
+  ].map(((north, east, second)) => Point(north, east, 2000, second))
   with_tool(() => {
     expect make_card_of(points).stderr
       == leap_warning(2, points[1].time(), points[2].time()) + way_out_warning
@@ -1026,7 +1016,7 @@ test "a wait near the start leaves a walk there and back" with scenarios {
 
     """
   with_tool(() => {
-    expect make_card_from(walk.gpx()) == CommandResult { stdout: expected, stderr: way_out_warning }
+    expect make_card_of(walk.points) == CommandResult { stdout: expected, stderr: way_out_warning }
   })
 }
 
@@ -1044,7 +1034,7 @@ test "a wait near the start leaves a loop a loop" with scenarios {
 
     """
   with_tool(() => {
-    expect make_card_from(walk.gpx()) == CommandResult { stdout: expected }
+    expect make_card_of(walk.points) == CommandResult { stdout: expected }
   })
 }
 
@@ -1064,7 +1054,7 @@ test "standing at the foot of a viewpoint doesn't hide it" with scenarios {
   up = [(900, 0, 2000), (960, 0, 2000), (980, 0, 2011), (1002, 0, 2022)]
   walk = Walk((0, 0, 2000)).through(up + [up[2], up[1]]).standing().through([up[0], (0, 0, 2000)])
   with_tool(() => {
-    expect make_card_from(walk.gpx())
+    expect make_card_of(walk.points)
       == CommandResult { stdout: short_climb_summary(2000, 2018), stderr: way_out_warning }
   })
 }
@@ -1075,7 +1065,7 @@ test "standing above a short climb at the start doesn't hide it" with scenarios 
     .standing()
     .through([(60, 0, 2020), (1004, 0, 2020)])
   with_tool(() => {
-    expect make_card_from(walk.gpx()) == CommandResult { stdout: short_climb_summary(2004, 2020) }
+    expect make_card_of(walk.points) == CommandResult { stdout: short_climb_summary(2004, 2020) }
   })
 }
 
@@ -1085,7 +1075,7 @@ test "lunch below a summit takes nothing off it" with scenarios {
     .standing()
     .through([(0, 0, 2000)])
   with_tool(() => {
-    expect make_card_from(walk.gpx()).stdout.contains("from 2000 m to 2400 m")
+    expect make_card_of(walk.points).stdout.contains("from 2000 m to 2400 m")
   })
 }
 
@@ -1102,7 +1092,7 @@ test "a way out that curls back to its top ends there" with scenarios {
 
     """
   with_tool(() => {
-    expect make_card_from(walk.gpx()) == CommandResult { stdout: expected, stderr: way_out_warning }
+    expect make_card_of(walk.points) == CommandResult { stdout: expected, stderr: way_out_warning }
   })
 }
 
@@ -1113,6 +1103,6 @@ test "six laps of a church add nothing to a hike" with scenarios {
     .through(List.filled_by(24, at => lap[at % 4]))
     .through([(7470, 0, 2000)])
   with_tool(() => {
-    expect make_card_from(walk.gpx()) == CommandResult { stdout: level_summary("7.5", "1 h 55") }
+    expect make_card_of(walk.points) == CommandResult { stdout: level_summary("7.5", "1 h 55") }
   })
 }

@@ -1,9 +1,7 @@
 import random
-import ./walks { fix_at, walk_north }
+import ./walks { fix_at, route_of, walk_north }
 
-fn profile_of(meters: [Int], spacing: Int) -> Profile {
-  Profile.of(walk_north(meters, spacing)) else panic("the walk goes somewhere")
-}
+fn profile_of(meters: [Int], spacing: Int) -> Profile { route_of(walk_north(meters, spacing)) }
 
 fn ascent(profile: Profile) -> Int {
   sections.totals(profile.heights, sections.split(profile.heights, 10)).ascent
@@ -41,7 +39,7 @@ test "a lone fix at the end of a slope is no spike, unless it's as high as it's 
   // 300 m at 40%, and then one fix 55 m further on, as a rest leaves it.
   slope = walk_north(List.filled_by(31, at => 2000 + at * 4), 10)
   for (meters, expected) in [(2142, 2142), (2200, 2116)] {
-    profile = Profile.of(slope + [fix_at(355.0, 0.0, meters, 355)]) else panic("it goes somewhere")
+    profile = route_of(slope + [fix_at(355.0, 0.0, meters, 355)])
     expect (profile.heights[profile.last()] - expected * 100).abs() <= 500
   }
 }
@@ -49,7 +47,7 @@ test "a lone fix at the end of a slope is no spike, unless it's as high as it's 
 test "a climb in a gap of the recording is no spike, even if only two fixes follow it" {
   // The phone is off for 1.5 km at 30%, and is turned on again at the top.
   top = [fix_at(1800.0, 0.0, 2450, 6000), fix_at(1803.0, 0.0, 2454, 6005)]
-  profile = Profile.of(walk_north(List.filled(31, 2000), 10) + top) else panic("it goes somewhere")
+  profile = route_of(walk_north(List.filled(31, 2000), 10) + top)
   expect 450 <= ascent(profile) <= 454
 }
 

@@ -1,7 +1,6 @@
 import random
-import ./profile { Profile }
 import ./sections { Trend }
-import ./walks { Walk, draw_drifts, fix_at, place, walk_north }
+import ./walks { Walk, draw_drifts, fix_at, place, route_of, walk_north }
 
 // The slope on each side of a rest, in percent, and whether the walk turns back there.
 table Ground    | before: Int | after: Int | turns_back: Bool {
@@ -46,7 +45,7 @@ fn Ground.fix(self, meter: Int, rest_at: Int, second: Int) -> Fix {
 data Outline { length: Int, ascent: Int, descent: Int, trends: List<Trend> }
 
 fn outline(fixes: [Fix]) -> Outline {
-  route = Profile.of(clean(fixes)) else panic("the walk goes somewhere")
+  route = route_of(clean(fixes))
   parts = sections.split(route.heights, 10)
   totals = sections.totals(route.heights, parts)
   Outline {
@@ -168,7 +167,7 @@ test "a very slow walk keeps its length" {
 
 test "a rest makes a flat walk no hillier" {
   for seed in 0..40 {
-    route = Profile.of(clean(walk_with_rest(u64(seed), 500))) else panic("the walk goes somewhere")
+    route = route_of(clean(walk_with_rest(u64(seed), 500)))
     expect sections.totals(route.heights, sections.split(route.heights, 10))
       == sections.Totals { ascent: 0, descent: 0 }
   }
@@ -221,6 +220,6 @@ test "rests beside both ends of a round trip leave its ends where they were" (se
     .resting(draw_drifts(edit rng, 60, 15.0), 10)
     .through([(-95, 0, 2000)])
     .fixes()
-  route = Profile.of(clean(fixes)) else panic("the walk goes somewhere")
+  route = route_of(clean(fixes))
   expect route.positions.first() == place(0.0) and route.positions.last() == place(-95.0)
 }

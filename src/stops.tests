@@ -1,6 +1,5 @@
 import random
-import ./profile { Profile }
-import ./walks { Corner, Drift, Walk, draw_drifts, fix_at }
+import ./walks { Corner, Drift, Walk, draw_drifts, fix_at, route_of }
 
 // The receiver stands still, and records a fix every `interval` seconds.
 fn walk_with_stop(rest_at: Int, ground: Ground, seconds: Int, interval: Int) -> List<Fix> {
@@ -74,7 +73,7 @@ fn routes_with_slope(run: Int, rise: Int) -> List<(List<Corner>, Size)> {
 
 // The heights of both ends, the top and the bottom.
 fn key_heights(walk: Walk) -> List<Height> {
-  route = Profile.of(clean(walk.fixes())) else panic("the walk goes somewhere")
+  route = route_of(clean(walk.fixes()))
   [route.heights[0], route.heights[route.last()], route.highest(), route.lowest()]
 }
 

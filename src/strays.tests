@@ -1,5 +1,5 @@
 import random
-import ./walks { fix_at }
+import ./walks { fix_at, time_at }
 
 // A flat walk north at 1 m/s, with a fix every 30 seconds that's this many meters east of the path.
 fn walk_with(offsets: [Int]) -> List<Fix> {
@@ -47,7 +47,7 @@ test "a stray fix is dropped, but a detour at walking pace is kept" {
 test "a run is short for 2 minutes, and no longer" {
   var fixes = walk_with(path + [400, 400, 400, 400, 400] + path)
   expect strays_in(fixes) == [6, 7, 8, 9, 10]
-  fixes[10].time = Moment.from_ms(300_001)
+  fixes[10].time = time_at(300) + 1ms
   expect strays_in(fixes) == []
 }
 

@@ -1,14 +1,10 @@
 import random
 import ./rests
-import ./walks { Corner, Walk, fix_at, place }
-
-fn fixes_through(corners: [Corner]) -> List<Fix> {
-  corners.map(((north, east, meters)) => fix_at(F64(north), F64(east), meters, 0))
-}
+import ./walks { Corner, Walk, fixes_through, place, route_of }
 
 fn way_out_through(corners: [Corner], places: [Landmark] = []) -> Profile? {
   fixes = fixes_through(corners)
-  way_out(fixes, Profile.of(fixes) else panic("the walk goes somewhere"), places)
+  way_out(fixes, route_of(fixes), places)
 }
 
 fn is_there_and_back(corners: [Corner], places: [Landmark] = []) -> Bool {
@@ -102,7 +98,7 @@ test "a landmark that the whole recording only just passes isn't lost" {
 }
 
 fn names_along(fixes: [Fix], places: [Landmark]) -> Set<Text> {
-  route = Profile.of(fixes) else panic("the walk goes somewhere")
+  route = route_of(fixes)
   Set.of(landmarks.along(route, places).map(passing => passing.landmark.name))
 }
 
