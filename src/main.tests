@@ -3,6 +3,10 @@ import math { tau }
 import random
 import server/scenarios { CommandResult, check_all_or_nothing, read_file, run_command, write_file }
 import ./drawn { find, ridge_points }
+import ./printed {
+  Summary, break_warning, steady_climb_summary, goes_nowhere, leap_warning, level, refusal,
+  stray_warning, way_out_warning,
+}
 import ./walks {
   Point, Walk, draw_offset, draw_walk, gpx_north, gpx_of, gpx_through, latitude, longitude,
   on_the_flat, points_north, steady_climb, waypoint,
@@ -20,8 +24,19 @@ fn with_tool(scene: fn()) {
 
 fn make_cards(arguments: Str) -> CommandResult { run_command("--out cards {arguments}") }
 
-fn refusal(message: Str) -> CommandResult {
-  CommandResult { exit_code: 1, stderr: "hike-cards: {message}\n" }
+fn make_card_from(recording: Str, options: Str = "") -> CommandResult {
+  write_file("a.gpx", recording)
+  make_cards("a.gpx {options}")
+}
+
+fn make_card_of(points: [Point], options: Str = "") -> CommandResult {
+  make_card_from(gpx_of(points), options)
+}
+
+// The texts of this class on the card that was saved last.
+fn saved_texts(class: Str) -> List<Text> {
+  svg = read_file("cards/a.svg") else panic("it was saved")
+  find(svg, class).map(element => "{element.text.trim()}")
 }
 
 test "a hike's summary has its totals, sections and times" with scenarios {
@@ -222,41 +237,15 @@ test "whatever fails, a card is the old one or the new one" with scenarios {
   })
 }
 
-fn make_card_of(points: [Point], options: Str = "") -> CommandResult {
-  make_card_from(gpx_of(points), options)
-}
-
-// What's printed for `steady_climb`, or for a walk like it.
-fn climb_summary(length: Str = "1.2", from: Int = 2000, out: Int = 30, back: Int = 20) -> Text {
-  """
-    Hike
-      {length} km, from {from} m to 2120 m, with {2120 - from} m of ascent and 0 m of descent
-      climb    +{2120 - from} m  0.0 km to {length} km
-      End at {length} km: {out} min out, {back} min back
-      Half day (4 h): there's time for the whole way and back.
-
-    """
-}
-
-fn stray_warning(count: Int) -> Text {
-  "hike-cards: a.gpx: left out {count.with_noun("stray point", "stray points")}\n"
-}
-
-fn leap_warning(count: Int, from: Str, to: Str) -> Text {
-  leaps = count.with_noun("leap", "leaps")
-  "hike-cards: a.gpx: check the card: it counts {leaps} as walking, the first from {from} to {to}\n"
-}
-
 test "heights of 0 are left out, at the start or midway" with scenarios {
+  expected = Summary { km: "1.1", from: 2012, to: 2120, way: :one_way("25 min", "20 min") }
   with_tool(() => {
     var unlocked = steady_climb(), midway = steady_climb()
     for at in 0..4 { unlocked[at].meters = 0.0 }
-    expect make_card_of(unlocked)
-      == CommandResult { stdout: climb_summary("1.1", 2012, 25, 20), stderr: stray_warning(4) }
+    expect make_card_of(unlocked) == expected.printed(stray_warning(4))
 
     for at in 18..23 { midway[at].meters = 0.0 }
-    expect make_card_of(midway)
-      == CommandResult { stdout: climb_summary(), stderr: stray_warning(5) }
+    expect make_card_of(midway) == steady_climb_summary.printed(stray_warning(5))
   })
 }
 
@@ -264,10 +253,8 @@ test "far-off points at either end are left out" with scenarios {
   before = [Point(0, 5000, 1500, -30)]
   after = [1200, 1230].map(north => Point(north, 2000, 2400, north + 30))
   with_tool(() => {
-    expect make_card_of(before + steady_climb())
-      == CommandResult { stdout: climb_summary(), stderr: stray_warning(1) }
-    expect make_card_of(steady_climb() + after)
-      == CommandResult { stdout: climb_summary(), stderr: stray_warning(2) }
+    expect make_card_of(before + steady_climb()) == steady_climb_summary.printed(stray_warning(1))
+    expect make_card_of(steady_climb() + after) == steady_climb_summary.printed(stray_warning(2))
   })
 }
 
@@ -277,8 +264,7 @@ test "points off the path are left out, alone, together or scattered" with scena
     for (first, offsets) in cases {
       var points = steady_climb()
       for at, east in offsets { points[first + at].east = F64(east) }
-      expect make_card_of(points)
-        == CommandResult { stdout: climb_summary(), stderr: stray_warning(offsets.size) }
+      expect make_card_of(points) == steady_climb_summary.printed(stray_warning(offsets.size))
     }
   })
 }
@@ -287,20 +273,19 @@ test "a detour at walking pace is kept, with no warning" with scenarios {
   climb = steady_climb()
   detour = [Point { ..climb[20], east: 300.0, second: 900 }]
   onward = climb[20..].map(point => Point { ..point, second: point.second + 600 })
+  expected = Summary { km: "1.8", to: 2120, way: :one_way("35 min", "30 min") }
   with_tool(() => {
-    expect make_card_of(climb[..21] + detour + onward)
-      == CommandResult { stdout: climb_summary("1.8", out: 35, back: 30) }
+    expect make_card_of(climb[..21] + detour + onward) == expected.printed()
   })
 }
 
 test "a leap that never comes back is kept, with a warning" with scenarios {
   climb = steady_climb()
   shifted = climb[20..].map(point => Point { ..point, east: 380.0, second: point.second + 30 })
+  expected = Summary { km: "1.6", to: 2120, way: :one_way("35 min", "25 min") }
   with_tool(() => {
-    expect make_card_of(climb[..21] + shifted) == CommandResult {
-      stdout: climb_summary("1.6", out: 35, back: 25),
-      stderr: leap_warning(1, "2026-07-01T06:10:00Z", "2026-07-01T06:10:30Z"),
-    }
+    expect make_card_of(climb[..21] + shifted)
+      == expected.printed(leap_warning(1, "2026-07-01T06:10:00Z", "2026-07-01T06:10:30Z"))
   })
 }
 
@@ -329,7 +314,7 @@ test "a short glitch gives the card of the recording without it" (seed: u64) wit
   var rng = random.new(seed)
 
   // Once in a long while, a drawn walk stays in one place.
-  all_rest = refusal("a.gpx: the track never leaves its start")
+  all_rest = refusal(goes_nowhere)
   with_tool(() => {
     for place in Place.all {
       walk = draw_walk(edit rng)
@@ -383,14 +368,9 @@ test "a glitch that lasts longer is never counted without a warning" (seed: u64)
       // Once in a long while, a drawn walk stays in one place.
       stays = recorded.all(point => point.north.abs() <= 100.0 and point.east.abs() <= 100.0)
       expect (outcome.exit_code, outcome.stderr) == (0, warning + warning_if_cut(outcome))
-        or (stays and outcome == all_rest_after(warning))
+        or (stays and outcome == refusal(goes_nowhere, warning))
     }
   })
-}
-
-fn all_rest_after(warning: Str) -> CommandResult {
-  refused = refusal("a.gpx: the track never leaves its start")
-  CommandResult { ..refused, stderr: warning + refused.stderr }
 }
 
 test "a recording that's all one rest is refused, even if its height leaps" with scenarios {
@@ -399,37 +379,9 @@ test "a recording that's all one rest is refused, even if its height leaps" with
   })
 
   warning = leap_warning(1, points[11].time(), points[12].time())
-  with_tool(() => { expect make_card_of(points) == all_rest_after(warning) })
-}
-
-// What's printed for a walk at 2000 m, which takes as long each way.
-fn level_summary(length: Str, each_way: Str) -> Text {
-  """
-    Hike
-      {length} km, from 2000 m to 2000 m, with 0 m of ascent and 0 m of descent
-      level       0 m  0.0 km to {length} km
-      End at {length} km: {each_way} out, {each_way} back
-      Half day (4 h): there's time for the whole way and back.
-
-    """
-}
-
-// The same for a loop.
-fn level_loop_summary(length: Str, each_way: Str, halfway: Str) -> Text {
-  """
-    Hike
-      {length} km, from 2000 m to 2000 m, with 0 m of ascent and 0 m of descent
-      level       0 m  0.0 km to {length} km
-      Round trip: {each_way}, or {each_way} in reverse
-      Quicker to walk on from {halfway} km
-      Half day (4 h): there's time for the whole round trip.
-
-    """
-}
-
-fn break_warning(count: Int, longest: Str, file: Str = "a.gpx") -> Text {
-  breaks = "{count.with_noun("break", "breaks")} in the recording"
-  "hike-cards: {file}: check the card: it counts {breaks} as walking, the longest {longest} km\n"
+  with_tool(() => {
+    expect make_card_of(points) == refusal(goes_nowhere, warning)
+  })
 }
 
 test "a walk with the phone off over a ridge gets a warning" with scenarios {
@@ -439,8 +391,7 @@ test "a walk with the phone off over a ridge gets a warning" with scenarios {
   })
 
   with_tool(() => {
-    expect make_card_of(points)
-      == CommandResult { stdout: level_summary("3.8", "1 h"), stderr: break_warning(1, "2.0") }
+    expect make_card_of(points) == level("3.8", "1 h").printed(break_warning(1, "2.0"))
   })
 }
 
@@ -451,7 +402,7 @@ test "a break needs no times, and may lie between segments or tracks" with scena
   seam = each("", "</trkseg><trkseg>", "</trkseg></trk><trk><trkseg>")
   with_tool(() => {
     expect make_card_from(lines[..5].join("") + seam + lines[5..].join(""))
-      == CommandResult { stdout: level_summary("1.1", "20 min"), stderr: break_warning(1, "0.5") }
+      == level("1.1", "20 min").printed(break_warning(1, "0.5"))
   })
 }
 
@@ -499,38 +450,41 @@ fn level_walk(waypoints: Str = "") -> Text {
   gpx_of(points_north(List.filled(13, 2000), 100), waypoints, has_times: false)
 }
 
-// What's printed for `level_walk`, given a line for each of its landmarks.
-fn level_walk_summary(lines: [Str]) -> Text {
-  level_summary("1.2", "20 min").replace("End at", "{lines.join("\n  ")}\n  End at")
-}
-
 test "a plural gives a waypoint its kind, unless it has one" with scenarios {
   waypoints = [
     (300.0, "<name>A</name><type>Mineral Springs</type>"),
     (600.0, "<name>B</name><type>Path passes the bridge</type>"),
     (900.0, "<name>C</name><type>springs</type><sym>pass</sym>"),
   ].map(((north, inside)) => "<wpt lat='{latitude(north)}' lon='44.6'>{inside}</wpt>")
-  expected = level_walk_summary([
-    "A (spring) at 0.3 km: 5 min out, 5 min back",
-    "B (bridge) at 0.6 km: 10 min out, 10 min back",
-    "C (pass) at 0.9 km: 15 min out, 15 min back",
-  ])
+  expected = Summary {
+    ..level("1.2", "20 min"),
+    landmarks: [
+      "A (spring) at 0.3 km: 5 min out, 5 min back",
+      "B (bridge) at 0.6 km: 10 min out, 10 min back",
+      "C (pass) at 0.9 km: 15 min out, 15 min back",
+    ],
+  }
+
   with_tool(() => {
     write_file("a.gpx", level_walk(waypoints.join("")))
-    expect make_cards("a.gpx") == CommandResult { stdout: expected }
+    expect make_cards("a.gpx") == expected.printed()
   })
 }
 
 test "a list may have decimal commas, empty rows and plurals" with scenarios {
   rows = "springs;A;42,6026980;44,6\n;;;\nხიდები;B;42,6080939;44,6\n ; ; ; \n"
-  expected = level_walk_summary([
-    "A (spring) at 0.3 km: 5 min out, 5 min back",
-    "B (bridge) at 0.9 km: 15 min out, 15 min back",
-  ])
+  expected = Summary {
+    ..level("1.2", "20 min"),
+    landmarks: [
+      "A (spring) at 0.3 km: 5 min out, 5 min back",
+      "B (bridge) at 0.9 km: 15 min out, 15 min back",
+    ],
+  }
+
   with_tool(() => {
     write_file("a.gpx", level_walk())
     write_file("l.csv", "kind;name;lat;lon\n{rows}")
-    expect make_cards("a.gpx --landmarks l.csv") == CommandResult { stdout: expected }
+    expect make_cards("a.gpx --landmarks l.csv") == expected.printed()
   })
 }
 
@@ -551,11 +505,10 @@ test "a round trip with a stuck clock gets its card" with scenarios {
     Point { north: north.round(), east: east.round(), meters: 2000.0, second: at / 30 }
   })
 
+  expected = Summary { km: "3.1", way: :round_trip("50 min", "1.6") }
   with_tool(() => {
-    expect make_card_of(points) == CommandResult {
-      stdout: level_loop_summary("3.1", "50 min", "1.6"),
-      stderr: leap_warning(30, points[0].time(), points[1].time()),
-    }
+    expect make_card_of(points)
+      == expected.printed(leap_warning(30, points[0].time(), points[1].time()))
   })
 }
 
@@ -569,23 +522,10 @@ fn walk_with_frozen_glitch(count: Int, east: Int) -> List<Point> {
 test "a glitch of 10 points with one time is left out, and one of 11 is kept" with scenarios {
   with_tool(() => {
     expect make_card_of(walk_with_frozen_glitch(10, 400))
-      == CommandResult { stdout: level_summary("1.2", "20 min"), stderr: stray_warning(10) }
-    expect make_card_of(walk_with_frozen_glitch(11, 470)) == CommandResult {
-      stdout: level_summary("2.1", "35 min"),
-      stderr: leap_warning(2, "2026-07-01T06:07:30Z", "2026-07-01T06:07:45Z"),
-    }
+      == level("1.2", "20 min").printed(stray_warning(10))
+    expect make_card_of(walk_with_frozen_glitch(11, 470)) == level("2.1", "35 min")
+      .printed(leap_warning(2, "2026-07-01T06:07:30Z", "2026-07-01T06:07:45Z"))
   })
-}
-
-fn make_card_from(recording: Str, options: Str = "") -> CommandResult {
-  write_file("a.gpx", recording)
-  make_cards("a.gpx {options}")
-}
-
-// The texts of this class on the card that was saved last.
-fn saved_texts(class: Str) -> List<Text> {
-  svg = read_file("cards/a.svg") else panic("it was saved")
-  find(svg, class).map(element => "{element.text.trim()}")
 }
 
 // 5.5 km: steeply up to a pass, and gently down to a bridge that's 500 m from the finish.
@@ -660,9 +600,6 @@ test "a loop that ends below a cliff is quicker to retrace" with scenarios {
   })
 }
 
-const way_out_warning =
-  "hike-cards: a.gpx: the walk is there and back, so its card shows only the way out\n"
-
 // 1.8 km up past a spring. On the way home, the receiver is 30 m to the east and 5 m too high.
 fn spring_and_back() -> Text {
   corners = [(0, 0, 2000), (1800, 0, 2180), (1500, 30, 2155), (0, 30, 2005)]
@@ -712,18 +649,17 @@ test "as recorded, a walk that's there and back is a loop" with scenarios {
 test "a detour of 150 m on the way home makes a loop" with scenarios {
   corners = [(0, 0), (1760, 0), (1200, 0), (1000, 150), (800, 0), (0, 0)]
   recording = gpx_through(on_the_flat(corners))
-  with_tool(() => {
-    expect make_card_from(recording)
-      == CommandResult { stdout: level_loop_summary("3.6", "55 min", "1.8") }
-  })
+  expected = Summary { km: "3.6", way: :round_trip("55 min", "1.8") }
+  with_tool(() => { expect make_card_from(recording) == expected.printed() })
 }
 
 test "a waypoint or a listed landmark that's only on the way home makes a loop" with scenarios {
   corners = [(0, 0, 2000), (1790, 0, 2000), (1500, 80, 2000), (300, 80, 2000), (0, 0, 2000)]
-  spring = "A (spring) at 2.8 km: 45 min out, 45 min back, 15 min on"
-  expected = CommandResult {
-    stdout: level_loop_summary("3.6", "55 min", "1.8").replace("Round", "{spring}\n  Round"),
-  }
+  expected = Summary {
+    km: "3.6",
+    landmarks: ["A (spring) at 2.8 km: 45 min out, 45 min back, 15 min on"],
+    way: :round_trip("55 min", "1.8"),
+  }.printed()
 
   with_tool(() => {
     expect make_card_from(gpx_through(corners, waypoint("A", "spring", 800, 150))) == expected
@@ -768,7 +704,7 @@ test "strays, leaps and breaks on the way home still get their warnings" with sc
     stray_warning(1) + leap_warning(1, home[1].time(), home[2].time()) + break_warning(1, "0.8")
   with_tool(() => {
     expect make_card_of(steady_climb() + home)
-      == CommandResult { stdout: climb_summary(), stderr: warnings + way_out_warning }
+      == steady_climb_summary.printed(warnings + way_out_warning)
   })
 }
 
@@ -780,8 +716,7 @@ test "wandering during a rest doesn't move the far point" with scenarios {
 
   home = out.reversed().map(point => Point { ..point, second: 3690 - point.second })
   with_tool(() => {
-    expect make_card_of(out + rest + home)
-      == CommandResult { stdout: level_summary("1.2", "20 min"), stderr: way_out_warning }
+    expect make_card_of(out + rest + home) == level("1.2", "20 min").printed(way_out_warning)
   })
 }
 
@@ -803,24 +738,18 @@ test "a long glitch can pass for the far point, with the warning about leaps" wi
 // 4.4 km due north at 10%. In 2 hours, the furthest turn is at 3.2 km.
 fn long_climb(waypoints: Str) -> Text { gpx_through([(0, 0, 2000), (4405, 0, 2440)], waypoints) }
 
-fn long_climb_summary(landmark_lines: [Str], advice: Str) -> CommandResult {
-  stdout = """
-    Hike
-      4.4 km, from 2000 m to 2440 m, with 440 m of ascent and 0 m of descent
-      climb    +440 m  0.0 km to 4.4 km
-      {landmark_lines.join("\n  ")}
-      End at 4.4 km: 1 h 35 out, 1 h 10 back
-      {advice}
-
-    """
-  CommandResult { stdout }
-}
+const long_climb_summary = Summary { km: "4.4", to: 2440, way: :one_way("1 h 35", "1 h 10") }
 
 test "the advice, the heading and the mark all move to a landmark" with scenarios {
   advice = "Half day (2 h): turn around at Stone slab (bridge), 3.0 km, 1 h 05 out, 45 min back."
   with_tool(() => {
     expect make_card_from(long_climb(waypoint("Stone slab", "bridge", 2980, 10)), "--half-day 2h")
-      == long_climb_summary(["Stone slab (bridge) at 3.0 km: 1 h 05 out, 45 min back"], advice)
+      == Summary {
+        ..long_climb_summary,
+        landmarks: ["Stone slab (bridge) at 3.0 km: 1 h 05 out, 45 min back"],
+        advice,
+      }.printed()
+
     expect saved_texts("advice") == [advice]
     expect saved_texts("name") == ["Half-day turnaround", "Stone slab"]
     expect saved_texts("height") == ["2297 m", "2297 m"]
@@ -832,14 +761,16 @@ test "the turnaround moves to the nearest of the landmarks" with scenarios {
   waypoints = waypoint("Birch spring", "spring", 2830, 10)
     + waypoint("Log bridge", "bridge", 3110, -15)
     + waypoint("Sheep saddle", "pass", 4190, 0)
-  expected = long_climb_summary(
-    [
+  expected = Summary {
+    ..long_climb_summary,
+    landmarks: [
       "Birch spring (spring) at 2.8 km: 1 h 05 out, 45 min back",
       "Log bridge (bridge) at 3.1 km: 1 h 10 out, 50 min back",
       "Sheep saddle (pass) at 4.2 km: 1 h 30 out, 1 h 05 back",
     ],
-    "Half day (2 h): turn around at Log bridge (bridge), 3.1 km, 1 h 10 out, 50 min back.",
-  )
+    advice: "Half day (2 h): turn around at Log bridge (bridge), 3.1 km, 1 h 10 out, 50 min back.",
+  }.printed()
+
   with_tool(() => {
     expect make_card_from(long_climb(waypoints), "--half-day 2h") == expected
   })
@@ -848,16 +779,19 @@ test "the turnaround moves to the nearest of the landmarks" with scenarios {
 test "a landmark that's too far back, or too near the start, doesn't count" with scenarios {
   with_tool(() => {
     expect make_card_from(long_climb(waypoint("Birch spring", "spring", 2620, 10)), "--half-day 2h")
-      == long_climb_summary(
-        ["Birch spring (spring) at 2.6 km: 1 h out, 40 min back"],
-        "Half day (2 h): turn around at 3.2 km, 1 h 10 out, 50 min back.",
-      )
+      == Summary {
+        ..long_climb_summary,
+        landmarks: ["Birch spring (spring) at 2.6 km: 1 h out, 40 min back"],
+        advice: "Half day (2 h): turn around at 3.2 km, 1 h 10 out, 50 min back.",
+      }.printed()
 
     village = long_climb(waypoint("Village spring", "spring", 220, 10))
-    expect make_card_from(village, "--half-day 20m") == long_climb_summary(
-      ["Village spring (spring) at 0.2 km: 5 min out, 5 min back"],
-      "Half day (20 min): turn around at 0.4 km, 10 min out, 10 min back.",
-    )
+    expect make_card_from(village, "--half-day 20m")
+      == Summary {
+        ..long_climb_summary,
+        landmarks: ["Village spring (spring) at 0.2 km: 5 min out, 5 min back"],
+        advice: "Half day (20 min): turn around at 0.4 km, 10 min out, 10 min back.",
+      }.printed()
   })
 }
 
@@ -866,24 +800,30 @@ test "a landmark that would bring a guest home late doesn't count" with scenario
   late_line = "Log bridge (bridge) at 3.3 km: 1 h 15 out, 50 min back"
   earlier = waypoint("Birch spring", "spring", 2830, 0)
   with_tool(() => {
-    expect make_card_from(long_climb(late), "--half-day 2h") == long_climb_summary(
-      [late_line],
-      "Half day (2 h): turn around at 3.2 km, 1 h 10 out, 50 min back.",
-    )
-    expect make_card_from(long_climb(late + earlier), "--half-day 2h") == long_climb_summary(
-      ["Birch spring (spring) at 2.8 km: 1 h 05 out, 45 min back", late_line],
-      "Half day (2 h): turn around at Birch spring (spring), 2.8 km, 1 h 05 out, 45 min back.",
-    )
+    expect make_card_from(long_climb(late), "--half-day 2h")
+      == Summary {
+        ..long_climb_summary,
+        landmarks: [late_line],
+        advice: "Half day (2 h): turn around at 3.2 km, 1 h 10 out, 50 min back.",
+      }.printed()
+
+    expect make_card_from(long_climb(late + earlier), "--half-day 2h")
+      == Summary {
+        ..long_climb_summary,
+        landmarks: ["Birch spring (spring) at 2.8 km: 1 h 05 out, 45 min back", late_line],
+        advice: "Half day (2 h): turn around at Birch spring (spring), 2.8 km, 1 h 05 out, 45 min back.",
+      }.printed()
   })
 }
 
 test "with time for the whole way and back, the mark stays at the end" with scenarios {
   with_tool(() => {
     expect make_card_from(long_climb(waypoint("Sheep saddle", "pass", 4190, 0)))
-      == long_climb_summary(
-        ["Sheep saddle (pass) at 4.2 km: 1 h 30 out, 1 h 05 back"],
-        "Half day (4 h): there's time for the whole way and back.",
-      )
+      == Summary {
+        ..long_climb_summary,
+        landmarks: ["Sheep saddle (pass) at 4.2 km: 1 h 30 out, 1 h 05 back"],
+      }.printed()
+
     expect saved_texts("times")[0] == "1 h 35 out, 1 h 10 back"
   })
 }
@@ -1038,24 +978,12 @@ test "a wait near the start leaves a loop a loop" with scenarios {
   })
 }
 
-// What's printed for a kilometer with one short climb.
-fn short_climb_summary(from: Int, to: Int) -> Text {
-  """
-    Hike
-      1.0 km, from {from} m to {to} m, with {to - from} m of ascent and 0 m of descent
-      climb     +{to - from} m  0.0 km to 1.0 km
-      End at 1.0 km: 20 min out, 20 min back
-      Half day (4 h): there's time for the whole way and back.
-
-    """
-}
-
 test "standing at the foot of a viewpoint doesn't hide it" with scenarios {
   up = [(900, 0, 2000), (960, 0, 2000), (980, 0, 2011), (1002, 0, 2022)]
   walk = Walk((0, 0, 2000)).through(up + [up[2], up[1]]).standing().through([up[0], (0, 0, 2000)])
+  expected = Summary { km: "1.0", to: 2018, way: :one_way("20 min", "20 min") }
   with_tool(() => {
-    expect make_card_of(walk.points)
-      == CommandResult { stdout: short_climb_summary(2000, 2018), stderr: way_out_warning }
+    expect make_card_of(walk.points) == expected.printed(way_out_warning)
   })
 }
 
@@ -1064,9 +992,8 @@ test "standing above a short climb at the start doesn't hide it" with scenarios 
     .through([(20, 0, 2010), (40, 0, 2020)])
     .standing()
     .through([(60, 0, 2020), (1004, 0, 2020)])
-  with_tool(() => {
-    expect make_card_of(walk.points) == CommandResult { stdout: short_climb_summary(2004, 2020) }
-  })
+  expected = Summary { km: "1.0", from: 2004, to: 2020, way: :one_way("20 min", "20 min") }
+  with_tool(() => { expect make_card_of(walk.points) == expected.printed() })
 }
 
 test "lunch below a summit takes nothing off it" with scenarios {
@@ -1103,6 +1030,6 @@ test "six laps of a church add nothing to a hike" with scenarios {
     .through(List.filled_by(24, at => lap[at % 4]))
     .through([(7470, 0, 2000)])
   with_tool(() => {
-    expect make_card_of(walk.points) == CommandResult { stdout: level_summary("7.5", "1 h 55") }
+    expect make_card_of(walk.points) == level("7.5", "1 h 55").printed()
   })
 }
