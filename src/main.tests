@@ -1,15 +1,14 @@
-// These tests run the real main on a simulated machine.
-import math { tau }
-import random
+// These tests run the real main on a simulated machine, to try its options, files and failures.
+// Those in scenes/ use the same helpers, and have a file for each subject.
 import server/scenarios { CommandResult, check_all_or_nothing, read_file, run_command, write_file }
 import ./drawn { find, ridge_points }
 import ./printed {
-  Summary, break_warning, steady_climb_summary, goes_nowhere, leap_warning, level, refusal,
+  Summary, break_warning, goes_nowhere, leap_warning, level, refusal, steady_climb_summary,
   stray_warning, way_out_warning,
 }
 import ./walks {
-  Point, Walk, draw_offset, draw_walk, gpx_north, gpx_of, gpx_through, latitude, longitude,
-  on_the_flat, points_north, steady_climb, waypoint,
+  Point, Walk, gpx_north, gpx_of, gpx_through, latitude, longitude, on_the_flat, points_north,
+  steady_climb, waypoint,
 }
 
 // 8 km: up 400 m, a bump of 6 m, up 200 m more, and then down 300 m. Filtering takes 3 m off the
@@ -18,23 +17,23 @@ fn ridge(extra: Str = "") -> Text {
   gpx_north([2000, 2200, 2400, 2394, 2400, 2600, 2500, 2400, 2300], 1000, extra)
 }
 
-fn with_tool(scene: fn()) {
+pub fn with_tool(scene: fn()) {
   scenarios.run(main, autostart: false, files: [("walks/ridge.gpx", ridge())], scene)
 }
 
-fn make_cards(arguments: Str) -> CommandResult { run_command("--out cards {arguments}") }
+pub fn make_cards(arguments: Str) -> CommandResult { run_command("--out cards {arguments}") }
 
-fn make_card_from(recording: Str, options: Str = "") -> CommandResult {
+pub fn make_card_from(recording: Str, options: Str = "") -> CommandResult {
   write_file("a.gpx", recording)
   make_cards("a.gpx {options}")
 }
 
-fn make_card_of(points: [Point], options: Str = "") -> CommandResult {
+pub fn make_card_of(points: [Point], options: Str = "") -> CommandResult {
   make_card_from(gpx_of(points), options)
 }
 
 // The texts of this class on the card that was saved last.
-fn saved_texts(class: Str) -> List<Text> {
+pub fn saved_texts(class: Str) -> List<Text> {
   svg = read_file("cards/a.svg") else panic("it was saved")
   find(svg, class).map(element => "{element.text.trim()}")
 }
@@ -237,142 +236,6 @@ test "whatever fails, a card is the old one or the new one" with scenarios {
   })
 }
 
-test "heights of 0 are left out, at the start or midway" with scenarios {
-  expected = Summary { km: "1.1", from: 2012, to: 2120, way: :one_way("25 min", "20 min") }
-  with_tool(() => {
-    var unlocked = steady_climb(), midway = steady_climb()
-    for at in 0..4 { unlocked[at].meters = 0.0 }
-    expect make_card_of(unlocked) == expected.printed(stray_warning(4))
-
-    for at in 18..23 { midway[at].meters = 0.0 }
-    expect make_card_of(midway) == steady_climb_summary.printed(stray_warning(5))
-  })
-}
-
-test "far-off points at either end are left out" with scenarios {
-  before = [Point(0, 5000, 1500, -30)]
-  after = [1200, 1230].map(north => Point(north, 2000, 2400, north + 30))
-  with_tool(() => {
-    expect make_card_of(before + steady_climb()) == steady_climb_summary.printed(stray_warning(1))
-    expect make_card_of(steady_climb() + after) == steady_climb_summary.printed(stray_warning(2))
-  })
-}
-
-test "points off the path are left out, alone, together or scattered" with scenarios {
-  cases: List<(Int, List<Int>)> = [(20, [400, 400]), (2, [900, -700]), (20, [400])]
-  with_tool(() => {
-    for (first, offsets) in cases {
-      var points = steady_climb()
-      for at, east in offsets { points[first + at].east = F64(east) }
-      expect make_card_of(points) == steady_climb_summary.printed(stray_warning(offsets.size))
-    }
-  })
-}
-
-test "a detour at walking pace is kept, with no warning" with scenarios {
-  climb = steady_climb()
-  detour = [Point { ..climb[20], east: 300.0, second: 900 }]
-  onward = climb[20..].map(point => Point { ..point, second: point.second + 600 })
-  expected = Summary { km: "1.8", to: 2120, way: :one_way("35 min", "30 min") }
-  with_tool(() => {
-    expect make_card_of(climb[..21] + detour + onward) == expected.printed()
-  })
-}
-
-test "a leap that never comes back is kept, with a warning" with scenarios {
-  climb = steady_climb()
-  shifted = climb[20..].map(point => Point { ..point, east: 380.0, second: point.second + 30 })
-  expected = Summary { km: "1.6", to: 2120, way: :one_way("35 min", "25 min") }
-  with_tool(() => {
-    expect make_card_of(climb[..21] + shifted)
-      == expected.printed(leap_warning(1, "2026-07-01T06:10:00Z", "2026-07-01T06:10:30Z"))
-  })
-}
-
-test "a file gets one warning for all its strays, and one for all its leaps" with scenarios {
-  var points = steady_climb()
-  points[0].meters = 0.0
-  points[10].east = 400.0
-  for at in 20..30 { points[at].east = 2000.0 }
-  with_tool(() => {
-    outcome = make_card_of(points)
-    expect outcome.exit_code == 0
-    expect outcome.stderr
-      == stray_warning(2) + leap_warning(2, "2026-07-01T06:09:30Z", "2026-07-01T06:10:00Z")
-  })
-}
-
-// Now and then, a drawn walk is there and back. Given what was printed for the last recording, this
-// returns that warning just if some of the walk wasn't shown.
-fn warning_if_cut(outcome: CommandResult) -> Text {
-  if outcome.stdout == make_cards("a.gpx --as-recorded").stdout { "" } else { way_out_warning }
-}
-
-type Place = start | midway | end
-
-test "a short glitch gives the card of the recording without it" (seed: u64) with scenarios {
-  var rng = random.new(seed)
-
-  // Once in a long while, a drawn walk stays in one place.
-  all_rest = refusal(goes_nowhere)
-  with_tool(() => {
-    for place in Place.all {
-      walk = draw_walk(edit rng)
-      size = 1 + rng.below(walk.count(point => point.second <= 120))
-      first = match place {
-        :start => 0
-        :midway => 1 + rng.below(walk.size - size - 1)
-        :end => walk.size - size
-      }
-
-      // The receiver is steadily out, or its points leap among themselves.
-      steady = draw_offset(edit rng)
-      is_scattered = rng.below(2) == 0
-
-      // At an end, the rule takes a scattered point that's in walking reach for a good one.
-      is_far = place != :midway
-      var recorded = copy walk
-      for at in first..first + size {
-        offset = if is_scattered { draw_offset(edit rng, is_far) } else { steady }
-        recorded[at] = walk[at].shifted(offset)
-      }
-
-      without = make_card_of(walk[..first] + walk[first + size..])
-      svg = read_file("cards/a.svg")
-      expect without.stderr == warning_if_cut(without) or without == all_rest
-      expect make_card_of(recorded)
-        == CommandResult { ..without, stderr: stray_warning(size) + without.stderr }
-      expect read_file("cards/a.svg") == svg
-    }
-  })
-}
-
-test "a glitch that lasts longer is never counted without a warning" (seed: u64) with scenarios {
-  var rng = random.new(seed)
-  walk = draw_walk(edit rng)
-  offset = draw_offset(edit rng)
-
-  // The points before it span over 2 minutes, or they would be the short run.
-  from = 151 + rng.below(150)
-  with_tool(() => {
-    // It ends on the way, or lasts to the end.
-    for (until, leaps) in [(from + 180 + rng.below(60), 2), (1000, 1)] {
-      recorded = walk.map(point => {
-        if from <= point.second < until { point.shifted(offset) } else { point }
-      })
-
-      first = walk.count(point => point.second < from)
-      warning = leap_warning(leaps, walk[first - 1].time(), walk[first].time())
-      outcome = make_card_of(recorded)
-
-      // Once in a long while, a drawn walk stays in one place.
-      stays = recorded.all(point => point.north.abs() <= 100.0 and point.east.abs() <= 100.0)
-      expect (outcome.exit_code, outcome.stderr) == (0, warning + warning_if_cut(outcome))
-        or (stays and outcome == refusal(goes_nowhere, warning))
-    }
-  })
-}
-
 test "a recording that's all one rest is refused, even if its height leaps" with scenarios {
   points = List.filled_by(24, at => {
     Point(at % 2 * 20, 0, if at < 12 { 2000 } else { 1880 }, at * 30)
@@ -382,67 +245,6 @@ test "a recording that's all one rest is refused, even if its height leaps" with
   with_tool(() => {
     expect make_card_of(points) == refusal(goes_nowhere, warning)
   })
-}
-
-test "a walk with the phone off over a ridge gets a warning" with scenarios {
-  points = List.filled_by(20, at => {
-    (meters_lost, seconds_lost) = if at < 10 { (0, 0) } else { (1900, 4900) }
-    Point(at * 100 + meters_lost, 0, 2000, at * 100 + seconds_lost)
-  })
-
-  with_tool(() => {
-    expect make_card_of(points) == level("3.8", "1 h").printed(break_warning(1, "2.0"))
-  })
-}
-
-test "a break needs no times, and may lie between segments or tracks" with scenarios {
-  points = [0, 100, 200, 300, 810, 910, 1010, 1110].map(north => Point(north, 0, 2000))
-  recording = gpx_of(points, has_times: false)
-  lines = recording.lines()
-  seam = each("", "</trkseg><trkseg>", "</trkseg></trk><trk><trkseg>")
-  with_tool(() => {
-    expect make_card_from(lines[..5].join("") + seam + lines[5..].join(""))
-      == level("1.1", "20 min").printed(break_warning(1, "0.5"))
-  })
-}
-
-test "one warning counts a file's breaks, and gives the longest" (seed: u64) with scenarios {
-  var rng = random.new(seed), points: List<Point> = [Point(0, 0, 2000, 0)], north = 0
-
-  // Each is an odd number of meters, so it's never a tie with the limit or in the rounding.
-  moves = List.filled_by(1 + rng.below(8), _ => [499, 501, 101 + 2 * rng.below(1500)][rng.below(3)])
-  for move in moves {
-    north += move
-    points.push(Point(north, 0, 2000 + rng.below(50), north))
-  }
-
-  long = moves.filter(move => move > 500)
-  warning = long.max().map(most => break_warning(long.size, (F64(most) / 1000.0).to_fixed(1)))
-  with_tool(() => {
-    outcome = make_card_of(points)
-    expect (outcome.exit_code, outcome.stderr) == (0, warning else "")
-  })
-}
-
-test "a break is judged once the strays are left out" with scenarios {
-  // The moves to the stray and back are leaps, and the one that's left in their place isn't.
-  points = [(0, 0, 0), (255, 2000, 60), (510, 0, 120)].map(((north, east, second)) => {
-    Point(north, east, 2000, second)
-  })
-
-  with_tool(() => {
-    expect make_card_of(points).stderr == stray_warning(1) + break_warning(1, "0.5")
-  })
-}
-
-test "a break is judged before the rests are removed" with scenarios {
-  // The rest becomes one point at 0 m, which is 20 m from where the walk sets out.
-  (sets_out, arrives, warning) = each((20, 510, ""), (-20, 490, break_warning(1, "0.5")))
-  points = [(0, 0), (0, 1800), (sets_out, 1820), (arrives, 2400)].map(((north, second)) => {
-    Point(north, 0, 2000, second)
-  })
-
-  with_tool(() => { expect make_card_of(points).stderr == warning })
 }
 
 // 1.2 km on the level, with these waypoints.
@@ -495,36 +297,6 @@ test "a number with two commas is refused, on a line that counts empty rows" wit
     write_file("l.csv", "kind,name,lat,lon\n{rows.join("\n")}\n")
     expect make_cards("a.gpx --landmarks l.csv")
       == refusal("l.csv: line 4: expected a lat from -90 to 90 and a lon from -180 to 180")
-  })
-}
-
-test "a round trip with a stuck clock gets its card" with scenarios {
-  points = List.filled_by(31, at => {
-    angle = tau * F64(at) / 30.0
-    (north, east) = (500.0 * (1.0 - angle.cos()), 500.0 * angle.sin())
-    Point { north: north.round(), east: east.round(), meters: 2000.0, second: at / 30 }
-  })
-
-  expected = Summary { km: "3.1", way: :round_trip("50 min", "1.6") }
-  with_tool(() => {
-    expect make_card_of(points)
-      == expected.printed(leap_warning(30, points[0].time(), points[1].time()))
-  })
-}
-
-// 1.2 km on the level. Halfway, there are so many points to the east, all with one time.
-fn walk_with_frozen_glitch(count: Int, east: Int) -> List<Point> {
-  walk = List.filled_by(31, at => Point(at * 40, 0, 2000, at * 30))
-  glitch = List.filled(count, Point(620, east, 2000, 465))
-  walk[..16] + glitch + walk[16..]
-}
-
-test "a glitch of 10 points with one time is left out, and one of 11 is kept" with scenarios {
-  with_tool(() => {
-    expect make_card_of(walk_with_frozen_glitch(10, 400))
-      == level("1.2", "20 min").printed(stray_warning(10))
-    expect make_card_of(walk_with_frozen_glitch(11, 470)) == level("2.1", "35 min")
-      .printed(leap_warning(2, "2026-07-01T06:07:30Z", "2026-07-01T06:07:45Z"))
   })
 }
 
