@@ -2,13 +2,9 @@
 // Those in scenes/ use the same helpers, and have a file for each subject.
 import server/scenarios { CommandResult, check_all_or_nothing, read_file, run_command, write_file }
 import ./drawn { find, ridge_points }
-import ./printed {
-  Summary, break_warning, goes_nowhere, leap_warning, level, refusal, steady_climb_summary,
-  stray_warning, way_out_warning,
-}
+import ./printed { Summary, break_warning, level, refusal, way_out_warning }
 import ./walks {
-  Point, Walk, gpx_north, gpx_of, gpx_through, latitude, longitude, on_the_flat, points_north,
-  steady_climb, waypoint,
+  Point, gpx_north, gpx_of, gpx_through, latitude, longitude, points_north, waypoint,
 }
 
 // 8 km: up 400 m, a bump of 6 m, up 200 m more, and then down 300 m. Filtering takes 3 m off the
@@ -73,40 +69,6 @@ test "the threshold and the half day can be changed" with scenarios {
     expect make_cards("walks/ridge.gpx --half-day 5m").stdout.contains("no time to set out")
     expect make_cards("walks/ridge.gpx --noise 0").exit_code == 2
     expect make_cards("walks/ridge.gpx --half-day 0s").exit_code == 2
-  })
-}
-
-test "a loop fits in a half day if walking on is quick enough" with scenarios {
-  corners = [(0, 0), (3336, 0), (3336, 3274), (0, 3274), (0, 0)]
-  points = corners.map(((north, east)) => Point(north, east, 9))
-  with_tool(() => {
-    write_file("loop.gpx", gpx_of(points, has_times: false))
-    expect make_cards("loop.gpx").stdout.contains("there's time for the whole round trip")
-    expect make_cards("loop.gpx --half-day 3h").stdout.contains("at 6.0 km, 1 h 30 out")
-  })
-}
-
-// Due north on the flat, and then back to a place that's 90 m east of the start.
-fn open_loop(length: Int, end_meters: Int) -> List<Point> {
-  [Point(0, 0, 2000, 0), Point(length / 2, 0, 2000, 7200), Point(0, 90, end_meters, 14_400)]
-}
-
-test "a round trip has to leave time to get from its end to the start" with scenarios {
-  with_tool(() => {
-    // On the flat, 16 km take exactly the half day.
-    expect make_card_of(open_loop(15_900, 2000), "--as-recorded").stdout
-      .contains("time for the whole round trip")
-    expect make_card_of(open_loop(15_960, 2000), "--as-recorded").stdout.contains("turn around at")
-
-    // This one ends on top of a cliff, 200 m above its start.
-    cliff = make_card_of(open_loop(15_000, 2200)).stdout
-    expect cliff.contains("15.0 km, from")
-      and cliff.contains("Round trip: 4 h 25, or 4 h 10 in reverse")
-      and cliff.contains("turn around at")
-
-    // Such a cliff takes 24 minutes down, and 35 up. These hikes leave 28 and 31.
-    expect make_card_of(open_loop(13_400, 2200)).stdout.contains("time for the whole round trip")
-    expect make_card_of(open_loop(14_600, 1800)).stdout.contains("turn around at")
   })
 }
 
@@ -236,17 +198,6 @@ test "whatever fails, a card is the old one or the new one" with scenarios {
   })
 }
 
-test "a recording that's all one rest is refused, even if its height leaps" with scenarios {
-  points = List.filled_by(24, at => {
-    Point(at % 2 * 20, 0, if at < 12 { 2000 } else { 1880 }, at * 30)
-  })
-
-  warning = leap_warning(1, points[11].time(), points[12].time())
-  with_tool(() => {
-    expect make_card_of(points) == refusal(goes_nowhere, warning)
-  })
-}
-
 // 1.2 km on the level, with these waypoints.
 fn level_walk(waypoints: Str = "") -> Text {
   gpx_of(points_north(List.filled(13, 2000), 100), waypoints, has_times: false)
@@ -297,213 +248,6 @@ test "a number with two commas is refused, on a line that counts empty rows" wit
     write_file("l.csv", "kind,name,lat,lon\n{rows.join("\n")}\n")
     expect make_cards("a.gpx --landmarks l.csv")
       == refusal("l.csv: line 4: expected a lat from -90 to 90 and a lon from -180 to 180")
-  })
-}
-
-// 5.5 km: steeply up to a pass, and gently down to a bridge that's 500 m from the finish.
-fn pass_loop(pass_east: Int = 0, bridge_east: Int = 500) -> Text {
-  gpx_through(
-    [(0, 0, 2000), (1200, 0, 2300), (1200, 1550, 2200), (0, 1550, 2100), (0, 0, 2000)],
-    waypoint("P", "pass", 1200, pass_east) + waypoint("B", "bridge", 0, bridge_east),
-  )
-}
-
-test "a loop's text and card show the way on" with scenarios {
-  expected = """
-    Hike
-      5.5 km, from 2000 m to 2000 m, with 298 m of ascent and 298 m of descent
-      climb    +298 m  0.0 km to 1.2 km
-      descent  -298 m  1.2 km to 5.5 km
-      P (pass) at 1.2 km: 45 min out, 35 min back, 1 h on
-      B (bridge) at 5.0 km: 1 h 35 out, 1 h 45 back, 10 min on
-      Round trip: 1 h 45, or 1 h 55 in reverse
-      Quicker to walk on from 2.1 km
-      Half day (2 h): there's time for the whole round trip.
-
-    """
-  with_tool(() => {
-    expect make_card_from(pass_loop(), "--half-day 2h") == CommandResult { stdout: expected }
-    expect saved_texts("facts")[0].ends_with("2000 m · Round trip: 1 h 45, or 1 h 55 in reverse")
-    expect saved_texts("name")[1..] == ["Quicker to walk on from 2.1 km", "P", "B"]
-    expect saved_texts("times")[1..] == [
-      "55 min out, 50 min back, 50 min on",
-      "45 min out, 35 min back, 1 h on",
-      "1 h 35 out, 1 h 45 back, 10 min on",
-    ]
-  })
-}
-
-test "a round trip has to fit the half day once it's rounded" with scenarios {
-  // It takes 50.8 minutes, with the gap of 90 m.
-  corners = [(0, 0, 2000), (846, 0, 2000), (846, 846, 2000), (0, 846, 2000), (0, 90, 2000)]
-  recording = gpx_through(corners, waypoint("B", "bridge", 0, 480))
-  expected = """
-    Hike
-      3.3 km, from 2000 m to 2000 m, with 0 m of ascent and 0 m of descent
-      level       0 m  0.0 km to 3.3 km
-      B (bridge) at 2.9 km: 45 min out, 45 min back, 10 min on
-      Round trip: 55 min, or 55 min in reverse
-      Quicker to walk on from 1.7 km
-      Half day (52 min): turn around at 1.6 km, 25 min out, 25 min back.
-
-    """
-  with_tool(() => {
-    expect make_card_from(recording, "--half-day 52m") == CommandResult { stdout: expected }
-    expect saved_texts("times")[0] == "25 min out, 25 min back"
-    expect make_card_from(recording, "--half-day 55m").stdout.contains("the whole round trip")
-    expect saved_texts("times")[0] == "55 min"
-  })
-}
-
-test "a loop that ends below a cliff is quicker to retrace" with scenarios {
-  corners = [(0, 0, 2289), (260, 0, 2212), (260, 260, 2136), (0, 260, 2059), (0, 60, 2000)]
-  expected = """
-    Hike
-      1.0 km, from 2289 m to 2000 m, with 0 m of ascent and 289 m of descent
-      descent  -289 m  0.0 km to 1.0 km
-      Round trip: 1 h 20, or 1 h 20 in reverse
-      Half day (1 h 15): there's time for the whole way and back.
-
-    """
-  with_tool(() => {
-    expect make_card_from(gpx_through(corners), "--half-day 1h15m")
-      == CommandResult { stdout: expected }
-    expect saved_texts("name") == ["Half-day turnaround"]
-  })
-}
-
-// 1.8 km up past a spring. On the way home, the receiver is 30 m to the east and 5 m too high.
-fn spring_and_back() -> Text {
-  corners = [(0, 0, 2000), (1800, 0, 2180), (1500, 30, 2155), (0, 30, 2005)]
-  gpx_through(corners, waypoint("A", "spring", 600, 10))
-}
-
-test "a walk that's there and back gets the text and the card of its way out" with scenarios {
-  expected = """
-    Hike
-      1.8 km, from 2000 m to 2180 m, with 180 m of ascent and 0 m of descent
-      climb    +180 m  0.0 km to 1.8 km
-      A (spring) at 0.6 km: 15 min out, 10 min back
-      End at 1.8 km: 40 min out, 30 min back
-      Half day (4 h): there's time for the whole way and back.
-
-    """
-  one_way = gpx_through([(0, 0, 2000), (1800, 0, 2180)], waypoint("A", "spring", 600, 10))
-  with_tool(() => {
-    expect make_card_from(spring_and_back())
-      == CommandResult { stdout: expected, stderr: way_out_warning }
-    svg = read_file("cards/a.svg")
-    for options in ["", "--as-recorded"] {
-      expect make_card_from(one_way, options) == CommandResult { stdout: expected }
-      expect read_file("cards/a.svg") == svg
-    }
-  })
-}
-
-test "as recorded, a walk that's there and back is a loop" with scenarios {
-  expected = """
-    Hike
-      3.6 km, from 2000 m to 2005 m, with 178 m of ascent and 173 m of descent
-      climb    +178 m  0.0 km to 1.8 km
-      descent  -173 m  1.8 km to 3.6 km
-      A (spring) at 0.6 km: 15 min out, 10 min back, 55 min on
-      A (spring) at 3.0 km: 1 h out, 55 min back, 10 min on
-      Round trip: 1 h 10, or 1 h 10 in reverse
-      Quicker to walk on from 1.8 km
-      Half day (4 h): there's time for the whole round trip.
-
-    """
-  with_tool(() => {
-    expect make_card_from(spring_and_back(), "--as-recorded") == CommandResult { stdout: expected }
-  })
-}
-
-test "a detour of 150 m on the way home makes a loop" with scenarios {
-  corners = [(0, 0), (1760, 0), (1200, 0), (1000, 150), (800, 0), (0, 0)]
-  recording = gpx_through(on_the_flat(corners))
-  expected = Summary { km: "3.6", way: :round_trip("55 min", "1.8") }
-  with_tool(() => { expect make_card_from(recording) == expected.printed() })
-}
-
-test "a waypoint or a listed landmark that's only on the way home makes a loop" with scenarios {
-  corners = [(0, 0, 2000), (1790, 0, 2000), (1500, 80, 2000), (300, 80, 2000), (0, 0, 2000)]
-  expected = Summary {
-    km: "3.6",
-    landmarks: ["A (spring) at 2.8 km: 45 min out, 45 min back, 15 min on"],
-    way: :round_trip("55 min", "1.8"),
-  }.printed()
-
-  with_tool(() => {
-    expect make_card_from(gpx_through(corners, waypoint("A", "spring", 800, 150))) == expected
-    write_file("l.csv", "kind,name,lat,lon\nspring,A,{latitude(800.0)},{longitude(150.0)}")
-    expect make_card_from(gpx_through(corners), "--landmarks l.csv") == expected
-    expect make_card_from(gpx_through(corners)).stderr == way_out_warning
-  })
-}
-
-test "a knoll of 60 m on the way home makes a loop" with scenarios {
-  recording = gpx_through([
-    (0, 0, 2000),
-    (1790, 0, 2000),
-    (1500, 80, 2000),
-    (1200, 80, 2000),
-    (900, 80, 2060),
-    (600, 80, 2000),
-    (300, 80, 2000),
-    (0, 0, 2000),
-  ])
-  expected = """
-    Hike
-      3.6 km, from 2000 m to 2000 m, with 56 m of ascent and 56 m of descent
-      climb     +56 m  0.0 km to 2.7 km
-      descent   -56 m  2.7 km to 3.6 km
-      Round trip: 1 h, or 1 h in reverse
-      Quicker to walk on from 2.0 km
-      Half day (4 h): there's time for the whole round trip.
-
-    """
-  with_tool(() => {
-    expect make_card_from(recording) == CommandResult { stdout: expected }
-  })
-}
-
-test "strays, leaps and breaks on the way home still get their warnings" with scenarios {
-  // The stray would be the far point, if it stayed.
-  home = [(1170, 5000, 1230), (1140, 0, 1260), (840, 0, 1290), (0, 0, 2400)].map(
-    ((north, east, second)) => Point(north, east, 2000 + north / 10, second)
-  )
-  warnings =
-    stray_warning(1) + leap_warning(1, home[1].time(), home[2].time()) + break_warning(1, "0.8")
-  with_tool(() => {
-    expect make_card_of(steady_climb() + home)
-      == steady_climb_summary.printed(warnings + way_out_warning)
-  })
-}
-
-test "wandering during a rest doesn't move the far point" with scenarios {
-  out = List.filled_by(32, at => Point(at * 40, 0, 2000, at * 30))
-  rest = List.filled_by(60, at => {
-    Point([1255, 1240, 1225, 1240][at % 4], 0, 2000, 960 + at * 30)
-  })
-
-  home = out.reversed().map(point => Point { ..point, second: 3690 - point.second })
-  with_tool(() => {
-    expect make_card_of(out + rest + home) == level("1.2", "20 min").printed(way_out_warning)
-  })
-}
-
-test "a long glitch can pass for the far point, with the warning about leaps" with scenarios {
-  points = [
-    (0, 0, 0),
-    (150, 0, 150),
-    (150, 2000, 180),
-    (150, 2000, 360),
-    (150, 0, 390),
-    (0, 0, 540),
-  ].map(((north, east, second)) => Point(north, east, 2000, second))
-  with_tool(() => {
-    expect make_card_of(points).stderr
-      == leap_warning(2, points[1].time(), points[2].time()) + way_out_warning
   })
 }
 
@@ -600,28 +344,6 @@ test "with time for the whole way and back, the mark stays at the end" with scen
   })
 }
 
-test "a loop turns around at a landmark with no time on, unless it all fits" with scenarios {
-  recording = pass_loop(420, 520)
-  expected = """
-    Hike
-      5.5 km, from 2000 m to 2000 m, with 298 m of ascent and 298 m of descent
-      climb    +298 m  0.0 km to 1.2 km
-      descent  -298 m  1.2 km to 5.5 km
-      P (pass) at 1.6 km: 50 min out, 40 min back, 55 min on
-      B (bridge) at 5.0 km: 1 h 35 out, 1 h 45 back, 10 min on
-      Round trip: 1 h 45, or 1 h 55 in reverse
-      Quicker to walk on from 2.1 km
-      Half day (1 h 40): turn around at P (pass), 1.6 km, 50 min out, 40 min back.
-
-    """
-  with_tool(() => {
-    expect make_card_from(recording, "--half-day 1h40m") == CommandResult { stdout: expected }
-    expect saved_texts("times")[0] == "50 min out, 40 min back"
-    expect make_card_from(recording, "--half-day 1h45m").stdout.ends_with("whole round trip.\n")
-    expect saved_texts("times")[0] == "1 h 45"
-  })
-}
-
 test "of landmarks that are tied, the turnaround names the first" with scenarios {
   recording = gpx_through([(0, 0, 2000), (3105, 0, 2310), (2661, 20, 2266), (0, 20, 2000)])
   position = "{latitude(2175.0)},{longitude(5.0)}"
@@ -709,99 +431,5 @@ test "the advice names a bridge between two banks, and no spring on the far one"
     """
   with_tool(() => {
     expect make_card_from(recording) == CommandResult { stdout: expected }
-  })
-}
-
-// The first 60 m of a walk, with a wait at the gate.
-fn past_the_gate() -> Walk {
-  Walk((0, 0, 2000)).through([(20, 0, 2000), (40, 0, 2000)]).standing().through([(60, 0, 2001)])
-}
-
-test "a wait near the start leaves a walk there and back" with scenarios {
-  walk = past_the_gate().through([(5024, 0, 2300), (-90, 0, 2000)])
-  expected = """
-    Hike
-      5.0 km, from 2000 m to 2300 m, with 300 m of ascent and 0 m of descent
-      climb    +300 m  0.0 km to 5.0 km
-      End at 5.0 km: 1 h 35 out, 1 h 10 back
-      Half day (4 h): there's time for the whole way and back.
-
-    """
-  with_tool(() => {
-    expect make_card_of(walk.points) == CommandResult { stdout: expected, stderr: way_out_warning }
-  })
-}
-
-test "a wait near the start leaves a loop a loop" with scenarios {
-  corners = [(3000, 0, 2200), (3000, 2000, 2070), (-500, 2000, 2000), (-90, 0, 2000)]
-  walk = past_the_gate().through(corners)
-  expected = """
-    Hike
-      10.5 km, from 2000 m to 2000 m, with 199 m of ascent and 199 m of descent
-      climb    +199 m  0.0 km to 3.0 km
-      descent  -199 m  3.0 km to 10.5 km
-      Round trip: 2 h 45, or 2 h 50 in reverse
-      Quicker to walk on from 5.1 km
-      Half day (4 h): there's time for the whole round trip.
-
-    """
-  with_tool(() => {
-    expect make_card_of(walk.points) == CommandResult { stdout: expected }
-  })
-}
-
-test "standing at the foot of a viewpoint doesn't hide it" with scenarios {
-  up = [(900, 0, 2000), (960, 0, 2000), (980, 0, 2011), (1002, 0, 2022)]
-  walk = Walk((0, 0, 2000)).through(up + [up[2], up[1]]).standing().through([up[0], (0, 0, 2000)])
-  expected = Summary { km: "1.0", to: 2018, way: :one_way("20 min", "20 min") }
-  with_tool(() => {
-    expect make_card_of(walk.points) == expected.printed(way_out_warning)
-  })
-}
-
-test "standing above a short climb at the start doesn't hide it" with scenarios {
-  walk = Walk((0, 0, 2000))
-    .through([(20, 0, 2010), (40, 0, 2020)])
-    .standing()
-    .through([(60, 0, 2020), (1004, 0, 2020)])
-  expected = Summary { km: "1.0", from: 2004, to: 2020, way: :one_way("20 min", "20 min") }
-  with_tool(() => { expect make_card_of(walk.points) == expected.printed() })
-}
-
-test "lunch below a summit takes nothing off it" with scenarios {
-  walk = Walk((0, 0, 2000), 20)
-    .through([(1000, 0, 2400), (950, 0, 2380)])
-    .standing()
-    .through([(0, 0, 2000)])
-  with_tool(() => {
-    expect make_card_of(walk.points).stdout.contains("from 2000 m to 2400 m")
-  })
-}
-
-test "a way out that curls back to its top ends there" with scenarios {
-  // The way home passes the farthest place 2 m further out, or 2 m nearer.
-  home = [(each(3002, 3000, 2998), 0, 2300), (0, 0, 2000)]
-  walk = Walk((0, 0, 2000)).through([(3000, 0, 2300), (2940, 70, 2328)]).through(home)
-  expected = """
-    Hike
-      3.1 km, from 2000 m to 2328 m, with 328 m of ascent and 0 m of descent
-      climb    +328 m  0.0 km to 3.1 km
-      End at 3.1 km: 1 h 10 out, 50 min back
-      Half day (4 h): there's time for the whole way and back.
-
-    """
-  with_tool(() => {
-    expect make_card_of(walk.points) == CommandResult { stdout: expected, stderr: way_out_warning }
-  })
-}
-
-test "six laps of a church add nothing to a hike" with scenarios {
-  lap = [(1000, 30, 2000), (1030, 30, 2000), (1030, 0, 2000), (1000, 0, 2000)]
-  walk = Walk((0, 0, 2000))
-    .through([(1000, 0, 2000)])
-    .through(List.filled_by(24, at => lap[at % 4]))
-    .through([(7470, 0, 2000)])
-  with_tool(() => {
-    expect make_card_of(walk.points) == level("7.5", "1 h 55").printed()
   })
 }
