@@ -2,8 +2,8 @@
 // Those in scenes/ use the same helpers, and have a file for each subject.
 import server/scenarios { CommandResult, check_all_or_nothing, read_file, run_command, write_file }
 import ./drawn { find, ridge_points }
-import ./printed { break_warning, refusal }
-import ./walks { Point, gpx_north, gpx_of }
+import ./printed { Summary, break_warning, refusal }
+import ./walks { Point, Walk, gpx_north, gpx_of, gpx_through, latitude, longitude }
 
 // 8 km: up 400 m, a bump of 6 m, up 200 m more, and then down 300 m. Filtering takes 3 m off the
 // top.
@@ -70,6 +70,14 @@ test "the threshold and the half day can be changed" with scenarios {
   })
 }
 
+test "a dip that's below the threshold that was asked for is part of the climb" with scenarios {
+  recording = gpx_through([(0, 0, 2000), (1000, 0, 2100), (1400, 0, 2080), (2710, 0, 2200)])
+  expected = Summary { km: "2.7", to: 2200, way: :one_way("55 min", "45 min") }
+  with_tool(() => {
+    expect make_card_from(recording, "--noise 25") == expected.printed()
+  })
+}
+
 test "a file that isn't a hike is refused" with scenarios {
   with_tool(() => {
     expect make_cards("x.gpx") == refusal("x.gpx: no such file or folder")
@@ -89,6 +97,55 @@ test "points with no height are reported" with scenarios {
     expect outcome.exit_code == 0
     expect outcome.stderr
       == "hike-cards: x.gpx: left out 1 point with no height\n" + break_warning(7, "2.0", "x.gpx")
+  })
+}
+
+test "a point with no height adds no length, on a hike with no time to set out" with scenarios {
+  walk = Walk((0, 0, 50), 400).through([(1910, 0, -141)]).points
+  recording = gpx_of(walk[..2] + [Point(500, 300, 0)] + walk[2..], has_times: false)
+  expected = Summary {
+    km: "1.9",
+    from: 50,
+    to: -141,
+    way: :one_way("30 min", "45 min"),
+    advice: "Half day (9 min): there's no time to set out.",
+  }
+
+  with_tool(() => {
+    expect make_card_from(recording.replace("<ele>0</ele>", ""), "--half-day 9m")
+      == expected.printed("hike-cards: a.gpx: left out 1 point with no height\n")
+  })
+}
+
+test "two hikes are printed in order, and share a list and an exaggeration" with scenarios {
+  to_mill = Walk((0, 0, 2000), 400).through([(0, 1510, 1849)])
+  rows = [
+    ("spring,Yard spring", 0.0, 0.0),
+    ("bridge,Mill bridge", 10.0, 910.0),
+    ("pass,Far pass", 5000.0, 5000.0),
+  ].map(((landmark, north, east)) => "{landmark},{latitude(north)},{longitude(east)}")
+  yard = "Yard spring (spring) at 0.0 km: 0 min out, 0 min back"
+  up = Summary { km: "1.8", to: 2181, landmarks: [yard], way: :one_way("40 min", "30 min") }
+  down = Summary {
+    title: "mill",
+    km: "1.5",
+    to: 1849,
+    landmarks: [yard, "Mill bridge (bridge) at 0.9 km: 15 min out, 20 min back"],
+    way: :one_way("25 min", "35 min"),
+  }
+
+  with_tool(() => {
+    write_file("a.gpx", gpx_through([(0, 0, 2000), (1810, 0, 2181)]))
+    write_file("mill.gpx", gpx_of(to_mill.points, has_title: false, has_times: false))
+    write_file("l.csv", "kind,name,lat,lon\n{rows.join("\n")}\n")
+    expect make_cards("a.gpx mill.gpx --landmarks l.csv --exaggeration 5") == CommandResult {
+      stdout: "{up.text()}\n{down.text()}",
+      stderr: "hike-cards: l.csv: left out, as not on the way: 'Far pass'\n",
+    }
+
+    for name in ["a", "mill"] {
+      expect read_file("cards/{name}.svg") is some(svg) and svg.contains("exaggeration ×5.")
+    }
   })
 }
 
@@ -138,6 +195,7 @@ test "one card never replaces another" with scenarios {
     write_file("Ridge.gpx", ridge())
     expect make_cards("walks/ridge.gpx Ridge.gpx")
       == refusal("Ridge.gpx: another hike's card is also called Ridge.svg")
+    expect read_file("cards/ridge.svg") is none and read_file("cards/Ridge.svg") is none
   })
 }
 

@@ -7,7 +7,7 @@ import ../printed {
   Summary, goes_nowhere, leap_warning, level, refusal, steady_climb_summary, stray_warning,
   way_out_warning,
 }
-import ../walks { Point, draw_offset, draw_walk, steady_climb }
+import ../walks { Point, Walk, draw_offset, draw_walk, on_the_flat, steady_climb }
 
 test "heights of 0 are left out, at the start or midway" with scenarios {
   expected = Summary { km: "1.1", from: 2012, to: 2120, way: :one_way("25 min", "20 min") }
@@ -157,6 +157,15 @@ test "a round trip with a stuck clock gets its card" with scenarios {
     expect make_card_of(points)
       == expected.printed(leap_warning(30, points[0].time(), points[1].time()))
   })
+}
+
+test "a loop of only nine points keeps them all, if its clock never moves" with scenarios {
+  corners = on_the_flat([(600, 0), (600, 600), (0, 600), (0, 0)])
+  points =
+    Walk((0, 0, 2000), 300).through(corners).points.map(point => Point { ..point, second: 0 })
+  expected = Summary { km: "2.4", way: :round_trip("40 min", "1.2") }
+  warning = leap_warning(8, points[0].time(), points[1].time())
+  with_tool(() => { expect make_card_of(points) == expected.printed(warning) })
 }
 
 // 1.2 km on the level. Halfway, there are so many points to the east, all with one time.

@@ -1,8 +1,32 @@
 // Runs the command on recordings with rests.
-import server/scenarios { CommandResult }
-import ../main { make_card_of, with_tool }
+import server/scenarios { CommandResult, read_file }
+import ../main { make_card_from, make_card_of, with_tool }
 import ../printed { Summary, goes_nowhere, leap_warning, level, refusal, way_out_warning }
-import ../walks { Point, Walk }
+import ../walks { Drift, Point, Walk, gpx_of }
+
+// The receiver goes round and round, 12 m to the east, north, west and south.
+fn circling(count: Int) -> List<Drift> {
+  lap = [(0.0, 12.0, 0.0), (12.0, 0.0, 0.0), (0.0, -12.0, 0.0), (-12.0, 0.0, 0.0)]
+  List.filled_by(count, at => lap[at % 4])
+}
+
+test "with no times, a rest is found by how far it wanders" with scenarios {
+  walk = Walk((0, 0, 2000))
+    .through([(600, 0, 2000)])
+    .resting(circling(24) + [(0.0, 0.0, 0.0)], 0)
+    .through([(1210, 0, 2000)])
+  with_tool(() => {
+    expect make_card_from(gpx_of(walk.points, has_times: false)) == level("1.2", "20 min").printed()
+  })
+}
+
+test "a recording that's all one rest gets no card" with scenarios {
+  rest = Walk((0, 0, 2000)).resting(circling(16), 60)
+  with_tool(() => {
+    expect make_card_of(rest.points[1..]) == refusal(goes_nowhere)
+    expect read_file("cards/a.svg") is none
+  })
+}
 
 test "a recording that's all one rest is refused, even if its height leaps" with scenarios {
   points = List.filled_by(24, at => {

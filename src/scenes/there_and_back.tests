@@ -5,7 +5,8 @@ import ../printed {
   Summary, break_warning, leap_warning, steady_climb_summary, stray_warning, way_out_warning,
 }
 import ../walks {
-  Point, Walk, gpx_through, latitude, longitude, on_the_flat, steady_climb, waypoint,
+  Corner, Point, Walk, gpx_of, gpx_through, latitude, longitude, on_the_flat, steady_climb,
+  waypoint,
 }
 
 // 1.8 km up past a spring. On the way home, the receiver is 30 m to the east and 5 m too high.
@@ -68,6 +69,16 @@ test "a way out that curls back to its top ends there" with scenarios {
     """
   with_tool(() => {
     expect make_card_of(walk.points) == CommandResult { stdout: expected, stderr: way_out_warning }
+  })
+}
+
+test "a way out ends at the tip of a long curl too" with scenarios {
+  out: List<Corner> = [(0, 0, 2000), (1500, 0, 2150)]
+  walk = Walk(out[0], 450).through([out[1], (1200, 300, 2210)] + out.reversed())
+  expected = Summary { km: "1.9", to: 2210, way: :one_way("45 min", "30 min") }
+  with_tool(() => {
+    expect make_card_from(gpx_of(walk.points, has_times: false))
+      == expected.printed(way_out_warning)
   })
 }
 
