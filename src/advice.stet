@@ -44,6 +44,34 @@ pub fn Hike.has_time_for_round_trip(self) -> Bool {
   @loop_times is some(around) and around.round_trip() <= @half_day
 }
 
+// There's time to set out, but not for the whole way and back or the whole round trip.
+pub spec fn Hike.has_to_turn_around(self) -> Bool {
+  full = @times[@times.size - 1]
+  @furthest_turn > 0 and full.out + full.back > @half_day and not @has_time_for_round_trip()
+}
+
+// What a guest is told about the half day.
+pub type Advice = whole_round_trip(minutes: Size) | whole_way_and_back | turn_around | no_time
+
+// The text, the card's heading and its half-day mark all go by this.
+pub fn Hike.advice(self) -> Advice {
+  spec full = @full_times()
+  claim (result is :whole_round_trip(_)) == @has_time_for_round_trip()
+  claim (result is :whole_way_and_back)
+    == (full.out + full.back <= @half_day and not @has_time_for_round_trip())
+  claim (result is :turn_around) == @has_to_turn_around()
+
+  if @loop_times is some(around) and @has_time_for_round_trip() {
+    :whole_round_trip(around.round_trip())
+  } else if @furthest_turn == @profile.last() {
+    :whole_way_and_back
+  } else if @furthest_turn > 0 {
+    :turn_around
+  } else {
+    :no_time
+  }
+}
+
 // The centimeters along the route between a point and the furthest turn.
 spec fn Hike.way_from_furthest_turn(self, point: Int) -> Int {
   (point - @furthest_turn).abs() * @profile.step
@@ -85,12 +113,6 @@ spec fn Hike.is_best_turnaround(self, chosen: Int) -> Bool {
     }
 }
 
-// There's time to set out, but not for the whole way and back or the whole round trip.
-pub spec fn Hike.has_to_turn_around(self) -> Bool {
-  full = @times[@times.size - 1]
-  @furthest_turn > 0 and full.out + full.back > @half_day and not @has_time_for_round_trip()
-}
-
 // There's time to walk back from every point up to the furthest turn.
 proof fn nearer_turns_fit(hike: Hike) {
   claim every at in 0..=hike.furthest_turn {
@@ -101,7 +123,7 @@ proof fn nearer_turns_fit(hike: Hike) {
 }
 
 // If the route comes much nearer to the landmark at another passing, a guest would walk on to that.
-fn Hike.reaches_landmark(self, passing: Passing) -> Bool {
+fn Hike.is_nearly_closest_passing(self, passing: Passing) -> Bool {
   claim result == @is_among_nearest(passing)
 
   @passings.all(other => {
@@ -122,7 +144,7 @@ pub fn Hike.turnaround_landmark(self) -> Passing? {
   // A guest who's sent to a landmark is as near to it as the route gets, to within 20 m.
   claim if result is some(chosen) { @is_among_nearest(chosen) }
 
-  if @has_time_for_round_trip() or @furthest_turn == @profile.last() { return none }
+  if @advice() is not :turn_around { return none }
 
   best = try @passings.find_max_by(passing => (@can_turn_at(passing), passing.point))
   if @can_turn_at(@passings[best]) { @passings[best] } else { none }
@@ -135,7 +157,7 @@ fn Hike.can_turn_at(self, passing: Passing) -> Bool {
   distance = @distance_to(passing.point)
   distance > start_zone
     and 0 <= @distance_to(@furthest_turn) - distance <= max_turnaround_move
-    and @reaches_landmark(passing)
+    and @is_nearly_closest_passing(passing)
 }
 
 // The point where a guest is told to turn around.

@@ -77,7 +77,7 @@ pub fn Hike.new(
     none
   }
 
-  furthest_turn = timing.turnaround(times, half_day)
+  furthest_turn = timing.furthest_turn(times, half_day)
   passings = landmarks.along(profile, places)
   Hike {
     title,

@@ -73,29 +73,40 @@ pub fn legend(hike: Hike, left: F64, baseline: F64) -> List<Html> {
 
 fn whole(pixels: F64) -> Int { pixels.round().to_int() else panic("a coordinate is finite") }
 
-fn half_day_label(hike: Hike) -> Label {
-  (name, point, times) = half_day_mark(hike)
-  icon: Icon = if hike.has_time_for_round_trip() { :finish } else { :turnaround }
-  label_at(hike, icon, name, times, point)
+table MarkKind | caption: Str          | icon: Icon {
+  turnaround   | "Half-day turnaround" | :turnaround
+  finish       | "Half-day finish"     | :finish
 }
 
-// Returns the mark's name, its point and its times.
-fn half_day_mark(hike: Hike) -> (Str, Size, Text) {
-  // Any other name invites a guest to walk to the end.
-  claim if result.0 == "Half-day turnaround" {
-    result.1 == hike.turnaround()
-      and result.2 == wording.both_ways(hike.times[result.1])
-      and not hike.has_time_for_round_trip()
-  } else {
-    result.1 == hike.profile.last() and hike.has_time_for_round_trip()
+// Any other caption invites a guest to walk to the end.
+claim every kind: MarkKind {
+  (kind.caption == "Half-day turnaround") == (kind is :turnaround)
+}
+
+data HalfDayMark { kind: MarkKind, point: Size, times: Text }
+
+fn half_day_mark(hike: Hike) -> HalfDayMark {
+  claim (result.kind is :finish) == hike.has_time_for_round_trip()
+  claim match result.kind {
+    :finish => result.point == hike.profile.last()
+    :turnaround => result.point == hike.turnaround()
+      and result.times == wording.both_ways(hike.times[result.point])
   }
 
-  if hike.loop_times is some(around) and hike.has_time_for_round_trip() {
-    ("Half-day finish", hike.profile.last(), wording.duration(around.round_trip()))
-  } else {
-    point = hike.turnaround()
-    ("Half-day turnaround", point, wording.both_ways(hike.times[point]))
+  match hike.advice() {
+    :whole_round_trip(minutes) => {
+      HalfDayMark { kind: :finish, point: hike.profile.last(), times: wording.duration(minutes) }
+    }
+    :whole_way_and_back | :turn_around | :no_time => {
+      point = hike.turnaround()
+      HalfDayMark { kind: :turnaround, point, times: wording.both_ways(hike.times[point]) }
+    }
   }
+}
+
+fn half_day_label(hike: Hike) -> Label {
+  mark = half_day_mark(hike)
+  label_at(hike, mark.kind.icon, mark.kind.caption, mark.times, mark.point)
 }
 
 fn label_at(hike: Hike, icon: Icon, name: Str, times: Str, point: Size) -> Label {

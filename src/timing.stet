@@ -1,4 +1,4 @@
-// Estimates walking times from slope, and finds where to turn around.
+// Estimates walking times from slope, and finds how far a half day reaches.
 import ./sections { Height }
 
 const flat_ms_per_centimeter = 9.0  // 4 km/h
@@ -171,7 +171,7 @@ pub fn loop_times(heights: [Height], step: Size, gap: Size) -> LoopTimes {
 
 // Returns the furthest point that leaves time to walk back within `half_day` minutes. It goes by
 // the rounded times, so that the numbers on the card add up too.
-pub fn turnaround(table: [Times], half_day: Size) -> Size {
+pub fn furthest_turn(table: [Times], half_day: Size) -> Size {
   proved require table.size > 0 and table[0] == Times { out: 0, back: 0 }
   claim result < table.size and table[result].out + table[result].back <= half_day
   claim every at in result + 1..table.size { table[at].out + table[at].back > half_day }

@@ -24,24 +24,24 @@ fn ramp(percent: Int) -> List<Times> {
 }
 
 test "a half day on the flat turns around after 8 km" {
-  expect turnaround(ramp(0), 240) == 80
+  expect furthest_turn(ramp(0), 240) == 80
   expect ramp(0)[80] == Times { out: 120, back: 120 }
 }
 
 test "a hike that starts downhill keeps most of the time for the way back" {
   table = ramp(-20)
-  expect turnaround(table, 240) == 46
+  expect furthest_turn(table, 240) == 46
   expect table[46] == Times { out: 100, back: 140 }
 }
 
 test "a short hike turns around at its end, and with no time nobody sets out" {
-  expect turnaround(ramp(0), 300) == 100
-  expect turnaround(ramp(0), 9) == 0
+  expect furthest_turn(ramp(0), 300) == 100
+  expect furthest_turn(ramp(0), 9) == 0
 }
 
 test "a guest who walks to the mark and back is never late" (route: List<Height>, half_day: u16) {
   heights: List<Height> = [0] + route
-  mark = turnaround(timetable(heights, 50_000), half_day)
+  mark = furthest_turn(timetable(heights, 50_000), half_day)
   walk = heights[..=mark] + heights[..mark].reversed()
   var ms = 0
   for at in 1..walk.size { ms += leg_time(50_000, walk[at] - walk[at - 1]) }

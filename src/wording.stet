@@ -59,17 +59,18 @@ pub fn half_day_advice(hike: Hike, fit_name: fn(Str) -> Text) -> Text {
   }
 
   opening = "Half day ({duration(hike.half_day)})"
-  if hike.has_time_for_round_trip() { return "{opening}: there's time for the whole round trip." }
-  if hike.furthest_turn == hike.profile.last() {
-    return "{opening}: there's time for the whole way and back."
+  match hike.advice() {
+    :whole_round_trip(_) => "{opening}: there's time for the whole round trip."
+    :whole_way_and_back => "{opening}: there's time for the whole way and back."
+    :no_time => "{opening}: there's no time to set out."
+    :turn_around => {
+      times = hike.times[hike.turnaround()]
+
+      // So this advice can't end as "the whole way and back." does.
+      prove not duration(times.back).ends_with("d")
+      "{opening}: turn around at {turnaround_place(hike, fit_name)}, {both_ways(times)}."
+    }
   }
-
-  if hike.furthest_turn == 0 { return "{opening}: there's no time to set out." }
-  times = hike.times[hike.turnaround()]
-
-  // So this advice can't end as "the whole way and back." does.
-  prove not duration(times.back).ends_with("d")
-  "{opening}: turn around at {turnaround_place(hike, fit_name)}, {both_ways(times)}."
 }
 
 expect [0, 55, 60, 125].map(minutes => duration(minutes)) == ["0 min", "55 min", "1 h", "2 h 05"]
