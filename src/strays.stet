@@ -1,4 +1,6 @@
 // Finds a receiver's glitches, by the moves in a track that nobody could make on foot.
+part stuck_clock
+
 import ./track { Fix }
 
 // A leap is over this many meters, along the ground or in height, and faster than that one's speed.
@@ -7,9 +9,6 @@ const ground_speed = 6.0  // meters per second
 const vertical_speed = 1.0
 
 const short_run = 2m
-
-// If more fixes in a row than this have the same time, the clock is stuck.
-const max_same_time = 10
 
 // The least time that a move takes on foot. One that's too small to be a leap counts as 0.
 fn seconds_needed(from: Fix, to: Fix) -> F64 {
@@ -59,36 +58,6 @@ spec fn is_short_run(fixes: [Fix], from: Int, to: Int) -> Bool {
     }
 }
 
-spec fn has_one_time(fixes: [Fix]) -> Bool {
-  every one in fixes {
-    every other in fixes {
-      one.time is none or other.time is none or one.time == other.time
-    }
-  }
-}
-
-// These are more than 10 fixes in a row that have the same time.
-spec fn is_stuck_stretch(fixes: [Fix], from: Int, to: Int) -> Bool {
-  0 <= from
-    and from + 10 < to <= fixes.size
-    and fixes[from].time is not none
-    and every at in from..to { fixes[at].time == fixes[from].time }
-}
-
-spec fn is_stuck(fixes: [Fix], at: Int) -> Bool {
-  any from in 0..=at {
-    any to in at + 1..=fixes.size { is_stuck_stretch(fixes, from, to) }
-  }
-}
-
-spec fn stuck_marks(fixes: [Fix]) -> [Bool] {
-  range_list(0, fixes.size).map(at => is_stuck(fixes, at))
-}
-
-spec fn holds_two(stuck: [Bool], from: Int, to: Int) -> Bool {
-  0 <= from < to <= stuck.size and stuck[from..to].count(mark => mark) >= 2
-}
-
 // The track leaps away to `fixes[from..to]`, which is a short run, and then leaps back.
 spec fn is_stray_run(fixes: [Fix], from: Int, to: Int) -> Bool {
   0 < from < to < fixes.size
@@ -97,7 +66,6 @@ spec fn is_stray_run(fixes: [Fix], from: Int, to: Int) -> Bool {
     and not holds_two(stuck_marks(fixes), from, to)
     and is_leap(fixes[to - 1], fixes[to])
     and not is_leap(fixes[from - 1], fixes[to])
-    and (to == from + 1 or not has_one_time(fixes))
 }
 
 // After keeping the fix at `before`, it's right to keep the one at `after` next: what's between
@@ -211,8 +179,6 @@ fn without_stray_runs(fixes: [Fix]) -> (List<Fix>, List<Bool>) {
   claim if has_no_leap(fixes) { identical(result.0[..], fixes) }
   claim loses_just_stray_runs(fixes, result.0, result.1)
 
-  // If the clock never moves, a whole round trip would pass for a short run.
-  most_ahead = if is_clock_stopped(fixes) { 2 } else { fixes.size }
   stuck = find_stuck(fixes)
   var kept = List<Fix>(), kept_stuck = List<Bool>(), at: Size = 0
   spec var indexes = List<Int>()
@@ -220,7 +186,7 @@ fn without_stray_runs(fixes: [Fix]) -> (List<Fix>, List<Bool>) {
     invariant at <= fixes.size and is_kept_at(kept, kept_stuck, indexes, fixes, at - 1)
 
     if at > 0 and is_leap(fixes[at - 1], fixes[at]) {
-      at += stray_run_size(fixes[at - 1], fixes[at..].first_items(most_ahead), stuck[at..])
+      at += stray_run_size(fixes[at - 1], fixes[at..], stuck[at..])
     }
 
     kept.push(fixes[at])
@@ -230,38 +196,6 @@ fn without_stray_runs(fixes: [Fix]) -> (List<Fix>, List<Bool>) {
   }
 
   (kept, kept_stuck)
-}
-
-fn find_stuck(fixes: [Fix]) -> List<Bool> {
-  claim result == stuck_marks(fixes)
-
-  List.filled_by(fixes.size, at => has_stuck_clock(fixes, at))
-}
-
-fn has_stuck_clock(fixes: [Fix], at: Size) -> Bool {
-  claim result == is_stuck(fixes, at)
-
-  time = fixes[at].time else return false
-  var from = at, to = at + 1
-  while to - from <= max_same_time {
-    if from > 0 and fixes[from - 1].time == time {
-      from -= 1
-    } else if to < fixes.size and fixes[to].time == time {
-      to += 1
-    } else {
-      return false
-    }
-  }
-
-  prove is_stuck_stretch(fixes, from, to)
-  true
-}
-
-fn is_clock_stopped(fixes: [Fix]) -> Bool {
-  claim result == has_one_time(fixes)
-
-  first = fixes.first_where(fix => fix.time is not none)?.time
-  fixes.all(fix => fix.time is none or fix.time == first)
 }
 
 spec fn leaps_back_after(before: Fix, ahead: [Fix], stuck: [Bool], size: Int) -> Bool {
@@ -322,7 +256,7 @@ fn without_stray_ends(take fixes: List<Fix>, stuck: [Bool]) -> List<Fix> {
 
   bounds = [0] + leaps(fixes) + [fixes.size]
   stretches = List.filled_by(bounds.size - 1, at => (bounds[at], bounds[at + 1]))
-  long = stretches.filter(((from, to)) => is_long(fixes[from..to]))
+  long = stretches.filter(((from, to)) => spans_over_2_minutes(fixes[from..to]))
   spec whole = fixes
 
   prove every (from, to) in long {
@@ -332,25 +266,25 @@ fn without_stray_ends(take fixes: List<Fix>, stuck: [Bool]) -> List<Fix> {
   prove is_trimmed_to(fixes, whole, stuck, 0, whole.size)
   (some((start, _)), some((_, end))) = (long.first(), long.last()) else return fixes
 
-  spec last = if is_short(fixes[end..], stuck[end..]) { end } else { whole.size }
-  if is_short(fixes[end..], stuck[end..]) { fixes.truncate(end) }
-  spec first = if is_short(fixes[..start], stuck[..start]) { start } else { 0 }
-  if is_short(fixes[..start], stuck[..start]) { fixes.remove_range(0, start) }
+  spec last = if is_surely_short(fixes[end..], stuck[end..]) { end } else { whole.size }
+  if is_surely_short(fixes[end..], stuck[end..]) { fixes.truncate(end) }
+  spec first = if is_surely_short(fixes[..start], stuck[..start]) { start } else { 0 }
+  if is_surely_short(fixes[..start], stuck[..start]) { fixes.remove_range(0, start) }
   prove is_trimmed_to(fixes, whole, stuck, first, last)
   fixes
 }
 
-fn is_long(run: [Fix]) -> Bool {
+fn spans_over_2_minutes(run: [Fix]) -> Bool {
   run.first_where(fix => fix.time is not none) is some(first)
     and run.any(fix => are_long_apart(first, fix))
 }
 
 // A run that begins or ends with no time, or whose clock is stuck, may have lasted for hours.
-fn is_short(run: [Fix], stuck: [Bool]) -> Bool {
+fn is_surely_short(run: [Fix], stuck: [Bool]) -> Bool {
   claim result == (is_short_run(run, 0, run.size) and not holds_two(stuck, 0, stuck.size))
 
   run.first()?.time is not none
     and run.last()?.time is not none
-    and not is_long(run)
+    and not spans_over_2_minutes(run)
     and stuck.count(mark => mark) <= 1
 }
