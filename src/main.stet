@@ -58,17 +58,6 @@ fn stem(file: cli.File) -> Str {
   if extension is some(ending) and ending.equals_no_case_ascii("gpx") { before } else { name }
 }
 
-fn read_text(file: cli.File) -> Text {
-  io.read_text(file.path()) catch e { fail Failure.bad_input("{e.unquoted()}") }
-}
-
-fn load_landmarks(file: cli.File) -> List<Landmark> {
-  source = read_text(file)
-  landmarks.read_list(source) catch e {
-    fail Failure.bad_input("{file.text()}: line {e.line}: {e.message}")
-  }
-}
-
 fn warn_left_out(file: cli.File, reason: Str, names: [Text]) {
   if names.is_empty() { return }
   warn("{file.text()}: left out, {reason}: {names.map(name => "'{name}'").join(", ")}")
@@ -78,6 +67,16 @@ fn warn_left_out(file: cli.File, reason: Str, names: [Text]) {
 fn warn_unpassed(file: cli.File, places: [Landmark], hikes: [Hike]) {
   unpassed = places.filter(place => not hikes.any(walk => walk.passes(place)))
   warn_left_out(file, "as not on the way", unpassed.map(place => place.name))
+}
+
+fn warn_no_height(file: cli.File, count: Size) {
+  if count == 0 { return }
+  warn("{file.text()}: left out {count.with_noun("point", "points")} with no height")
+}
+
+fn warn_strays(file: cli.File, count: Size) {
+  if count == 0 { return }
+  warn("{file.text()}: left out {count.with_noun("stray point", "stray points")}")
 }
 
 fn warn_leaps(file: cli.File, fixes: [Fix]) {
@@ -102,6 +101,49 @@ fn warn_breaks(file: cli.File, fixes: [Fix]) {
   count = "{lengths.size.with_noun("break", "breaks")} in the recording"
   longest = "{(meters / 1000.0).to_fixed(1)} km"
   warn("{file.text()}: check the card: it counts {count} as walking, the longest {longest}")
+}
+
+fn read_text(file: cli.File) -> Text {
+  io.read_text(file.path()) catch e { fail Failure.bad_input("{e.unquoted()}") }
+}
+
+fn load_landmarks(file: cli.File) -> List<Landmark> {
+  source = read_text(file)
+  landmarks.read_list(source) catch e {
+    fail Failure.bad_input("{file.text()}: line {e.line}: {e.message}")
+  }
+}
+
+// Refuses a file that has no point with a height.
+fn load_recording(file: cli.File) -> gpx.Recording {
+  claim if succeeds { last gpx.read returned parsed and identical(result, parsed) }
+
+  source = read_text(file)
+  recording = gpx.read(source) catch e {
+    fail Failure.bad_input("{file.text()}: line {e.line}: {e.message}")
+  }
+
+  if recording.fixes.is_empty() {
+    fail Failure.bad_input("{file.text()}: expected GPX track points with heights")
+  }
+
+  warn_no_height(file, recording.points_without_height)
+  recording
+}
+
+// Takes out the strays and then the rests. Leaps and breaks are judged in between.
+fn clean_track(file: cli.File, take recorded: List<Fix>) -> List<Fix> {
+  claim before rests.clean(walked) { identical(walked, strays.without_strays(old recorded)[..]) }
+  claim before rests.clean(walked) { warn_leaps(fixes: walked) called }
+  claim before rests.clean(walked) { warn_breaks(fixes: walked) called }
+  claim last rests.clean returned cleaned and identical(result, cleaned)
+
+  count = recorded.size
+  fixes = strays.without_strays(recorded)
+  warn_strays(file, count - fixes.size)
+  warn_leaps(file, fixes)
+  warn_breaks(file, fixes)
+  rests.clean(fixes)
 }
 
 // The profile of a clean track, or of just its way out if it's there and back.
@@ -132,15 +174,13 @@ fn route_to_show(file: cli.File, fixes: [Fix], places: [Landmark], as_recorded: 
 }
 
 fn load_hike(file: cli.File, listed: [Landmark], options: Options) -> Hike {
-  claim before rests.clean(walked) { warn_leaps(fixes: walked) called }
-  claim before rests.clean(walked) { warn_breaks(fixes: walked) called }
-  claim before rests.clean(walked) {
-    last gpx.read returned parsed and identical(walked, strays.without_strays(parsed.fixes)[..])
+  // The hike is made from what's left of the recorded points, and from nothing else.
+  claim before clean_track(_, used) {
+    last load_recording returned loaded and identical(used, loaded.fixes)
   }
 
-  // The hike is made from what's left of those points, and from nothing else.
   claim before route_to_show(_, used, _, _) {
-    last rests.clean returned cleaned and identical(used, cleaned[..])
+    last clean_track returned cleaned and identical(used, cleaned[..])
   }
 
   claim if succeeds {
@@ -153,33 +193,12 @@ fn load_hike(file: cli.File, listed: [Landmark], options: Options) -> Hike {
       and 0 <= options.half_day.seconds() - result.half_day * 60 < 60
   }
 
-  source = read_text(file)
-  recording = gpx.read(source) catch e {
-    fail Failure.bad_input("{file.text()}: line {e.line}: {e.message}")
-  }
-
-  if recording.fixes.is_empty() {
-    fail Failure.bad_input("{file.text()}: expected GPX track points with heights")
-  }
-
-  if recording.points_without_height > 0 {
-    points = recording.points_without_height.with_noun("point", "points")
-    warn("{file.text()}: left out {points} with no height")
-  }
-
-  fixes = strays.without_strays(recording.fixes)
-  if fixes.size < recording.fixes.size {
-    points = (recording.fixes.size - fixes.size).with_noun("stray point", "stray points")
-    warn("{file.text()}: left out {points}")
-  }
-
-  warn_leaps(file, fixes)
-  warn_breaks(file, fixes)
+  recording = load_recording(file)
+  fixes = clean_track(file, take recording.fixes)
   places = recording.landmarks + listed
-  route = route_to_show(file, rests.clean(fixes), places, options.as_recorded)
-  title = recording.title else stem(file)
+  route = route_to_show(file, fixes, places, options.as_recorded)
   minutes = options.half_day.seconds() / 60
-  walk = Hike(title, route, places, options.noise, minutes)
+  walk = Hike(recording.title else stem(file), route, places, options.noise, minutes)
   warn_left_out(file, "as not a spring, bridge or pass", recording.other_waypoints)
   warn_unpassed(file, recording.landmarks, [walk])
   walk
