@@ -160,84 +160,82 @@ pub fn leaps(fixes: [Fix]) -> List<Size> {
   found
 }
 
-pub fn without_strays(fixes: [Fix]) -> List<Fix> {
-  claim if has_no_leap(fixes) { identical(result[..], fixes) }
-  claim without_stray_runs(fixes) is (left, marks)
-    and loses_just_stray_runs(fixes, left, marks)
-    and loses_only_stray_ends(left, marks, result)
+pub fn without_strays(take fixes: List<Fix>) -> List<Fix> {
+  claim if has_no_leap(old fixes) { identical(result, old fixes) }
+  spec left = without_stray_runs(old fixes)
+  claim loses_just_stray_runs(old fixes, left.fixes, left.stuck)
+    and loses_only_stray_ends(left.fixes, left.stuck, result)
 
   // However it leaps, a recording is never lost whole.
-  claim result.is_empty() == fixes.is_empty()
+  claim result.is_empty() == (old fixes).is_empty()
 
-  (kept, stuck) = without_stray_runs(fixes)
-  without_stray_ends(kept, stuck)
+  without_stray_ends(without_stray_runs(fixes))
 }
 
-// Leaves out each short run that the track leaps away to and back from. Also returns whether each
-// fix that's kept had a stuck clock, which can't be told once some of its neighbors are gone.
-fn without_stray_runs(fixes: [Fix]) -> (List<Fix>, List<Bool>) {
-  claim if has_no_leap(fixes) { identical(result.0[..], fixes) }
-  claim loses_just_stray_runs(fixes, result.0, result.1)
+// Leaves out each short run that the track leaps away to and back from.
+fn without_stray_runs(take fixes: List<Fix>) -> MarkedTrack {
+  claim if has_no_leap(old fixes) { identical(result.fixes, old fixes) }
+  claim loses_just_stray_runs(old fixes, result.fixes, result.stuck)
 
-  stuck = find_stuck(fixes)
-  var kept = List<Fix>(), kept_stuck = List<Bool>(), at: Size = 0
+  recorded = MarkedTrack.of(fixes)
+  var kept = MarkedTrack {}, at: Size = 0
   spec var indexes = List<Int>()
-  while at < fixes.size {
-    invariant at <= fixes.size and is_kept_at(kept, kept_stuck, indexes, fixes, at - 1)
+  while at < recorded.fixes.size {
+    invariant at <= recorded.fixes.size
+    invariant is_kept_at(kept.fixes, kept.stuck, indexes, recorded.fixes, at - 1)
 
-    if at > 0 and is_leap(fixes[at - 1], fixes[at]) {
-      at += stray_run_size(fixes[at - 1], fixes[at..], stuck[at..])
+    if at > 0 and is_leap(recorded.fixes[at - 1], recorded.fixes[at]) {
+      at = recorded.end_of_stray_run(at)
     }
 
-    kept.push(fixes[at])
-    kept_stuck.push(stuck[at])
+    kept.push_from(recorded, at)
     spec indexes = indexes + [at]
     at += 1
   }
 
-  (kept, kept_stuck)
+  kept
 }
 
-spec fn leaps_back_after(before: Fix, ahead: [Fix], stuck: [Bool], size: Int) -> Bool {
-  0 < size < ahead.size
-    and is_short_run(ahead, 0, size)
-    and not holds_two(stuck, 0, size)
-    and is_leap(ahead[size - 1], ahead[size])
-    and not is_leap(before, ahead[size])
-}
-
-// The track has leaped away from `before`. Returns how many of the fixes `ahead` come before it
-// leaps back, or 0 if it doesn't do so in time.
+// The track has leaped away to the fix at `from`. Returns the index of the one that it leaps back
+// to, or `from` if it doesn't do so in time.
 //
 // Several leaps may count as back, and the one that lands nearest is taken. The first could land on
 // more of the same glitch, and the last could come after good fixes and a second glitch.
-fn stray_run_size(before: Fix, ahead: [Fix], stuck: [Bool]) -> Size {
-  proved require 0 < ahead.size <= stuck.size and is_leap(before, ahead[0])
-  claim result == 0 or leaps_back_after(before, ahead, stuck, result)
-  claim if result == 0 {
-    every size in 1..ahead.size { not leaps_back_after(before, ahead, stuck, size) }
+fn MarkedTrack.end_of_stray_run(self, from: Size) -> Size {
+  proved require @stuck == stuck_marks(@fixes)
+  proved require 0 < from < @fixes.size and is_leap(@fixes[from - 1], @fixes[from])
+  claim result == from or is_stray_run(@fixes, from, result)
+  claim if result == from {
+    every to in from..@fixes.size { not is_stray_run(@fixes, from, to) }
   }
 
-  var size: Size = 0, nearest = F64.infinity(), stuck_count = 0
-  for at in 1..ahead.size {
-    invariant at == 1 or every seen in 0..at - 1 { not are_long_apart(ahead[0], ahead[seen]) }
-    invariant stuck_count == stuck[..at - 1].count(mark => mark)
-    invariant if size == 0 {
+  (before, first) = (@fixes[from - 1], @fixes[from])
+  var end = from, nearest = F64.infinity(), stuck_count = 0
+  for at in from + 1..@fixes.size {
+    invariant every seen in from..at - 1 { not are_long_apart(first, @fixes[seen]) }
+    invariant stuck_count == @stuck[from..at - 1].count(mark => mark)
+    invariant if end == from {
       nearest == F64.infinity()
-        and every tried in 1..at { not leaps_back_after(before, ahead, stuck, tried) }
+        and every tried in from..at { not is_stray_run(@fixes, from, tried) }
+    } else {
+      is_stray_run(@fixes, from, end)
     }
 
-    if stuck[at - 1] { stuck_count += 1 }
-    if nearest == 0.0 or stuck_count > 1 or are_long_apart(ahead[0], ahead[at - 1]) { break }
-    if is_leap(before, ahead[at]) or not is_leap(ahead[at - 1], ahead[at]) { continue }
-    gap = seconds_needed(before, ahead[at])
-    if size == 0 or gap < nearest {
-      size = at
+    if @stuck[at - 1] { stuck_count += 1 }
+    prove if stuck_count > 1 {
+      every to in at..@fixes.size { holds_two(@stuck, from, to) }
+    }
+
+    if nearest == 0.0 or stuck_count > 1 or are_long_apart(first, @fixes[at - 1]) { break }
+    if is_leap(before, @fixes[at]) or not is_leap(@fixes[at - 1], @fixes[at]) { continue }
+    gap = seconds_needed(before, @fixes[at])
+    if end == from or gap < nearest {
+      end = at
       nearest = gap
     }
   }
 
-  size
+  end
 }
 
 spec fn is_between_leaps(fixes: [Fix], from: Int, to: Int) -> Bool {
@@ -249,29 +247,36 @@ spec fn is_between_leaps(fixes: [Fix], from: Int, to: Int) -> Bool {
 
 // Leaves out what comes before the first long stretch with no leap, if it's short, and likewise
 // what comes after the last one.
-fn without_stray_ends(take fixes: List<Fix>, stuck: [Bool]) -> List<Fix> {
-  proved require stuck.size == fixes.size
-  claim if has_no_leap(old fixes) { identical(result, old fixes) }
-  claim loses_only_stray_ends(old fixes, stuck, result)
+fn without_stray_ends(take left: MarkedTrack) -> List<Fix> {
+  claim if has_no_leap((old left).fixes) { identical(result, (old left).fixes) }
+  claim loses_only_stray_ends((old left).fixes, (old left).stuck, result)
 
-  bounds = [0] + leaps(fixes) + [fixes.size]
+  (start, end) = left.between_stray_ends()
+  spec whole = left
+  var fixes = take left.fixes
+  fixes.truncate(end)
+  fixes.remove_range(0, start)
+  prove is_trimmed_to(fixes, whole.fixes, whole.stuck, start, end)
+  fixes
+}
+
+fn MarkedTrack.between_stray_ends(self) -> (Size, Size) {
+  claim result is (start, end)
+    and 0 <= start <= end <= @fixes.size
+    and is_trimmed_to(@fixes[start..end], @fixes, @stuck, start, end)
+
+  size = @fixes.size
+  bounds = [0] + leaps(@fixes) + [size]
   stretches = List.filled_by(bounds.size - 1, at => (bounds[at], bounds[at + 1]))
-  long = stretches.filter(((from, to)) => spans_over_2_minutes(fixes[from..to]))
-  spec whole = fixes
+  walks = stretches.filter(((from, to)) => spans_over_2_minutes(@fixes[from..to]))
 
-  prove every (from, to) in long {
-    is_between_leaps(whole, from, to) and is_long_walk(whole, from, to)
+  prove every (from, to) in walks {
+    is_between_leaps(@fixes, from, to) and is_long_walk(@fixes, from, to)
   }
 
-  prove is_trimmed_to(fixes, whole, stuck, 0, whole.size)
-  (some((start, _)), some((_, end))) = (long.first(), long.last()) else return fixes
-
-  spec last = if is_surely_short(fixes[end..], stuck[end..]) { end } else { whole.size }
-  if is_surely_short(fixes[end..], stuck[end..]) { fixes.truncate(end) }
-  spec first = if is_surely_short(fixes[..start], stuck[..start]) { start } else { 0 }
-  if is_surely_short(fixes[..start], stuck[..start]) { fixes.remove_range(0, start) }
-  prove is_trimmed_to(fixes, whole, stuck, first, last)
-  fixes
+  (some((start, _)), some((_, end))) = (walks.first(), walks.last()) else return (0, size)
+  first = if @is_surely_short(0, start) { start } else { 0 }
+  (first, if @is_surely_short(end, size) { end } else { size })
 }
 
 fn spans_over_2_minutes(run: [Fix]) -> Bool {
@@ -280,11 +285,12 @@ fn spans_over_2_minutes(run: [Fix]) -> Bool {
 }
 
 // A run that begins or ends with no time, or whose clock is stuck, may have lasted for hours.
-fn is_surely_short(run: [Fix], stuck: [Bool]) -> Bool {
-  claim result == (is_short_run(run, 0, run.size) and not holds_two(stuck, 0, stuck.size))
+fn MarkedTrack.is_surely_short(self, from: Size, to: Size) -> Bool {
+  claim result == (is_short_run(@fixes, from, to) and not holds_two(@stuck, from, to))
 
+  run = @fixes[from..to]
   run.first()?.time is not none
     and run.last()?.time is not none
     and not spans_over_2_minutes(run)
-    and stuck.count(mark => mark) <= 1
+    and @stuck[from..to].count(mark => mark) <= 1
 }

@@ -39,11 +39,24 @@ spec fn holds_two(stuck: [Bool], from: Int, to: Int) -> Bool {
   0 <= from < to <= stuck.size and stuck[from..to].count(mark => mark) >= 2
 }
 
-fn find_stuck(fixes: [Fix]) -> List<Bool> {
-  claim result == stuck_marks(fixes)
+// Fixes, and whether the clock was stuck at each. That's judged once, on the whole recording, since
+// it can't be told after some of a fix's neighbors have gone as strays.
+type MarkedTrack { fixes: List<Fix> = [], stuck: List<Bool> = [] }
+  claim @stuck.size == @fixes.size
+
+fn MarkedTrack.of(take fixes: List<Fix>) -> MarkedTrack {
+  claim identical(result.fixes, old fixes) and result.stuck == stuck_marks(result.fixes)
 
   is_all_stuck = clock_never_moves(fixes)
-  List.filled_by(fixes.size, at => is_all_stuck or shares_time_with_many(fixes, at))
+  stuck = List.filled_by(fixes.size, at => is_all_stuck or shares_time_with_many(fixes, at))
+  MarkedTrack { fixes, stuck }
+}
+
+fn MarkedTrack.push_from(edit self, other: MarkedTrack, at: Size) {
+  require at < other.fixes.size
+
+  @fixes.push(other.fixes[at])
+  @stuck.push(other.stuck[at])
 }
 
 fn shares_time_with_many(fixes: [Fix], at: Size) -> Bool {
