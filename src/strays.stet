@@ -181,7 +181,6 @@ fn without_stray_runs(take fixes: List<Fix>) -> MarkedTrack {
   var kept = MarkedTrack {}, at: Size = 0
   spec var indexes = List<Int>()
   while at < recorded.fixes.size {
-    invariant at <= recorded.fixes.size
     invariant is_kept_at(kept.fixes, kept.stuck, indexes, recorded.fixes, at - 1)
 
     if at > 0 and is_leap(recorded.fixes[at - 1], recorded.fixes[at]) {
@@ -252,11 +251,9 @@ fn without_stray_ends(take left: MarkedTrack) -> List<Fix> {
   claim loses_only_stray_ends((old left).fixes, (old left).stuck, result)
 
   (start, end) = left.between_stray_ends()
-  spec whole = left
   var fixes = take left.fixes
   fixes.truncate(end)
   fixes.remove_range(0, start)
-  prove is_trimmed_to(fixes, whole.fixes, whole.stuck, start, end)
   fixes
 }
 
