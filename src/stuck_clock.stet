@@ -1,5 +1,5 @@
-// Finds the fixes whose clock is stuck. Any walk among them looks like a glitch, since its steps
-// are leaps and it takes no time, so a run that holds two of them is never a stray.
+// Finds the fixes whose clock is stuck. A walk among them can look like a glitch, since it takes no
+// time and its long steps are leaps. So a run that holds two of them is never a stray.
 //
 // There are two signs of it, and each finds what the other misses:
 // - Many fixes in a row have one time, though the clock may run before and after them.
